@@ -1,0 +1,43 @@
+// Queries, place names and rules are all lists of words. Nothing past this module looks inside a
+// word, which is why a rule can't match part of one.
+import unicode
+
+pub type Phrase = List<Text>
+
+// The words of a query from `start` up to, but not including, `end`.
+pub data Span { start: Size, end: Size } where start <= end
+
+// Splits text into words in lower case. Accents count, and punctuation separates words, except for
+// "&" and an apostrophe inside a word.
+pub fn split(text: Str) -> Phrase {
+  var visible = ""
+  for char in unicode.nfc(text).chars {
+    if unicode.is_default_ignorable(char) { continue }
+    visible.push_char(plain_form(char))
+  }
+
+  // Full folding would turn ß into ss, and make a loop of the rule `straße => strasse`.
+  folded = unicode.nfc(unicode.fold_simple(visible))
+  var phrase = Phrase()
+  for part in unicode.split_where(folded, char => not is_in_word(char)) {
+    word = part.trim_chars("'")
+    if not word.is_empty() { phrase.push(word) }
+  }
+
+  phrase
+}
+
+table plain_form(char: Char) -> Char {
+  '’'  => '\''
+  'İ'  => 'i'  // Simple folding leaves this capital alone.
+  else => char
+}
+
+fn is_in_word(char: Char) -> Bool {
+  char is '\'' | '&'
+    or unicode.is_letter(char)
+    or unicode.category(char) is :decimal_number | :letter_number | :other_number
+    or unicode.category(char) is :nonspacing_mark | :spacing_mark
+}
+
+pub fn quoted(phrase: [Text]) -> Text { "\"{phrase.join(" ")}\"" }
