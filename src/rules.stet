@@ -1,0 +1,55 @@
+// The three kinds of rule, and what each one may do to the words that it matches.
+import ./words { Phrase }
+
+pub type Action = ignore(Phrase) | rewrite(from: Phrase, to: Phrase) | synonyms(List<Phrase>)
+
+// `number` counts the rules in the order that they're written, and `stage` counts the stages, both
+// from 0. One line may hold several ignored phrases, each of which is a rule.
+pub data Rule { number: Size, stage: Size, line: Size, action: Action }
+
+// Whether the rule may put the words `written` in place of the words `found`.
+pub spec fn Rule.allows(self, found: [Text], written: [Text]) -> Bool {
+  match @action {
+    :ignore(phrase) => found == phrase and written.is_empty()
+    :rewrite(from, to) => found == from and written == to
+    :synonyms(phrases) => found != written
+      and (any phrase in phrases { phrase == found })
+      and (any phrase in phrases { phrase == written })
+  }
+}
+
+// Returns all that the rule can put in place of the words `found`.
+pub fn Rule.replacements(self, found: [Text]) -> List<Phrase> {
+  claim every written in result { @allows(found, written) }
+  claim every written: Phrase {
+    if @allows(found, written) { result.has(written) }
+  }
+
+  // A one-way rule does nothing to its right side, nor to anything else but its left.
+  claim if @action is :rewrite(from, _) and found != from { result.is_empty() }
+
+  match @action {
+    :ignore(phrase) if found == phrase => [Phrase()]
+    :rewrite(from, to) if found == from => [to]
+    :synonyms(phrases) if phrases.any(phrase => phrase == found) =>
+      phrases.filter(phrase => phrase != found)
+    else => []
+  }
+}
+
+// The phrases that set the rule off.
+pub fn Rule.inputs(self) -> List<Phrase> {
+  match @action {
+    :ignore(phrase) | :rewrite(phrase, _) => [phrase]
+    :synonyms(phrases) => phrases
+  }
+}
+
+// The phrases that the rule can write. An ignored phrase is replaced by the empty one.
+pub fn Rule.outputs(self) -> List<Phrase> {
+  match @action {
+    :ignore(_) => [Phrase()]
+    :rewrite(_, to) => [to]
+    :synonyms(phrases) => phrases
+  }
+}
