@@ -1,0 +1,78 @@
+// The rules file: a list of stages, each of which has rules of one kind.
+import ./input { BadLine }
+import ./phrase_index { PhraseIndex }
+import ./rules { Action, Rule }
+import ./words { Phrase }
+
+pub type StageKind = ignore | rewrite | synonyms
+
+pub type Stage { pub readonly kind: StageKind, pub readonly by_input: PhraseIndex<Frozen<Rule>> }
+
+pub type Rulebook { pub readonly stages: List<Stage>, pub readonly rules: List<Frozen<Rule>> }
+
+pub fn parse(text: Str) -> Rulebook {
+  var book = Rulebook { stages: [], rules: [] }
+  for (line, whole_line) in input.numbered_lines(text) {
+    content = whole_line.cut('#').0.trim()
+    if content.starts_with("[") {
+      book.stages.push(Stage { kind: parse_heading(content, line), by_input: PhraseIndex.new() })
+      continue
+    }
+
+    kind = book.stages.last()?.kind else fail BadLine { line, message: expected_heading }
+    for action in parse_actions(kind, content, line) { book.add_to_last_stage(action, line) }
+  }
+
+  book
+}
+
+fn Rulebook.add_to_last_stage(edit self, take action: Action, line: Size) {
+  rule = Frozen.of(Rule { number: @rules.size, stage: @stages.size - 1, line, action })
+  for phrase in rule.inputs() { @stages[rule.stage].by_input.add(phrase, rule) }
+  @rules.push(rule)
+}
+
+const expected_heading = "expected [ignore], [rewrite] or [synonyms]"
+
+fn parse_heading(content: Str, line: Size) -> StageKind {
+  StageKind.all.first_where(kind => content == "[{kind.name}]")
+    else fail BadLine { line, message: expected_heading }
+}
+
+fn parse_actions(kind: StageKind, content: Str, line: Size) -> List<Action> {
+  match kind {
+    :ignore => parse_phrases(content, ",", line).map(phrase => Action.ignore(phrase))
+    :rewrite => {
+      if content.count("=>") != 1 or content.contains("<=>") {
+        fail BadLine { line, message: "a rule under [rewrite] looks like: nyc => new york" }
+      }
+
+      sides = parse_phrases(content, "=>", line)
+      [:rewrite(sides[0], sides[1])]
+    }
+    :synonyms => {
+      if not content.contains("<=>") {
+        fail BadLine { line, message: "a rule under [synonyms] looks like: rome <=> roma" }
+      }
+
+      [:synonyms(Set.of(parse_phrases(content, "<=>", line)).keys())]
+    }
+  }
+}
+
+const syntax_marks = ascii_set(",<=>[]")
+
+// A stray mark is refused. If it were dropped like other punctuation, `a, b => c` would silently
+// mean `a b => c`.
+fn parse_phrases(content: Str, separator: Str, line: Size) -> List<Phrase> {
+  var phrases = List<Phrase>()
+  for part in content.split_text(separator) {
+    if part.find_in(syntax_marks) is some(at) {
+      fail BadLine { line, message: "unexpected \"{Char(part[at])}\" in \"{part.trim()}\"" }
+    }
+
+    phrases.push(input.phrase(part, line))
+  }
+
+  phrases
+}
