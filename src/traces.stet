@@ -39,6 +39,7 @@ pub fn Trace.fire(edit self, rule: Frozen<Rule>, span: Span, written: [Text]) {
   require span.end <= @query().size
   proved require rule.allows(@query()[span.start..span.end], written)
   claim @original == old @original and @steps.size == (old @steps).size + 1
+  claim every i, step in old @steps { @steps[i] == step }
 
   var query = copy @query()[..span.start]
   query.extend(written)

@@ -1,0 +1,132 @@
+// Runs a query through the stages, as the site's search would.
+import ./rulebook { Stage }
+import ./rules { Rule }
+import ./traces { Trace }
+import ./words { Phrase, Span }
+
+// Whether a set of rewrites ever ends can't be decided in general, so these define a runaway.
+pub data Limits {
+  max_growth: Int,    // words added to the original query
+  max_steps: Int,     // rewrites of one query in one stage
+  max_variants: Int,  // queries that synonyms make of one
+}
+
+pub type Reason =
+  | repeats(since: Size)  // The query is again what it was after that many steps.
+  | too_long
+  | too_many_steps
+  | too_many_variants
+
+// Why a query never got through the stages, with the steps up to that point.
+pub data Halt { reason: Reason, trace: Trace }
+
+pub data Run {
+  results: List<Trace>,       // The distinct queries that are searched for. A halt leaves none.
+  dropped: List<Trace> = [],  // Variants that became the same as another, or that a halt cut off.
+  halt: Halt? = none,
+}
+
+pub fn run(stages: [Stage], query: [Text], limits: Limits) -> Run {
+  claim all_start_from(result.results, query) and all_start_from(result.dropped, query)
+  claim if result.halt is some(halt) { halt.is_true_of(query) }
+
+  var variants: List<Trace> = [Trace.new(query)], dropped = List<Trace>()
+  for stage in stages {
+    run_stage(stage, edit variants, limits) catch halt {
+      return Run { results: [], dropped: dropped + variants, halt }
+    }
+
+    if variants.size > 1 { variants = without_repeats(variants, edit dropped) }
+  }
+
+  Run { results: variants, dropped }
+}
+
+spec fn all_start_from(variants: [Trace], query: [Text]) -> Bool {
+  every trace in variants { trace.original == query }
+}
+
+spec fn Halt.is_true_of(self, query: [Text]) -> Bool {
+  @trace.original == query
+    and if @reason is :repeats(since) {
+      since < @trace.steps.size and @trace.query_after(since) == @trace.query()
+    }
+}
+
+fn run_stage(stage: Stage, edit variants: List<Trace>, limits: Limits) {
+  match stage.kind {
+    :ignore | :rewrite => for edit trace in variants { rewrite(stage, edit trace, limits) }
+    :synonyms => expand(stage, edit variants, limits)
+  }
+}
+
+// Fires the first rule that matches, over and over, until none does.
+fn rewrite(stage: Stage, edit trace: Trace, limits: Limits) {
+  claim trace.original == old trace.original
+  claim if fails Halt(halt) { halt.is_true_of(old trace.original) }
+
+  var seen_after = Map<Phrase, Size>()
+  while first_match(stage, trace.query()) is some((rule, span)) {
+    invariant every query, count in seen_after {
+      count < trace.steps.size and trace.query_after(count) == query
+    }
+
+    // Ignoring always ends, since each step removes a word.
+    if stage.kind is :rewrite and seen_after.size >= limits.max_steps {
+      fail Halt { reason: :too_many_steps, trace }
+    }
+
+    seen_after[trace.query()] = trace.steps.size
+    [written] = rule.replacements(trace.query()[span.start..span.end])
+      else panic("a one-way rule has one replacement for the words that it matches")
+    trace.fire(rule, span, written)
+    if seen_after.get(trace.query()) is some(since) { fail Halt { reason: :repeats(since), trace } }
+    check_growth(trace, limits)
+  }
+}
+
+// The earliest rule in the stage that matches, and its leftmost match.
+fn first_match(stage: Stage, query: [Text]) -> (Frozen<Rule>, Span)? {
+  candidates = stage.by_input.matches(query)
+    .map(span => (stage.by_input.get(query[span.start..span.end])[0], span))
+  candidates.min_by(((rule, span)) => (rule.number, span.start))
+}
+
+// Adds every query that swapping synonyms leads to. The search is breadth first, so each one is
+// reached by as few swaps as it can be.
+fn expand(stage: Stage, edit variants: List<Trace>, limits: Limits) {
+  var known = Set<Phrase>(), next = 0
+  for trace in variants { known.add(trace.query()) }
+  while next < variants.size {
+    parent = variants[next]
+    next += 1
+    for span in stage.by_input.outermost_matches(parent.query()) {
+      found = parent.query()[span.start..span.end]
+      for rule in stage.by_input.get(found) {
+        for written in rule.replacements(found) {
+          var trace = parent
+          trace.fire(rule, span, written)
+          if not known.add(trace.query()) { continue }
+          check_growth(trace, limits)
+          if known.size > limits.max_variants { fail Halt { reason: :too_many_variants, trace } }
+          variants.push(trace)
+        }
+      }
+    }
+  }
+}
+
+fn check_growth(trace: Trace, limits: Limits) {
+  if trace.query().size - trace.original.size > limits.max_growth {
+    fail Halt { reason: :too_long, trace }
+  }
+}
+
+fn without_repeats(variants: [Trace], edit dropped: List<Trace>) -> List<Trace> {
+  var known = Set<Phrase>(), kept = List<Trace>()
+  for trace in variants {
+    if known.add(trace.query()) { kept.push(trace) } else { dropped.push(trace) }
+  }
+
+  kept
+}
