@@ -1,3 +1,6 @@
+import random
+import ./model
+
 const small_limits = Limits { max_growth: 3, max_steps: 5, max_variants: 8 }
 
 // Lists what the query is searched as, or says why and where it was halted.
@@ -59,4 +62,17 @@ test "a query may reach each limit, and is halted past it" {
   expect outcome("[rewrite]\na => b", "a a a a a a") == "too_many_steps at b b b b b a"
   expect outcome("[synonyms]\na <=> b", "a a a").ends_with(", b b b")
   expect outcome("[synonyms]\na <=> b <=> c", "a a") == "too_many_variants at c c"
+}
+
+test "the stages agree with a model that works on plain text" (seed: u64) {
+  var rng = random.new(seed)
+  sections = model.draw_sections(edit rng)
+  book = rulebook.parse(model.rules_text(sections))
+  for _ in 0..10 {
+    query = model.draw_words(edit rng)
+    done = run(book.stages, words.split(model.spelled(query)), model.limits)
+    expected = model.searched_as(sections, query)
+    expect (done.halt is none) == (expected is not none)
+    expect done.results.map(trace => trace.query().join(" ")).sorted() == (expected else [])
+  }
 }
