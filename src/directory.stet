@@ -1,0 +1,65 @@
+// The directory of destinations: a CSV file with a row for each name of each place.
+import csv
+import unicode
+import ./input { BadLine }
+import ./phrase_index { PhraseIndex }
+import ./places { Place }
+import ./words { Phrase }
+
+// A name as it's first spelled in the file.
+pub data Spelling { text: Text, line: Size }
+
+pub type Directory {
+  pub readonly by_id: Map<Text, Frozen<Place>>,
+  pub readonly by_name: PhraseIndex<Frozen<Place>>,
+  pub readonly names: Map<Phrase, Spelling>,
+}
+
+data Row { id: Text, spelling: Spelling }
+
+pub fn parse(text: Str) -> Directory {
+  rows = read_rows(text) catch csv.ParseError(e) {
+    fail BadLine { line: e.line, message: "{e.kind.message()}" }
+  }
+
+  var directory = Directory { by_id: Map(), by_name: PhraseIndex.new(), names: Map() }
+  var drafts = Map<Text, Place>()
+  for row in rows {
+    name = input.phrase(row.spelling.text, row.spelling.line)
+    edit place =
+      drafts.get_or_insert(row.id, Place { id: row.id, title: row.spelling.text, names: [] })
+    place.names.push_unique(name)
+    if not directory.names.has(name) { directory.names[name] = row.spelling }
+  }
+
+  for id, draft in drafts {
+    place = Frozen.of(draft)
+    directory.by_id[id] = place
+    for name in place.names { directory.by_name.add(name, place) }
+  }
+
+  directory
+}
+
+fn read_rows(text: Str) -> List<Row> {
+  var reader = csv.named_reader(text, ',')
+  id_column = find_column(reader.names, "id")
+  name_column = find_column(reader.names, "name")
+  var rows = List<Row>()
+  while reader.next() {
+    id = unicode.trim(reader.row[id_column])
+    if id.is_empty() {
+      fail BadLine { line: reader.line, message: "the id is empty" }
+    }
+
+    spelling = Spelling { text: unicode.trim(reader.row[name_column]), line: reader.line }
+    rows.push(Row { id, spelling })
+  }
+
+  rows
+}
+
+fn find_column(header: [Text], name: Str) -> Size {
+  header.find_where(cell => cell.trim().equals_no_case_ascii(name))
+    else fail BadLine { line: 1, message: "the header has no column called {name}" }
+}
