@@ -26,6 +26,12 @@ pub data Run {
   halt: Halt? = none,
 }
 
+pub fn Run.traces(self) -> List<Trace> {
+  var every_trace = @results + @dropped
+  if @halt is some(halt) { every_trace.push(halt.trace) }
+  every_trace
+}
+
 pub fn run(stages: [Stage], query: [Text], limits: Limits) -> Run {
   claim all_start_from(result.results, query) and all_start_from(result.dropped, query)
   claim if result.halt is some(halt) { halt.is_true_of(query) }

@@ -12,7 +12,7 @@ pub fn of_run(run: Run) -> Text {
   }
 
   var text = ""
-  for trace in run.results + run.dropped { text += steps(trace, indent: "") + "\n" }
+  for trace in run.traces() { text += steps(trace, indent: "") + "\n" }
   text + "Searched as {run.results.map(trace => quoted(trace.query())).join(" or ")}.\n"
 }
 

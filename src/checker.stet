@@ -1,0 +1,33 @@
+// Runs every query through the stages, and gathers what each of the checks finds.
+import ./cycles
+import ./directory { Directory }
+import ./findings { Findings }
+import ./pipeline { Limits, Run }
+import ./queries { Query }
+import ./rulebook { Rulebook }
+
+pub data Results {
+  findings: Findings,
+  name_count: Size,
+  sample_count: Size,
+  fired_on: List<Int>,  // For each rule, how many of the names and samples set it off.
+}
+
+pub fn check_all(book: Rulebook, atlas: Directory, samples: [Query], limits: Limits) -> Results {
+  var found = Findings.new(), fired_on = List.filled(book.rules.size, 0)
+  for query in queries.of_names(atlas) + samples {
+    run = pipeline.run(book.stages, query.words, limits)
+    for number in fired_rules(run) { fired_on[number] += 1 }
+    cycles.find(query, run, edit found)
+  }
+
+  for query in queries.of_rules(book) {
+    cycles.find(query, pipeline.run(book.stages, query.words, limits), edit found)
+  }
+
+  Results { findings: found, name_count: atlas.names.size, sample_count: samples.size, fired_on }
+}
+
+fn fired_rules(run: Run) -> Set<Size> {
+  Set.of(run.traces().flat_map(trace => trace.steps.map(step => step.rule.number)))
+}

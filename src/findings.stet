@@ -1,0 +1,28 @@
+// What a check can find, and the steps that show it.
+import ./pipeline
+import ./queries { Query }
+import ./rules { Rule }
+import ./traces { Trace }
+
+// Distinct rules, in the order that they're written.
+pub type Culprits = List<Frozen<Rule>>
+
+pub type Problem =
+  | endless_loop(Culprits)
+  | runaway(Culprits)
+  | cancellation(Culprits)  // A later stage undoes an earlier one.
+
+pub data Example { query: Query, trace: Trace, halted: pipeline.Reason? = none }
+
+// Many queries may suffer from one problem.
+pub type Findings { pub readonly examples: Map<Problem, List<Example>> }
+  // No problem is reported without its steps.
+  claim every _, shown in @examples { not shown.is_empty() }
+
+pub fn Findings.new() -> Findings { Findings { examples: Map() } }
+
+// A phrase from a rule is only shown for a problem that has no example yet.
+pub fn Findings.add(edit self, problem: Problem, take example: Example) {
+  if example.query.source is :rules and @examples.has(problem) { return }
+  @examples.get_or_insert(problem, []).push(example)
+}

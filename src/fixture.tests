@@ -1,0 +1,35 @@
+// Runs a whole check on inputs that a test writes out.
+import ./checker { Results }
+import ./directory
+import ./findings { Culprits, Problem }
+import ./model
+import ./queries
+import ./rulebook
+
+// `rows` is the directory without its header.
+pub fn results_of(rules: Str, rows: Str = "", samples: Str = "") -> Results {
+  atlas = directory.parse("id,name\n{rows}")
+  checker.check_all(
+    rulebook.parse(rules),
+    atlas,
+    queries.parse_samples(samples, atlas),
+    model.limits,
+  )
+}
+
+// Sums up each finding in a line, which ends with the queries that show it.
+pub fn problems(rules: Str, rows: Str = "", samples: Str = "") -> List<Text> {
+  results_of(rules, rows, samples).findings.examples.map((problem, examples) => {
+    "{summary(problem)}: {examples.map(example => example.query.text).join(", ")}"
+  })
+}
+
+fn summary(problem: Problem) -> Text {
+  match problem {
+    :endless_loop(culprits) => "loop {lines(culprits)}"
+    :runaway(culprits) => "runaway {lines(culprits)}"
+    :cancellation(culprits) => "cancel {lines(culprits)}"
+  }
+}
+
+fn lines(culprits: Culprits) -> Text { culprits.map(rule => "{rule.line}").join(" ") }
