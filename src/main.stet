@@ -2,8 +2,11 @@
 import cli
 import io
 import system
+import ./checker
+import ./directory
 import ./input
 import ./pipeline
+import ./queries
 import ./report
 import ./rulebook
 import ./words
@@ -17,11 +20,24 @@ data Options {
 }
 
 type Command =
+  | check(Check)                         // report the problems with a set of rules
   | trace(rules: cli.File, query: Text)  // show each step that the rules take on one query
+
+data Check {
+  rules: cli.File,         // the stages and their rules
+  destinations: cli.File,  // a CSV file with the columns id and name
+  samples: cli.File?,      // sample queries, one on each line
+  brief: Bool,             // show only the first query that each problem affects
+  fired: Bool,             // list each rule with the number of queries that fired it
+}
 
 type Limit = Int where it >= 1
 
 Options is cli.Cli { command as "COMMAND" }
+
+Check is cli.Cli {
+  rules as "RULES", destinations as "DESTINATIONS", samples as "SAMPLES"
+}
 
 table Exit    | code: u8 {
   clean       | 0
@@ -40,6 +56,21 @@ fn load<T: Owned>(file: cli.File, parse: fn(Str) -> T fails input.BadLine) -> T 
   }
 }
 
+fn check_files(given: Check, limits: pipeline.Limits) -> Outcome {
+  book = load(given.rules, rulebook.parse)
+  atlas = load(given.destinations, directory.parse)
+  var samples = List<queries.Query>()
+  if given.samples is some(file) {
+    samples = load(file, text => queries.parse_samples(text, atlas))
+  }
+
+  results = checker.check_all(book, atlas, samples, limits)
+  var text = report.of_findings(results, given.brief)
+  if given.fired { text += report.of_firings(book, results) }
+  text += report.summary(results)
+  Outcome { text, exit: if results.findings.examples.is_empty() { :clean } else { :problems } }
+}
+
 fn trace(rules: cli.File, query: Str, limits: pipeline.Limits) -> Outcome {
   run = pipeline.run(load(rules, rulebook.parse).stages, words.split(query), limits)
   Outcome { text: report.of_run(run), exit: if run.halt is none { :clean } else { :problems } }
@@ -53,6 +84,7 @@ fn perform(options: Options) -> Outcome {
   }
 
   match options.command {
+    :check(given) => check_files(given, limits)
     :trace(rules, query) => trace(rules, query, limits)
   }
 }

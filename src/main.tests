@@ -10,8 +10,10 @@ const three_stages = """
   saint petersburg <=> leningrad
   """
 
+const two_places = "id,name\nstl,St. Louis\nisa,Mt Isa"
+
 fn with_rules(rules: Str, scene: fn()) {
-  scenarios.run(main, autostart: false, files: [("rules", rules)], scene)
+  scenarios.run(main, autostart: false, files: [("rules", rules), ("places", two_places)], scene)
 }
 
 test "trace shows each variant's steps" with scenarios {
@@ -60,5 +62,65 @@ test "a rules file that can't be read is named" with scenarios {
     expect run_command("trace rules a") == refused(`rules:2: unexpected "," in "a, b"`)
     expect run_command("trace absent a") == refused("absent: no such file or folder")
     expect run_command("trace latin1 a") == refused("latin1: it isn't UTF-8 text")
+  })
+}
+
+test "a mistake in the directory or the samples is named" with scenarios {
+  with_rules(three_stages, () => {
+    write_file("samples", "paris => par")
+    expect run_command("check rules samples")
+      == refused("samples:1: the header has no column called id")
+    expect run_command("check rules places samples")
+      == refused(`samples:1: no destination has the id "par"`)
+  })
+}
+
+test "sound rules pass, and --fired lists them" with scenarios {
+  expected = """
+    Line  Queries  Rule
+       2        0  ignore hotels in
+       4        1  st => saint
+       6        0  saint petersburg <=> leningrad
+
+    Ran 2 place names and 0 sample queries, which fired 1 of 3 rules.
+    Found no problems.
+
+    """
+  with_rules(three_stages, () => {
+    expect run_command("check rules places --fired") == CommandResult { stdout: expected }
+  })
+}
+
+test "check shows the steps of every query that a problem affects" with scenarios {
+  expected = """
+    LOOP: a query goes around lines 2 and 3 forever
+      St. Louis (destinations, line 2)
+        0.  "st louis"
+        1.  "saint louis"  word 1, line 2: st => saint
+        2.  "st louis"     word 1, line 3: saint => st
+        Step 2 is back at step 0, so this never ends.
+      to\u{fffd}Saint-Malo (samples, line 1)
+        0.  "to saint malo"
+        1.  "to st malo"     word 2, line 3: saint => st
+        2.  "to saint malo"  word 2, line 2: st => saint
+        Step 2 is back at step 0, so this never ends.
+
+    CANCELLATION: lines 4 and 6 change a query and then change it back
+      Mt Isa (destinations, line 3)
+        0.  "mt isa"
+        1.  "mount isa"  word 1, line 4: mt => mount
+        2.  "mt isa"     word 1, line 6: mount => mt
+
+    Ran 2 place names and 1 sample query, which fired 4 of 4 rules.
+    Found 1 loop, 1 cancellation.
+
+    """
+  with_rules("[rewrite]\nst => saint\nsaint => st\nmt => mount\n[rewrite]\nmount => mt", () => {
+    write_file("samples", "to\u{1b}Saint-Malo")  // An escape mustn't reach the terminal.
+    expect run_command("check rules places samples")
+      == CommandResult { exit_code: 1, stdout: expected }
+
+    brief = run_command("check rules places samples --brief").stdout
+    expect brief.contains("never ends.\n  and 1 more\n") and not brief.contains("malo")
   })
 }

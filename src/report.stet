@@ -1,14 +1,96 @@
 // Words the results for a terminal.
+import printf
 import unicode
-import ./pipeline { Halt, Run }
+import ./checker { Results }
+import ./findings { Culprits, Example, Problem }
+import ./pipeline { Reason, Run }
+import ./rulebook { Rulebook }
 import ./rules { Rule }
 import ./traces { Trace }
 import ./words { quoted }
 
+// The report lists its findings in this order.
+table Kind     | heading: Str   | one: Str       | many: Str {
+  endless_loop | "LOOP"         | "loop"         | "loops"
+  runaway      | "RUNAWAY"      | "runaway"      | "runaways"
+  cancellation | "CANCELLATION" | "cancellation" | "cancellations"
+}
+
+table kind_of(problem: Problem) -> Kind {
+  :endless_loop(_) => :endless_loop
+  :runaway(_)      => :runaway
+  :cancellation(_) => :cancellation
+}
+
+// A brief report shows only the first example of each finding.
+pub fn of_findings(results: Results, is_brief: Bool) -> Text {
+  var text = ""
+  for kind in Kind.all {
+    for problem, examples in results.findings.examples {
+      if kind_of(problem) != kind { continue }
+      text += "{kind.heading}: {printf.replace_control_chars(headline(problem))}\n"
+      shown = if is_brief { examples[..1] } else { examples[..] }
+      for example in shown { text += of_example(example) }
+      if shown.size < examples.size { text += "  and {examples.size - shown.size} more\n" }
+      text += "\n"
+    }
+  }
+
+  text
+}
+
+fn headline(problem: Problem) -> Text {
+  match problem {
+    :endless_loop(culprits) => "a query goes around {lines_of(culprits)} forever"
+    :runaway(culprits) => "a query is expanded past the limit by {lines_of(culprits)}"
+    :cancellation(culprits) => "{lines_of(culprits)} change a query and then change it back"
+  }
+}
+
+fn lines_of(culprits: Culprits) -> Text {
+  var lines = culprits.map(rule => "{rule.line}")
+  lines.dedup()
+  last = lines.pop() else panic("some rule is to blame")
+  if lines.is_empty() { "line {last}" } else { "lines {lines.join(", ")} and {last}" }
+}
+
+fn of_example(example: Example) -> Text {
+  query = example.query
+  var text =
+    "  {printf.replace_control_chars(query.text)} ({query.source.name}, line {query.line})\n"
+  text += steps(example.trace, indent: "    ")
+  if example.halted is some(reason) { text += "    {why_halted(reason, example.trace)}\n" }
+  text
+}
+
+pub fn of_firings(book: Rulebook, results: Results) -> Text {
+  var rows: List<List<Text>> = [["Line", "Queries", "Rule"]]
+  for rule in book.rules {
+    rows.push(["{rule.line}", "{results.fired_on[rule.number]}", as_written(rule)])
+  }
+
+  unicode.format_table(rows, [:right, :right]) + "\n"
+}
+
+pub fn summary(results: Results) -> Text {
+  names = results.name_count.with_noun("place name", "place names")
+  samples = results.sample_count.with_noun("sample query", "sample queries")
+  fired = results.fired_on.count(count => count > 0).with_commas()
+  all_rules = results.fired_on.size.with_noun("rule", "rules")
+  var totals = List<Text>()
+  for kind in Kind.all {
+    count = results.findings.examples.count((problem, _) => kind_of(problem) == kind)
+    if count > 0 { totals.push(count.with_noun(kind.one, kind.many)) }
+  }
+
+  if totals.is_empty() { totals.push("no problems") }
+  "Ran {names} and {samples}, which fired {fired} of {all_rules}.\nFound {totals.join(", ")}.\n"
+}
+
 // Shows every variant of one query, and what is searched for in the end.
 pub fn of_run(run: Run) -> Text {
   if run.halt is some(halt) {
-    return steps(halt.trace, indent: "") + "{why_halted(halt)}\n"
+    return steps(halt.trace, indent: "") + "{why_halted(halt.reason, halt.trace)}\n"
   }
 
   var text = ""
@@ -28,18 +110,23 @@ fn steps(trace: Trace, indent: Str) -> Text {
   unicode.format_table(rows, [:right])
 }
 
-// Of a list of synonyms, this shows just the two that were swapped.
-fn as_fired(rule: Rule, found: [Text], written: [Text]) -> Text {
+fn as_written(rule: Rule) -> Text {
   match rule.action {
-    :ignore(_) => "ignore {found.join(" ")}"
-    :rewrite(_, _) => "{found.join(" ")} => {written.join(" ")}"
-    :synonyms(_) => "{found.join(" ")} <=> {written.join(" ")}"
+    :ignore(phrase) => "ignore {phrase.join(" ")}"
+    :rewrite(from, to) => "{from.join(" ")} => {to.join(" ")}"
+    :synonyms(phrases) => phrases.map(phrase => phrase.join(" ")).join(" <=> ")
   }
 }
 
-fn why_halted(halt: Halt) -> Text {
-  match halt.reason {
-    :repeats(since) => "Step {halt.trace.steps.size} is back at step {since}, so this never ends."
+// Of a list of synonyms, this shows just the two that were swapped.
+fn as_fired(rule: Rule, found: [Text], written: [Text]) -> Text {
+  if rule.action is :synonyms(_) { return "{found.join(" ")} <=> {written.join(" ")}" }
+  as_written(rule)
+}
+
+fn why_halted(reason: Reason, trace: Trace) -> Text {
+  match reason {
+    :repeats(since) => "Step {trace.steps.size} is back at step {since}, so this never ends."
     :too_long => "Stopped: the query has gained more words than --max-growth allows."
     :too_many_steps => "Stopped: this stage needs more rewrites than --max-steps allows."
     :too_many_variants => "Stopped: this is one more variant than --max-variants allows."
