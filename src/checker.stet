@@ -1,4 +1,5 @@
 // Runs every query through the stages, and gathers what each of the checks finds.
+import ./collapses
 import ./cycles
 import ./directory { Directory }
 import ./findings { Findings }
@@ -15,12 +16,15 @@ pub data Results {
 
 pub fn check_all(book: Rulebook, atlas: Directory, samples: [Query], limits: Limits) -> Results {
   var found = Findings.new(), fired_on = List.filled(book.rules.size, 0)
+  var arrivals = collapses.Arrivals.new()
   for query in queries.of_names(atlas) + samples {
     run = pipeline.run(book.stages, query.words, limits)
     for number in fired_rules(run) { fired_on[number] += 1 }
     cycles.find(query, run, edit found)
+    if query.source is :destinations { arrivals.add(query, run) }
   }
 
+  collapses.find(arrivals, atlas, edit found)
   for query in queries.of_rules(book) {
     cycles.find(query, pipeline.run(book.stages, query.words, limits), edit found)
   }

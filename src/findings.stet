@@ -1,5 +1,6 @@
 // What a check can find, and the steps that show it.
 import ./pipeline
+import ./places { Place, Strangers }
 import ./queries { Query }
 import ./rules { Rule }
 import ./traces { Trace }
@@ -8,6 +9,8 @@ import ./traces { Trace }
 pub type Culprits = List<Frozen<Rule>>
 
 pub type Problem =
+  | collapse(Strangers)  // Its examples come in pairs, with one for each place.
+  | erased(Frozen<Place>)
   | endless_loop(Culprits)
   | runaway(Culprits)
   | cancellation(Culprits)  // A later stage undoes an earlier one.

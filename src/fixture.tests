@@ -26,6 +26,8 @@ pub fn problems(rules: Str, rows: Str = "", samples: Str = "") -> List<Text> {
 
 fn summary(problem: Problem) -> Text {
   match problem {
+    :collapse(pair) => "collapse {pair.first.id} {pair.second.id}"
+    :erased(place) => "erased {place.id}"
     :endless_loop(culprits) => "loop {lines(culprits)}"
     :runaway(culprits) => "runaway {lines(culprits)}"
     :cancellation(culprits) => "cancel {lines(culprits)}"

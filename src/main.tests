@@ -124,3 +124,29 @@ test "check shows the steps of every query that a problem affects" with scenario
     expect brief.contains("never ends.\n  and 1 more\n") and not brief.contains("malo")
   })
 }
+
+test "even a brief report shows both sides of a collapse" with scenarios {
+  expected = """
+    COLLAPSE: North Dakota [nd] and South Dakota [sd] become the same query
+      North Dakota (destinations, line 3)
+        0.  "north dakota"
+        1.  "dakota"        word 1, line 2: ignore north
+      South Dakota (destinations, line 4)
+        0.  "south dakota"
+        1.  "dakota"        word 1, line 2: ignore south
+
+    ERASED: nothing is left of a name of Nice [nce]
+      Nice (destinations, line 2)
+        0.  "nice"
+        1.  ""      word 1, line 2: ignore nice
+
+    Ran 3 place names and 0 sample queries, which fired 3 of 3 rules.
+    Found 1 collapse, 1 erased place.
+
+    """
+  with_rules("[ignore]\nnice, north, south", () => {
+    write_file("places", "id,name\nnce,Nice\nnd,North Dakota\nsd,South Dakota")
+    expect run_command("check rules places --brief")
+      == CommandResult { exit_code: 1, stdout: expected }
+  })
+}

@@ -4,6 +4,7 @@ import unicode
 import ./checker { Results }
 import ./findings { Culprits, Example, Problem }
 import ./pipeline { Reason, Run }
+import ./places { Place }
 import ./rulebook { Rulebook }
 import ./rules { Rule }
 import ./traces { Trace }
@@ -11,25 +12,30 @@ import ./words { quoted }
 
 // The report lists its findings in this order.
 table Kind     | heading: Str   | one: Str       | many: Str {
+  collapse     | "COLLAPSE"     | "collapse"     | "collapses"
+  erased       | "ERASED"       | "erased place" | "erased places"
   endless_loop | "LOOP"         | "loop"         | "loops"
   runaway      | "RUNAWAY"      | "runaway"      | "runaways"
   cancellation | "CANCELLATION" | "cancellation" | "cancellations"
 }
 
 table kind_of(problem: Problem) -> Kind {
+  :collapse(_)     => :collapse
+  :erased(_)       => :erased
   :endless_loop(_) => :endless_loop
   :runaway(_)      => :runaway
   :cancellation(_) => :cancellation
 }
 
-// A brief report shows only the first example of each finding.
+// A brief report shows only the first example of each finding, or the first pair of a collapse.
 pub fn of_findings(results: Results, is_brief: Bool) -> Text {
   var text = ""
   for kind in Kind.all {
     for problem, examples in results.findings.examples {
       if kind_of(problem) != kind { continue }
       text += "{kind.heading}: {printf.replace_control_chars(headline(problem))}\n"
-      shown = if is_brief { examples[..1] } else { examples[..] }
+      fewest = if problem is :collapse(_) { 2 } else { 1 }
+      shown = if is_brief { examples[..fewest] } else { examples[..] }
       for example in shown { text += of_example(example) }
       if shown.size < examples.size { text += "  and {examples.size - shown.size} more\n" }
       text += "\n"
@@ -41,11 +47,15 @@ pub fn of_findings(results: Results, is_brief: Bool) -> Text {
 
 fn headline(problem: Problem) -> Text {
   match problem {
+    :collapse(pair) => "{label(pair.first)} and {label(pair.second)} become the same query"
+    :erased(place) => "nothing is left of a name of {label(place)}"
     :endless_loop(culprits) => "a query goes around {lines_of(culprits)} forever"
     :runaway(culprits) => "a query is expanded past the limit by {lines_of(culprits)}"
     :cancellation(culprits) => "{lines_of(culprits)} change a query and then change it back"
   }
 }
+
+fn label(place: Place) -> Text { "{place.title} [{place.id}]" }
 
 fn lines_of(culprits: Culprits) -> Text {
   var lines = culprits.map(rule => "{rule.line}")
