@@ -6,6 +6,7 @@ import ./findings { Findings }
 import ./pipeline { Limits, Run }
 import ./queries { Query }
 import ./rulebook { Rulebook }
+import ./wrong_places
 
 pub data Results {
   findings: Findings,
@@ -22,6 +23,7 @@ pub fn check_all(book: Rulebook, atlas: Directory, samples: [Query], limits: Lim
     for number in fired_rules(run) { fired_on[number] += 1 }
     cycles.find(query, run, edit found)
     if query.source is :destinations { arrivals.add(query, run) }
+    wrong_places.find(query, run, atlas, arrivals, edit found)
   }
 
   collapses.find(arrivals, atlas, edit found)

@@ -17,6 +17,11 @@ pub fn Arrivals.add(edit self, name: Query, run: Run) {
   }
 }
 
+pub fn Arrivals.at(self, result: [Text]) -> [Example] {
+  names = @by_result.get(result) else return []
+  names
+}
+
 // One half of a collapse: a place, and which of a group's names is its own.
 data Side { place: Frozen<Place>, position: Size }
 

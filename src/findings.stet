@@ -9,7 +9,8 @@ import ./traces { Trace }
 pub type Culprits = List<Frozen<Rule>>
 
 pub type Problem =
-  | collapse(Strangers)  // Its examples come in pairs, with one for each place.
+  | wrong_place(Strangers)  // A traveler who asks for the first is sent to the second.
+  | collapse(Strangers)     // Its examples come in pairs, with one for each place.
   | erased(Frozen<Place>)
   | endless_loop(Culprits)
   | runaway(Culprits)

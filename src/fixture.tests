@@ -26,6 +26,7 @@ pub fn problems(rules: Str, rows: Str = "", samples: Str = "") -> List<Text> {
 
 fn summary(problem: Problem) -> Text {
   match problem {
+    :wrong_place(pair) => "sent {pair.first.id} to {pair.second.id}"
     :collapse(pair) => "collapse {pair.first.id} {pair.second.id}"
     :erased(place) => "erased {place.id}"
     :endless_loop(culprits) => "loop {lines(culprits)}"

@@ -150,3 +150,26 @@ test "even a brief report shows both sides of a collapse" with scenarios {
       == CommandResult { exit_code: 1, stdout: expected }
   })
 }
+
+test "a wrong place is shown with the whole chain that leads there" with scenarios {
+  expected = """
+    WRONG PLACE: asking for St. Louis [stl] leads to Mt Isa [isa]
+      The Gateway City (samples, line 1)
+        0.  "the gateway city"
+        1.  "gateway city"      word 1, line 2: ignore the
+        2.  "outback city"      word 1, line 4: gateway => outback
+        3.  "mt isa"            word 1, line 6: outback city <=> mt isa
+
+    Ran 2 place names and 1 sample query, which fired 3 of 3 rules.
+    Found 1 wrong place.
+
+    """
+  with_rules(
+    "[ignore]\nthe\n[rewrite]\ngateway => outback\n[synonyms]\nmt isa <=> outback city",
+    () => {
+      write_file("samples", "The Gateway City => stl")
+      expect run_command("check rules places samples")
+        == CommandResult { exit_code: 1, stdout: expected }
+    },
+  )
+}

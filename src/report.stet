@@ -12,6 +12,7 @@ import ./words { quoted }
 
 // The report lists its findings in this order.
 table Kind     | heading: Str   | one: Str       | many: Str {
+  wrong_place  | "WRONG PLACE"  | "wrong place"  | "wrong places"
   collapse     | "COLLAPSE"     | "collapse"     | "collapses"
   erased       | "ERASED"       | "erased place" | "erased places"
   endless_loop | "LOOP"         | "loop"         | "loops"
@@ -20,6 +21,7 @@ table Kind     | heading: Str   | one: Str       | many: Str {
 }
 
 table kind_of(problem: Problem) -> Kind {
+  :wrong_place(_)  => :wrong_place
   :collapse(_)     => :collapse
   :erased(_)       => :erased
   :endless_loop(_) => :endless_loop
@@ -47,6 +49,7 @@ pub fn of_findings(results: Results, is_brief: Bool) -> Text {
 
 fn headline(problem: Problem) -> Text {
   match problem {
+    :wrong_place(pair) => "asking for {label(pair.first)} leads to {label(pair.second)}"
     :collapse(pair) => "{label(pair.first)} and {label(pair.second)} become the same query"
     :erased(place) => "nothing is left of a name of {label(place)}"
     :endless_loop(culprits) => "a query goes around {lines_of(culprits)} forever"

@@ -46,3 +46,24 @@ pub fn Trace.fire(edit self, rule: Frozen<Rule>, span: Span, written: [Text]) {
   query.extend(@query()[span.end..])
   @steps.push(Frozen.of(Step { rule, span, written, query }))
 }
+
+// Returns where the final query has what became of these words of the original, or none if they
+// were all removed.
+pub fn Trace.follow(self, original_span: Span) -> Span? {
+  var span = original_span
+  for step in @steps {
+    growth = step.written.size - (step.span.end - step.span.start)
+    if step.span.overlaps(span) {
+      span = Span {
+        start: min(span.start, step.span.start),
+        end: max(span.end, step.span.end) + growth,
+      }
+
+      if span.start == span.end { return none }
+    } else if step.span.end <= span.start {
+      span = Span { start: span.start + growth, end: span.end + growth }
+    }
+  }
+
+  span
+}

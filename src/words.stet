@@ -7,6 +7,16 @@ pub type Phrase = List<Text>
 // The words of a query from `start` up to, but not including, `end`.
 pub data Span { start: Size, end: Size } where start <= end
 
+pub fn Span.overlaps(self, other: Span) -> Bool { @start < other.end and other.start < @end }
+
+pub fn contains(query: [Text], phrase: [Text]) -> Bool {
+  for end in phrase.size..=query.size {
+    if query[end - phrase.size..end] == phrase { return true }
+  }
+
+  false
+}
+
 // Splits text into words in lower case. Accents count, and punctuation separates words, except for
 // "&" and an apostrophe inside a word.
 pub fn split(text: Str) -> Phrase {

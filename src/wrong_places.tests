@@ -1,0 +1,70 @@
+import ./fixture
+
+const atlas = """
+  lpb,La Paz
+  lax,Los Angeles
+  nyc,New York
+  yrk,York
+  nce,Nice
+  par,Paris
+  fr,France
+  hag,The Hague
+  rtm,Rotterdam
+  il,Springfield
+  il,Lincoln's Home
+  mo,Springfield
+  """
+
+fn wrong(rules: Str, samples: Str = "") -> List<Text> {
+  fixture.problems(rules, atlas, samples).filter(line => line.starts_with("sent"))
+}
+
+test "a chain of rules of every kind can lead to another place" {
+  rules = "[rewrite]\nparis => gay paree\n[ignore]\ngay\n[synonyms]\nparee <=> x\nx <=> nice"
+  expect wrong(rules, "paris hotels") == ["sent par to nce: Paris, paris hotels"]
+}
+
+test "a one-way rule sends nobody the other way" {
+  expect wrong("[rewrite]\nparis => nice") == ["sent par to nce: Paris"]
+  expect wrong("[synonyms]\nparis <=> nice") == ["sent nce to par: Nice", "sent par to nce: Paris"]
+}
+
+test "the other place may be part of the name, or contain it" {
+  expect wrong("[rewrite]\nla => los angeles") == ["sent lpb to lax: La Paz"]
+  expect wrong("[ignore]\nnew") == ["sent nyc to yrk: New York"]
+  expect wrong("[ignore]\nhotels in", "new hotels in york")
+    == ["sent yrk to nyc: new hotels in york"]
+}
+
+test "adding or dropping a region sends nobody astray" {
+  expect wrong("[synonyms]\nparis <=> paris france", "paris\nparis france").is_empty()
+}
+
+test "in a query with two places, each is followed by itself" {
+  expect wrong("[ignore]\nnice\n[rewrite]\nla => los angeles", "nice to la paz")
+    == ["sent lpb to lax: La Paz, nice to la paz"]
+  expect wrong("[rewrite]\nto paris => to york", "york to paris")
+    == ["sent par to yrk: york to paris"]
+}
+
+test "a sample can reach a place by what the rules make of its name" {
+  expect wrong("[rewrite]\nrotterdam beach => the hague\n[ignore]\nthe", "rotterdam beach bars")
+    == ["sent rtm to hag: rotterdam beach bars"]
+}
+
+test "a sample may mean a place that it doesn't name" {
+  samples = "big apple => nyc\nparis to big apple => nyc"
+  expect wrong("[rewrite]\nbig apple => new york", samples).is_empty()
+  expect wrong("[rewrite]\nbig apple => york", samples)
+    == ["sent nyc to yrk: big apple, paris to big apple"]
+}
+
+test "no rule is blamed for a place that the traveler typed" {
+  expect wrong("[ignore]\nthe, hotels", "york hotels => nyc\nhague hotels => rtm").is_empty()
+}
+
+test "a namesake isn't the wrong place, but each namesake can be sent to one" {
+  expect wrong("[synonyms]\nspringfield <=> lincoln's home", "springfield => mo").is_empty()
+  expect wrong("[rewrite]\nspringfield => york")
+    == ["sent il to yrk: Springfield", "sent mo to yrk: Springfield"]
+}
