@@ -1,6 +1,7 @@
 // Runs every query through the stages, and gathers what each of the checks finds.
 import ./collapses
 import ./cycles
+import ./dead_rules
 import ./directory { Directory }
 import ./findings { Findings }
 import ./pipeline { Limits, Run }
@@ -27,6 +28,7 @@ pub fn check_all(book: Rulebook, atlas: Directory, samples: [Query], limits: Lim
   }
 
   collapses.find(arrivals, atlas, edit found)
+  dead_rules.find(book, limits, edit found)
   for query in queries.of_rules(book) {
     cycles.find(query, pipeline.run(book.stages, query.words, limits), edit found)
   }

@@ -34,7 +34,8 @@ test "a later stage of any kind can cancel an earlier one" {
     == ["cancel 2 4: Mt Isa"]
   expect problems("[rewrite]\nisle man => isle of man\n[ignore]\nof") == ["cancel 2 4: isle man"]
   expect problems("[synonyms]\nrome <=> roma\n[rewrite]\nroma => rome") == ["cancel 2 4: rome"]
-  expect problems("[rewrite]\nroma => rome\n[synonyms]\nrome <=> roma") == ["cancel 2 4: roma"]
+  expect problems("[rewrite]\nroma => rome\n[synonyms]\nrome <=> roma")
+    == ["dead 4 by 2: roma", "cancel 2 4: roma"]
 }
 
 test "a cancellation that needs other words beside it is found from a rule's right side" {

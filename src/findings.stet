@@ -4,6 +4,7 @@ import ./places { Place, Strangers }
 import ./queries { Query }
 import ./rules { Rule }
 import ./traces { Trace }
+import ./words { Phrase }
 
 // Distinct rules, in the order that they're written.
 pub type Culprits = List<Frozen<Rule>>
@@ -15,6 +16,10 @@ pub type Problem =
   | endless_loop(Culprits)
   | runaway(Culprits)
   | cancellation(Culprits)  // A later stage undoes an earlier one.
+  | dead_rule(DeadRule)
+
+// Because of `blocker`, `phrase` never sets off `rule`. A synonym's other phrases still may.
+pub data DeadRule { rule: Frozen<Rule>, phrase: Phrase, blocker: Frozen<Rule> }
 
 pub data Example { query: Query, trace: Trace, halted: pipeline.Reason? = none }
 

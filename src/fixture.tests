@@ -32,6 +32,7 @@ fn summary(problem: Problem) -> Text {
     :endless_loop(culprits) => "loop {lines(culprits)}"
     :runaway(culprits) => "runaway {lines(culprits)}"
     :cancellation(culprits) => "cancel {lines(culprits)}"
+    :dead_rule(dead) => "dead {dead.rule.line} by {dead.blocker.line}"
   }
 }
 

@@ -173,3 +173,24 @@ test "a wrong place is shown with the whole chain that leads there" with scenari
     },
   )
 }
+
+test "a dead rule is shown with what happens to its words" with scenarios {
+  expected = """
+    DEAD RULE: line 3 (ignore the best) never fires, as line 2 always removes "the" first
+      the best (rules, line 3)
+        0.  "the best"
+        1.  "best"      word 1, line 2: ignore the
+
+    DEAD RULE: line 5 (the uk <=> gb) never starts from "the uk", as line 2 always removes "the" in an earlier stage
+      the uk (rules, line 5)
+        0.  "the uk"
+        1.  "uk"      word 1, line 2: ignore the
+
+    Ran 2 place names and 0 sample queries, which fired 0 of 3 rules.
+    Found 2 dead rules.
+
+    """
+  with_rules("[ignore]\nthe\nthe best\n[synonyms]\nthe uk <=> gb", () => {
+    expect run_command("check rules places") == CommandResult { exit_code: 1, stdout: expected }
+  })
+}

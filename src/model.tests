@@ -30,6 +30,13 @@ pub fn draw_sections(edit rng: random.Rng) -> List<Section> {
   sections
 }
 
+pub fn every_query(max_words: Int) -> List<Text> {
+  var found: List<Text> = [""]
+  if max_words == 0 { return found }
+  for rest in every_query(max_words - 1) { found += Word.all.map(word => "{word.name} {rest}") }
+  found
+}
+
 pub fn spelled(phrase: [Word]) -> Text { phrase.map(word => word.name).join(" ") }
 
 pub fn rules_text(sections: [Section]) -> Text {

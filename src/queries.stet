@@ -3,6 +3,7 @@ import ./directory { Directory }
 import ./input { BadLine }
 import ./places { Place }
 import ./rulebook { Rulebook }
+import ./rules { Rule }
 import ./words { Phrase }
 
 pub type Source = destinations | samples | rules
@@ -45,10 +46,13 @@ pub fn of_rules(book: Rulebook) -> List<Query> {
   var found = List<Query>(), known = Set<Phrase>()
   for rule in book.rules {
     for phrase in rule.inputs() + rule.outputs() {
-      if phrase.is_empty() or not known.add(phrase) { continue }
-      found.push(Query { text: phrase.join(" "), words: phrase, source: :rules, line: rule.line })
+      if not phrase.is_empty() and known.add(phrase) { found.push(of_phrase(rule, phrase)) }
     }
   }
 
   found
+}
+
+pub fn of_phrase(rule: Rule, phrase: [Text]) -> Query {
+  Query { text: phrase.join(" "), words: phrase, source: :rules, line: rule.line }
 }

@@ -2,7 +2,7 @@
 import printf
 import unicode
 import ./checker { Results }
-import ./findings { Culprits, Example, Problem }
+import ./findings { Culprits, DeadRule, Example, Problem }
 import ./pipeline { Reason, Run }
 import ./places { Place }
 import ./rulebook { Rulebook }
@@ -18,6 +18,7 @@ table Kind     | heading: Str   | one: Str       | many: Str {
   endless_loop | "LOOP"         | "loop"         | "loops"
   runaway      | "RUNAWAY"      | "runaway"      | "runaways"
   cancellation | "CANCELLATION" | "cancellation" | "cancellations"
+  dead_rule    | "DEAD RULE"    | "dead rule"    | "dead rules"
 }
 
 table kind_of(problem: Problem) -> Kind {
@@ -27,6 +28,7 @@ table kind_of(problem: Problem) -> Kind {
   :endless_loop(_) => :endless_loop
   :runaway(_)      => :runaway
   :cancellation(_) => :cancellation
+  :dead_rule(_)    => :dead_rule
 }
 
 // A brief report shows only the first example of each finding, or the first pair of a collapse.
@@ -55,7 +57,20 @@ fn headline(problem: Problem) -> Text {
     :endless_loop(culprits) => "a query goes around {lines_of(culprits)} forever"
     :runaway(culprits) => "a query is expanded past the limit by {lines_of(culprits)}"
     :cancellation(culprits) => "{lines_of(culprits)} change a query and then change it back"
+    :dead_rule(dead) => why_dead(dead)
   }
+}
+
+fn why_dead(dead: DeadRule) -> Text {
+  var effect = "line {dead.rule.line} ({as_written(dead.rule)}) never "
+  effect += if dead.rule.action is :synonyms(_) {
+    "starts from {quoted(dead.phrase)}"
+  } else {
+    "fires"
+  }
+
+  when = if dead.blocker.stage < dead.rule.stage { "in an earlier stage" } else { "first" }
+  "{effect}, as line {dead.blocker.line} always removes {quoted(dead.blocker.inputs()[0])} {when}"
 }
 
 fn label(place: Place) -> Text { "{place.title} [{place.id}]" }

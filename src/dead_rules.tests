@@ -1,0 +1,77 @@
+import random
+import ./fixture
+import ./model
+
+fn dead(rules_text: Str) -> List<Text> {
+  fixture.problems(rules_text).filter(line => line.starts_with("dead"))
+}
+
+test "a rule is dead if an earlier stage ignores or rewrites any of its words" {
+  expect dead("[ignore]\nthe\n[rewrite]\nthe big apple => nyc") == ["dead 4 by 2: the big apple"]
+  expect dead("[rewrite]\nst => saint\n[rewrite]\nst louis => stl") == ["dead 4 by 2: st louis"]
+  expect dead("[ignore]\nnear me\n[rewrite]\nspa near me => spa") == ["dead 4 by 2: spa near me"]
+}
+
+test "a later stage, a synonym, part of a word or part of a phrase removes nothing" {
+  expect dead("[rewrite]\nthe big apple => nyc\n[ignore]\nthe").is_empty()
+  expect dead("[synonyms]\nst <=> saint\n[rewrite]\nst louis => stl").is_empty()
+  expect dead("[ignore]\nthe, near me\n[rewrite]\nthebes => luxor\nnear => by").is_empty()
+}
+
+test "a rule lives if another can bring its words back" {
+  expect dead("[ignore]\nthe\n[rewrite]\nthe hague => hag\nden => the").is_empty()
+  expect dead("[ignore]\nthe\n[synonyms]\nden <=> to the\n[rewrite]\nthe hague => hag")
+    == ["dead 4 by 2: to the"]
+  expect dead("[rewrite]\na b => c\n[ignore]\nx\n[rewrite]\na b => d").is_empty()
+}
+
+test "a word that only comes back in another phrase doesn't save a rule" {
+  expect dead("[ignore]\nthe\n[rewrite]\nden haag => the hague\nthe big apple => nyc\nlarge => big")
+    == ["dead 5 by 2: the big apple"]
+}
+
+test "a dead rule brings nothing back" {
+  expect dead("[ignore]\na, b\n[rewrite]\na => b\nb => c") == ["dead 4 by 2: a", "dead 5 by 2: b"]
+}
+
+test "the stage that removes the words last is blamed" {
+  expect dead("[ignore]\na\n[rewrite]\nx => a\n[ignore]\na\n[rewrite]\na => b")
+    == ["dead 8 by 6: a"]
+}
+
+test "one direction of a synonym can be dead" {
+  expect dead("[ignore]\nthe\n[synonyms]\nden haag <=> the hague") == ["dead 4 by 2: the hague"]
+}
+
+test "a rule is dead if one above it always goes first" {
+  expect dead("[rewrite]\nyork => jorvik\nnew york => nyc") == ["dead 3 by 2: new york"]
+  expect dead("[rewrite]\nnew york => nyc\nyork => jorvik").is_empty()
+}
+
+test "a search that wouldn't end gives the rule the benefit of the doubt" {
+  expect dead("[ignore]\na\n[rewrite]\na => z\na b => a") == ["dead 5 by 2: a b"]
+
+  // Here each phrase that's found can be made in more ways than the one before.
+  expect dead("[ignore]\na\n[rewrite]\na => z\na a a => a") == ["dead 5 by 2: a a a"]
+}
+
+test "no query of up to four words sets off a rule with a phrase that's called dead" (seed: u64) {
+  var rng = random.new(seed)
+  book = rulebook.parse(model.rules_text(model.draw_sections(edit rng)))
+  var found = Findings.new(), unreachable = Set<(Size, Phrase)>()
+  find(book, model.limits, edit found)
+  for problem, _ in found.examples {
+    if problem is :dead_rule(one) { unreachable.add((one.rule.number, one.phrase)) }
+  }
+
+  if unreachable.is_empty() { return }
+  for query in model.every_query(max_words: 4) {
+    for trace in pipeline.run(book.stages, words.split(query), model.limits).traces() {
+      var fired = Set<Size>()
+      for index, step in trace.steps {
+        matched = trace.query_after(index)[step.span.start..step.span.end]
+        if fired.add(step.rule.number) { expect not unreachable.has((step.rule.number, matched)) }
+      }
+    }
+  }
+}
