@@ -194,3 +194,15 @@ test "a dead rule is shown with what happens to its words" with scenarios {
     expect run_command("check rules places") == CommandResult { exit_code: 1, stdout: expected }
   })
 }
+
+const example_files: [(Str, [u8])] = embed "../example/"
+
+test "the example has each kind of problem" with scenarios {
+  with_rules("", () => {
+    for (name, contents) in example_files { write_file(name, contents) }
+    done = run_command("check rules.txt destinations.csv samples.txt")
+    expect done.exit_code == 1
+    expect done.stdout.lines().last()
+      == "Found 4 wrong places, 2 collapses, 1 erased place, 1 loop, 1 runaway, 1 cancellation, 1 dead rule."
+  })
+}

@@ -20,3 +20,23 @@ expect_text() {
 
 expect_exit 0 "$PROGRAM" --help
 expect_text out usage
+
+printf '[ignore]\nnew\n' > rules
+printf 'id,name\nnyc,New York\n' > places
+expect_exit 0 "$PROGRAM" check rules places
+expect_text out 'Found no problems.'
+
+printf 'yrk,York\n' >> places
+expect_exit 1 "$PROGRAM" check rules places
+expect_text out 'asking for New York [nyc] leads to York [yrk]'
+
+expect_exit 0 "$PROGRAM" trace rules 'New York'
+expect_text out 'Searched as "york".'
+
+expect_exit 2 "$PROGRAM" check rules missing
+expect_text err 'missing: no such file or folder'
+
+if [ -w /dev/full ]; then
+  expect_exit 3 sh -c '"$PROGRAM" check rules places > /dev/full'
+  expect_text err 'the output is incomplete'
+fi

@@ -1,0 +1,40 @@
+#!/usr/bin/env python3
+"""Runs the built program on a large site's data, with a fault of each kind planted in it."""
+import os
+import subprocess
+from pathlib import Path
+
+PLACES, NAMESAKES, RULES = 200_000, 2_000, 25_000
+
+
+def write(name, lines):
+    Path(name).write_text("\n".join(lines) + "\n")
+
+
+write("rules", [
+    "[ignore]", "the, hotels in, nice, new",
+    "[rewrite]", "st => saint", "saint => st", "rio => rio grande", "mt => mount",
+    *(f"code{n} => san place{n}" for n in range(RULES)),
+    "[rewrite]", "mount => mt", "the big apple => nyc",
+    "[synonyms]",
+    *(f"san place{n} <=> nickname{n}" for n in range(RULES)),
+])
+write("places", [
+    "id,name", "nyc,New York", "yrk,York", "nce,Nice",
+    *(f"p{n},San Place{n}" for n in range(PLACES)),
+    *(f"s{n},Springfield" for n in range(NAMESAKES)),
+])
+write("samples", [
+    *(f"hotels in code{n} => p{n}" for n in range(PLACES)),
+    *(f"hotels in springfield {n}" for n in range(NAMESAKES)),
+])
+
+done = subprocess.run(
+    [os.environ["PROGRAM"], "check", "rules", "places", "samples"], capture_output=True, text=True
+)
+assert (done.returncode, done.stderr) == (1, ""), done.stderr
+summary = done.stdout.splitlines()[-2:]
+assert summary == [
+    "Ran 200,004 place names and 202,000 sample queries, which fired 50,003 of 50,010 rules.",
+    "Found 1 wrong place, 1 collapse, 1 erased place, 1 loop, 1 runaway, 1 cancellation, 1 dead rule.",
+], summary
