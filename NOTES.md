@@ -13,5 +13,24 @@
 2. A one-way rule is never followed backward.
 3. Places that already shared a name are never blamed on a rule.
 4. Every harmful rewrite is shown as the exact steps from the original query, with none left out.
-5. A rule that some query can set off is never reported as dead, so deleting a dead rule is safe.
+5. A rule, or one direction of a synonym, that some query can set off is never reported as dead.
 6. The check ends whatever the rules do, and no query that it runs loops or runs away unreported.
+
+## Other rules
+- Case, punctuation and invisible characters don't count, and accents do. "&" and an apostrophe
+  inside a word are part of it. So `St. => st` rewrites a word to itself, and is a loop.
+- Two places share a name if any name of one has the same words as any name of the other.
+- A stray `,`, `<`, `=`, `>`, `[` or `]` in a rule is refused, and so is a phrase or a name with no
+  words. Reading stops at the first mistake.
+- In the samples, only a whole line can be a comment. The directory's other columns are skipped.
+- The phrases of the rules are run too, to find loops, runaways and cancellations that no name or
+  sample shows. They don't count toward `--fired`.
+- A query that loops or runs away is checked for nothing else, so mending that may show more.
+- A query names a place wherever it has the place's name, except inside a longer name. A sample is
+  also sent to a place if it ends as what the rules make of that place's name.
+- One harmful variant is enough for a finding, even if the original query is searched for too.
+- One fault may be several findings, such as a wrong place and a collapse.
+- When many places collapse together, each is listed with one of the others, and not with all. A
+  wrong place whose name is shared is shown as the first place that has that name.
+- A rule isn't dead if others might bring its words back, even for an unlikely query. Where a short
+  search can't settle that, it isn't reported. Words that a synonym wrote itself don't count.

@@ -2,3 +2,74 @@
 
 Finds search rules that loop, cancel each other, or chain together until a traveler who asks for one
 place is sent to another.
+
+    stet build -o tmp/synonyms
+    tmp/synonyms check example/rules.txt example/destinations.csv example/samples.txt
+    tmp/synonyms trace example/rules.txt "flights to Roma"
+
+`check` runs every place name and sample query through the stages, and shows each problem with the
+steps that lead to it. `--brief` shows just the first query for each, and `--fired` adds how many
+queries set off each rule. `trace` shows the steps of one query.
+
+    WRONG PLACE: asking for La Paz [lpb] leads to Los Angeles [lax]
+      La Paz (destinations, line 3)
+        0.  "la paz"
+        1.  "los angeles paz"  word 1, line 8: la => los angeles
+
+It exits with 0 if all is well, 1 if it found problems (for `trace`, a loop or a runaway), 2 for bad
+input and 3 if its output was lost.
+
+## The files
+**Rules** are in stages, which run from top to bottom. There may be any number of each kind, in any
+order, and `#` starts a comment.
+
+    [ignore]
+    the, hotels in
+
+    [rewrite]
+    nyc => new york
+
+    [synonyms]
+    rome <=> roma <=> rom
+
+- An `[ignore]` or `[rewrite]` stage fires its first rule that matches, at the leftmost match, and
+  starts over until none matches.
+- A `[synonyms]` stage keeps the query, and adds every variant that swaps lead to, so synonyms chain.
+  A phrase isn't swapped where it's inside a longer phrase of the same stage.
+
+**Destinations** are a CSV file with the columns `id` and `name`. Repeat an id to give a place another
+name.
+
+**Samples** are optional, with one query on each line. A sample asks for the places that it names,
+unless it ends with an id, as in `big apple => nyc`.
+
+## What it reports
+| Finding | Meaning |
+|-|-|
+| WRONG PLACE | The words that asked for one place end up naming only others. If that's a false alarm, as when "nueva york" is taken for York, list the missing name in the directory. |
+| COLLAPSE | The names of two places become the same query. |
+| ERASED | No word is left of a place's name. |
+| LOOP | A stage brings a query back to what it was, and so never ends. |
+| RUNAWAY | A query gains over 16 words, is rewritten over 1,000 times in a stage, or gets over 1,000 variants. `--max-growth`, `--max-steps` and `--max-variants` change these. |
+| CANCELLATION | A later stage changes a query back to what it was before an earlier one. |
+| DEAD RULE | An earlier stage, or a rule above it, always removes the rule's words. For a synonym this is about one phrase, and the others may still work. |
+
+## What's proved, and what's tested
+Proved, for all rules and queries:
+- A step replaces a run of whole words, in a way that its rule allows, and changes nothing else. A
+  one-way rule only ever replaces its left side with its right.
+- The recorded steps start from the original query, and each starts from just what the last one left.
+- A query that's halted as a loop has come back to what it was at an earlier step.
+- No wrong place or collapse is about two places that have a name in common.
+- Every finding has at least one query, with its steps, to show it.
+
+Only tested:
+- Against a plain model, on generated sites: which rule fires when, that every run ends, that no
+  collapse, erased name or name that loops or runs away is missed, and that the printed steps can be
+  replayed from the rules file.
+- That a dead rule can't be set off, by trying every query of up to four words on generated rules.
+- Mostly by examples: reading the files, splitting text into words, and finding wrong places,
+  cancellations and dead rules.
+
+test/large.py checks 200,000 places, as many samples and 50,000 rules, which takes about a second and
+400 MB.
