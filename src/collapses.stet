@@ -12,8 +12,10 @@ pub type Arrivals { by_result: Map<Phrase, List<Example>> }
 pub fn Arrivals.new() -> Arrivals { Arrivals { by_result: Map() } }
 
 pub fn Arrivals.add(edit self, name: Query, run: Run) {
+  proved require run.starts_from(name.words)
+
   for trace in run.results {
-    @by_result.get_or_insert(trace.query(), []).push(Example { query: name, trace })
+    @by_result.get_or_insert(trace.query(), []).push(Example(name, trace))
   }
 }
 

@@ -6,8 +6,10 @@ import ./traces { Step, Trace }
 import ./words { Phrase }
 
 pub fn find(query: Query, run: Run, edit found: Findings) {
+  proved require run.starts_from(query.words)
+
   if run.halt is some(halt) {
-    found.add(problem_behind(halt), Example { query, trace: halt.trace, halted: halt.reason })
+    found.add(problem_behind(halt), Example(query, halt.trace, halt.reason))
     return
   }
 
@@ -15,7 +17,7 @@ pub fn find(query: Query, run: Run, edit found: Findings) {
   var shown = Set<Culprits>()
   for trace in run.traces() {
     for culprits in cancellations(trace) {
-      if shown.add(culprits) { found.add(:cancellation(culprits), Example { query, trace }) }
+      if shown.add(culprits) { found.add(:cancellation(culprits), Example(query, trace)) }
     }
   }
 }

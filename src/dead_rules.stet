@@ -31,8 +31,8 @@ pub fn find(book: Rulebook, limits: Limits, edit found: Findings) {
 fn example_of(dead: DeadRule, book: Rulebook, limits: Limits) -> Example {
   query = queries.of_phrase(dead.rule, dead.phrase)
   run = pipeline.run(book.stages[..dead.blocker.stage + 1], dead.phrase, limits)
-  halt = run.halt else return Example { query, trace: run.results[0] }
-  Example { query, trace: halt.trace, halted: halt.reason }
+  halt = run.halt else return Example(query, run.results[0])
+  Example(query, halt.trace, halt.reason)
 }
 
 data Removal { rule: Frozen<Rule>, part: [Text] }

@@ -21,7 +21,23 @@ pub type Problem =
 // Because of `blocker`, `phrase` never sets off `rule`. A synonym's other phrases still may.
 pub data DeadRule { rule: Frozen<Rule>, phrase: Phrase, blocker: Frozen<Rule> }
 
-pub data Example { query: Query, trace: Trace, halted: pipeline.Reason? = none }
+pub type Example {
+  pub readonly query: Query,
+  pub readonly trace: Trace,
+  pub readonly halted: pipeline.Reason?,
+}
+  // The steps start from the query that they're shown under.
+  claim @trace.original == @query.words
+
+pub fn Example.new(
+  take query: Query,
+  take trace: Trace,
+  halted: pipeline.Reason? = none,
+) -> Example {
+  proved require trace.original == query.words
+
+  Example { query, trace, halted }
+}
 
 // Many queries may suffer from one problem.
 pub type Findings { pub readonly examples: Map<Problem, List<Example>> }

@@ -32,9 +32,14 @@ pub fn Run.traces(self) -> List<Trace> {
   every_trace
 }
 
+pub spec fn Run.starts_from(self, query: [Text]) -> Bool {
+  all_start_from(@results, query)
+    and all_start_from(@dropped, query)
+    and if @halt is some(halt) { halt.is_true_of(query) }
+}
+
 pub fn run(stages: [Stage], query: [Text], limits: Limits) -> Run {
-  claim all_start_from(result.results, query) and all_start_from(result.dropped, query)
-  claim if result.halt is some(halt) { halt.is_true_of(query) }
+  claim result.starts_from(query)
 
   var variants: List<Trace> = [Trace.new(query)], dropped = List<Trace>()
   for stage in stages {

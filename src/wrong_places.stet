@@ -20,17 +20,21 @@ data Detour { pair: Strangers, trace: read Trace, is_indirect: Bool }
 
 // For a sample, `arrivals` has to hold all the place names already.
 pub fn find(query: Query, run: Run, atlas: Directory, arrivals: Arrivals, edit found: Findings) {
+  proved require run.starts_from(query.words)
+
   taken = run.results.flat_map(trace => detours(query, trace, atlas, arrivals))
 
   // Several variants may lead to the same place. One is enough, and the clearest names it outright.
   var shown = Set<Strangers>()
   for detour in taken.sorted_by(detour => detour.is_indirect) {
     if not shown.add(detour.pair) { continue }
-    found.add(:wrong_place(detour.pair), Example { query, trace: detour.trace })
+    found.add(:wrong_place(detour.pair), Example(query, detour.trace))
   }
 }
 
 fn detours(query: Query, trace: Trace, atlas: Directory, arrivals: Arrivals) -> List<Detour> {
+  claim every detour in result { detour.trace == trace }
+
   if trace.steps.is_empty() { return [] }
 
   named = mentions(trace.query(), atlas)
