@@ -14,6 +14,10 @@ pub type Directory {
   pub readonly by_name: PhraseIndex<Frozen<Place>>,
   pub readonly names: Map<Phrase, Spelling>,
 }
+  // A name only leads to places that have it.
+  claim every name: Phrase {
+    every place in @by_name.get(name) { place.names.has(name) }
+  }
 
 data Row { id: Text, spelling: Spelling }
 

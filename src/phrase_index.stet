@@ -5,13 +5,25 @@ pub type PhraseIndex<T> {
   values: Map<Phrase, List<T>>,
   sizes_by_first_word: Map<Text, List<Size>>,  // Each list has the longest first.
 }
+  claim every phrase, added in @values {
+    not phrase.is_empty()
+      and not added.is_empty()
+      and @sizes_by_first_word.get(phrase[0]) is some(sizes)
+      and sizes.has(phrase.size)
+  }
 
 pub fn PhraseIndex.new() -> PhraseIndex<T> {
+  claim every phrase: Phrase { result.get(phrase).is_empty() }
+
   PhraseIndex { values: Map(), sizes_by_first_word: Map() }
 }
 
 pub fn PhraseIndex.add(edit self, phrase: [Text], take value: T) {
   require not phrase.is_empty()
+  claim identical(@get(phrase), (old self).get(phrase) + [value])
+  claim every other: Phrase {
+    other == phrase or identical(@get(other), (old self).get(other))
+  }
 
   @values.get_or_insert(phrase, []).push(value)
   edit sizes = @sizes_by_first_word.get_or_insert(phrase[0], [])
@@ -26,12 +38,31 @@ pub fn PhraseIndex.get(self, phrase: [Text]) -> [T] {
   values
 }
 
+pub spec fn PhraseIndex.is_match(self, query: [Text], span: Span) -> Bool {
+  span.start < span.end <= query.size and not @get(query[span.start..span.end]).is_empty()
+}
+
 // Everywhere that the query has one of the phrases, from left to right and then longest first.
 pub fn PhraseIndex.matches(self, query: [Text]) -> List<Span> {
+  claim every span in result { @is_match(query, span) }
+  claim every span: Span {
+    if @is_match(query, span) { result.has(span) }
+  }
+
   var spans = List<Span>()
   for start, word in query {
+    invariant every span: Span {
+      if span.start < start and @is_match(query, span) { spans.has(span) }
+    }
+
     sizes = @sizes_by_first_word.get(word) else continue
-    for size in sizes {
+    for at, size in sizes {
+      invariant every span: Span {
+        is_passed =
+          span.start < start or (span.start == start and sizes[..at].has(span.end - start))
+        if is_passed and @is_match(query, span) { spans.has(span) }
+      }
+
       end = start + size
       if end <= query.size and @values.has(query[start..end]) { spans.push(Span { start, end }) }
     }
@@ -42,6 +73,8 @@ pub fn PhraseIndex.matches(self, query: [Text]) -> List<Span> {
 
 // The matches that aren't inside a longer one, as "york" is inside "new york".
 pub fn PhraseIndex.outermost_matches(self, query: [Text]) -> List<Span> {
+  claim every span in result { @is_match(query, span) }
+
   var spans = List<Span>()
   for span in @matches(query) {
     if spans.last() is some(previous) and span.end <= previous.end { continue }
