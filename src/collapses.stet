@@ -8,6 +8,9 @@ import ./words { Phrase }
 
 // For each query that's searched for, the place names that become it, and how.
 pub type Arrivals { by_result: Map<Phrase, List<Example>> }
+  claim every searched, names in @by_result {
+    every name in names { name.trace.query() == searched }
+  }
 
 pub fn Arrivals.new() -> Arrivals { Arrivals { by_result: Map() } }
 
@@ -47,8 +50,7 @@ pub fn find(arrivals: Arrivals, atlas: Directory, edit found: Findings) {
         if shown.add(
           (pair, group[first.position].query.words, group[second.position].query.words)
         ) {
-          found.add(:collapse(pair), group[first.position])
-          found.add(:collapse(pair), group[second.position])
+          found.add_collapse(pair, group[first.position], group[second.position])
         }
       }
     }

@@ -15,6 +15,14 @@ test "two names that meet in several variants are shown once" {
     == ["collapse n s: N Bay, S Bay"]
 }
 
+test "a collapse through a synonym is shown by the variants that meet" {
+  found = fixture.results_of("[synonyms]\ngeorgia <=> ga <=> gabon", "geo,Georgia\ngab,Gabon")
+  pairs = found.findings.examples.entry_list().filter(entry => entry.key is :collapse(_))
+  sides = pairs.flat_map(entry => entry.value).map(side => side.trace)
+  expect sides.map(side => "{side.original.join(" ")} ends as {side.query().join(" ")}")
+    == ["gabon ends as georgia", "georgia ends as georgia"]
+}
+
 test "places that already shared a name aren't blamed" {
   rules = "[rewrite]\nspringfield => spfld\nparis texas => paris france"
   expect problems(rules, "il,Springfield\nmo,SPRINGFIELD!").is_empty()

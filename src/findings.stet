@@ -39,15 +39,56 @@ pub fn Example.new(
   Example { query, trace, halted }
 }
 
+// Whether the example's own steps do the harm that the problem names.
+pub spec fn Example.shows(self, problem: Problem) -> Bool {
+  match problem {
+    :collapse(_) => false  // That takes two.
+    :erased(place) => place.names.has(@trace.original) and @trace.query().is_empty()
+    else => true
+  }
+}
+
+// A name of each place ends as one query, which still has words.
+pub spec fn show_collapse(first: Example, second: Example, pair: Strangers) -> Bool {
+  pair.first.names.has(first.trace.original)
+    and pair.second.names.has(second.trace.original)
+    and first.trace.query() == second.trace.query()
+    and not first.trace.query().is_empty()
+}
+
+spec fn all_show(examples: [Example], problem: Problem) -> Bool {
+  :collapse(pair) = problem else return every example in examples { example.shows(problem) }
+  examples.size % 2 == 0
+    and every i in 0..examples.size by 2 { show_collapse(examples[i], examples[i + 1], pair) }
+}
+
 // Many queries may suffer from one problem.
 pub type Findings { pub readonly examples: Map<Problem, List<Example>> }
   // No problem is reported without its steps.
   claim every _, shown in @examples { not shown.is_empty() }
 
+  // Those steps end in just that harm.
+  claim every problem, shown in @examples { all_show(shown, problem) }
+
 pub fn Findings.new() -> Findings { Findings { examples: Map() } }
 
 // A phrase from a rule is only shown for a problem that has no example yet.
 pub fn Findings.add(edit self, problem: Problem, take example: Example) {
+  proved require example.shows(problem)
+
   if example.query.source is :rules and @examples.has(problem) { return }
   @examples.get_or_insert(problem, []).push(example)
+}
+
+pub fn Findings.add_collapse(
+  edit self,
+  pair: Strangers,
+  take first: Example,
+  take second: Example,
+) {
+  proved require show_collapse(first, second, pair)
+
+  edit shown = @examples.get_or_insert(:collapse(pair), [])
+  shown.push(first)
+  shown.push(second)
 }
