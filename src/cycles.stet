@@ -37,8 +37,14 @@ fn problem_behind(halt: Halt) -> Problem {
 // Returns the rules of each run of steps that ends with the query that it began with. Such a run
 // spans stages, since within one it would have been halted as a loop.
 fn cancellations(trace: Trace) -> List<Culprits> {
+  claim every culprits in result { findings.cancels(trace, culprits) }
+
   var groups = List<Culprits>(), seen_after = Map<Phrase, Size>()
   for count in 0..=trace.steps.size {
+    invariant every earlier, since in seen_after {
+      since < count and trace.query_after(since) == earlier
+    }
+
     query = trace.query_after(count)
     if seen_after.get(query) is some(since) { groups.push(rules_of(trace.steps[since..count])) }
     seen_after[query] = count
@@ -48,7 +54,9 @@ fn cancellations(trace: Trace) -> List<Culprits> {
 }
 
 fn rules_of(steps: [Frozen<Step>]) -> Culprits {
+  claim findings.are_rules_of(result, steps)
+
   var fired = steps.map(step => step.rule).sorted_by(rule => rule.number)
-  fired.dedup_by(rule => rule.number)
+  fired.dedup()
   fired
 }

@@ -3,7 +3,7 @@ import ./pipeline
 import ./places { Place, Strangers }
 import ./queries { Query }
 import ./rules { Rule }
-import ./traces { Trace }
+import ./traces { Step, Trace }
 import ./words { Phrase }
 
 // Distinct rules, in the order that they're written.
@@ -44,7 +44,37 @@ pub spec fn Example.shows(self, problem: Problem) -> Bool {
   match problem {
     :collapse(_) => false  // That takes two.
     :erased(place) => place.names.has(@trace.original) and @trace.query().is_empty()
+    :endless_loop(culprits) =>
+      @halted is some(:repeats(since)) and comes_back(@trace, since, @trace.steps.size, culprits)
+    :runaway(culprits) => @halted is some(:too_long | :too_many_steps | :too_many_variants)
+      and not culprits.is_empty()
+      and all_fired(culprits, @trace.steps)
+    :cancellation(culprits) => cancels(@trace, culprits)
     else => true
+  }
+}
+
+pub spec fn all_fired(culprits: Culprits, steps: [Frozen<Step>]) -> Bool {
+  every rule in culprits {
+    any step in steps { step.rule == rule }
+  }
+}
+
+pub spec fn are_rules_of(culprits: Culprits, steps: [Frozen<Step>]) -> Bool {
+  all_fired(culprits, steps) and every step in steps { culprits.has(step.rule) }
+}
+
+// After `count` steps the query is again what it was after `since`, by the work of just these
+// rules.
+pub spec fn comes_back(trace: Trace, since: Int, count: Int, culprits: Culprits) -> Bool {
+  0 <= since < count <= trace.steps.size
+    and trace.query_after(since) == trace.query_after(count)
+    and are_rules_of(culprits, trace.steps[since..count])
+}
+
+pub spec fn cancels(trace: Trace, culprits: Culprits) -> Bool {
+  any count in 0..=trace.steps.size {
+    any since in 0..count { comes_back(trace, since, count, culprits) }
   }
 }
 
