@@ -16,6 +16,11 @@ pub data Query {
   meant: Frozen<Place>? = none,  // The place that a sample says the traveler wants.
 }
 
+pub spec fn Query.may_ask_for(self, place: Place) -> Bool {
+  if @meant is some(meant) { return meant.value == place }
+  any name in place.names { words.occurs(@words, name) }
+}
+
 // Reads one query from each line, which may end with `=> ID` to say which place is meant.
 pub fn parse_samples(text: Str, atlas: Directory) -> List<Query> {
   var samples = List<Query>()

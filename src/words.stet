@@ -9,6 +9,14 @@ pub data Span { start: Size, end: Size } where start <= end
 
 pub fn Span.overlaps(self, other: Span) -> Bool { @start < other.end and other.start < @end }
 
+pub spec fn occurs_at(query: [Text], phrase: [Text], start: Int) -> Bool {
+  0 <= start and start + phrase.size <= query.size and query[start..start + phrase.size] == phrase
+}
+
+pub spec fn occurs(query: [Text], phrase: [Text]) -> Bool {
+  any start in 0..=query.size { occurs_at(query, phrase, start) }
+}
+
 pub fn contains(query: [Text], phrase: [Text]) -> Bool {
   for end in phrase.size..=query.size {
     if query[end - phrase.size..end] == phrase { return true }

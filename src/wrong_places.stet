@@ -18,9 +18,32 @@ fn Mention.has_namesake_of(self, place: Place) -> Bool {
 // `is_indirect` means that the query ends as what the rules make of the other place's name.
 data Detour { pair: Strangers, trace: read Trace, is_indirect: Bool }
 
+spec fn Detour.is_real(self, query: Query, arrivals: Arrivals) -> Bool {
+  not @trace.steps.is_empty()
+    and query.may_ask_for(@pair.first)
+    and leads_to(@trace.query(), @pair.second, arrivals)
+}
+
+// The query has a name of the place, or what the rules make of one.
+spec fn leads_to(query: [Text], place: Place, arrivals: Arrivals) -> Bool {
+  any span: Span {
+    span.end <= query.size and stands_for(query[span.start..span.end], place, arrivals)
+  }
+}
+
+spec fn stands_for(phrase: [Text], place: Place, arrivals: Arrivals) -> Bool {
+  place.names.has(phrase)
+    or any name in arrivals.at(phrase) { place.names.has(name.trace.original) }
+}
+
 // For a sample, `arrivals` has to hold all the place names already.
 pub fn find(query: Query, run: Run, atlas: Directory, arrivals: Arrivals, edit found: Findings) {
   proved require run.starts_from(query.words)
+  claim before Findings.add(_, problem, example) {
+    problem is :wrong_place(pair)
+      and run.results.has(example.trace)
+      and leads_to(example.trace.query(), pair.second, arrivals)
+  }
 
   taken = run.results.flat_map(trace => detours(query, trace, atlas, arrivals))
 
@@ -33,14 +56,20 @@ pub fn find(query: Query, run: Run, atlas: Directory, arrivals: Arrivals, edit f
 }
 
 fn detours(query: Query, trace: Trace, atlas: Directory, arrivals: Arrivals) -> List<Detour> {
-  claim every detour in result { detour.trace == trace }
+  claim every detour in result { detour.trace == trace and detour.is_real(query, arrivals) }
 
   if trace.steps.is_empty() { return [] }
 
   named = mentions(trace.query(), atlas)
+  prove every mention in named {
+    mention.places.all(place => leads_to(trace.query(), place, arrivals))
+  }
+
   origins = followed(mentions(query.words, atlas), trace)
   var taken = List<Detour>()
   for wish in followed(wishes(query, atlas), trace) {
+    invariant every detour in taken { detour.trace == trace and detour.is_real(query, arrivals) }
+
     var reached = named.filter(mention => mention.span.overlaps(wish.span))
     is_indirect = reached.is_empty() and query.source is :samples
     if is_indirect { reached = rewritten_names(wish.span, trace, atlas, arrivals) }
@@ -58,18 +87,28 @@ fn detours(query: Query, trace: Trace, atlas: Directory, arrivals: Arrivals) -> 
 
 // What the traveler is asking for.
 fn wishes(query: Query, atlas: Directory) -> List<Mention> {
+  claim every wish in result { wish.places.all(place => query.may_ask_for(place)) }
+
   place = query.meant else return mentions(query.words, atlas)
   [Mention { span: Span { start: 0, end: query.words.size }, places: [place] }]
 }
 
 // "new york" mentions New York, and not York.
 fn mentions(query: [Text], atlas: Directory) -> List<Mention> {
+  claim every mention in result {
+    span = mention.span
+    span.end <= query.size
+      and mention.places.all(place => place.names.has(query[span.start..span.end]))
+  }
+
   atlas.by_name.outermost_matches(query)
     .map(span => Mention { span, places: atlas.by_name.get(query[span.start..span.end]) })
 }
 
 // Where each mention's words are after the steps, unless they were all removed.
 fn followed(before: [Mention], trace: Trace) -> List<Mention> {
+  claim every moved in result { before.any(mention => mention.places == moved.places) }
+
   before.filter_map(mention => Mention { ..mention, span: try trace.follow(mention.span) })
 }
 
@@ -89,6 +128,10 @@ fn rewritten_names(
   atlas: Directory,
   arrivals: Arrivals,
 ) -> List<Mention> {
+  claim every mention in result {
+    mention.places.all(place => leads_to(trace.query(), place, arrivals))
+  }
+
   phrase = trace.query()[span.start..span.end]
   if words.contains(trace.original, phrase) { return [] }
   arrivals.at(phrase).map(name => Mention { span, places: atlas.by_name.get(name.query.words) })
