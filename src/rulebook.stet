@@ -9,6 +9,39 @@ pub type StageKind = ignore | rewrite | synonyms
 pub type Stage { pub readonly kind: StageKind, pub readonly by_input: PhraseIndex<Frozen<Rule>> }
 
 pub type Rulebook { pub readonly stages: List<Stage>, pub readonly rules: List<Frozen<Rule>> }
+  claim every number, rule in @rules {
+    rule.number == number
+      and rule.stage < @stages.size
+      and @stages[rule.stage].kind == kind_of(rule.action)
+  }
+
+  // Under each phrase, a stage lists just those of its own rules that the phrase sets off, and
+  // begins with the earliest.
+  claim every number, stage in @stages {
+    every phrase: Phrase {
+      listed = stage.by_input.get(phrase)
+      every rule in listed {
+        @rules.has(rule)
+          and rule.stage == number
+          and rule.has_input(phrase)
+          and listed[0].number <= rule.number
+      }
+    }
+  }
+
+  claim every rule in @rules {
+    every phrase: Phrase {
+      if rule.has_input(phrase) { @stages[rule.stage].by_input.get(phrase).has(rule) }
+    }
+  }
+
+spec fn kind_of(action: Action) -> StageKind {
+  match action {
+    :ignore(_) => :ignore
+    :rewrite(_, _) => :rewrite
+    :synonyms(_) => :synonyms
+  }
+}
 
 pub fn parse(text: Str) -> Rulebook {
   var book = Rulebook { stages: [], rules: [] }
@@ -27,8 +60,17 @@ pub fn parse(text: Str) -> Rulebook {
 }
 
 fn Rulebook.add_to_last_stage(edit self, take action: Action, line: Size) {
+  proved require @stages.last()?.kind == kind_of(action)
+  claim @stages.last()?.kind == (old @stages).last()?.kind
+
   rule = Frozen.of(Rule { number: @rules.size, stage: @stages.size - 1, line, action })
-  for phrase in rule.inputs() { @stages[rule.stage].by_input.add(phrase, rule) }
+  inputs = rule.inputs()
+  for at, phrase in inputs {
+    invariant every added in inputs[..at] { @stages[rule.stage].by_input.get(added).has(rule) }
+
+    @stages[rule.stage].by_input.add(phrase, rule)
+  }
+
   @rules.push(rule)
 }
 
@@ -40,6 +82,10 @@ fn parse_heading(content: Str, line: Size) -> StageKind {
 }
 
 fn parse_actions(kind: StageKind, content: Str, line: Size) -> List<Action> {
+  claim if succeeds {
+    every action in result { kind_of(action) == kind }
+  }
+
   match kind {
     :ignore => parse_phrases(content, ",", line).map(phrase => Action.ignore(phrase))
     :rewrite => {

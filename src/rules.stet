@@ -37,8 +37,17 @@ pub fn Rule.replacements(self, found: [Text]) -> List<Phrase> {
   }
 }
 
+pub spec fn Rule.has_input(self, found: [Text]) -> Bool {
+  match @action {
+    :ignore(phrase) | :rewrite(phrase, _) => phrase == found
+    :synonyms(phrases) => any phrase in phrases { phrase == found }
+  }
+}
+
 // The phrases that set the rule off.
 pub fn Rule.inputs(self) -> List<Phrase> {
+  claim every phrase: Phrase { result.has(phrase) == @has_input(phrase) }
+
   match @action {
     :ignore(phrase) | :rewrite(phrase, _) => [phrase]
     :synonyms(phrases) => phrases
