@@ -20,7 +20,7 @@ pub fn check_all(book: Rulebook, atlas: Directory, samples: [Query], limits: Lim
   var found = Findings.new(), fired_on = List.filled(book.rules.size, 0)
   var arrivals = collapses.Arrivals.new()
   for query in queries.of_names(atlas) + samples {
-    run = pipeline.run(book.stages, query.words, limits)
+    run = pipeline.run(book, query.words, limits)
     for number in fired_rules(run) { fired_on[number] += 1 }
     cycles.find(query, run, edit found)
     if query.source is :destinations { arrivals.add(query, run) }
@@ -30,7 +30,7 @@ pub fn check_all(book: Rulebook, atlas: Directory, samples: [Query], limits: Lim
   collapses.find(arrivals, atlas, edit found)
   dead_rules.find(book, limits, edit found)
   for query in queries.of_rules(book) {
-    cycles.find(query, pipeline.run(book.stages, query.words, limits), edit found)
+    cycles.find(query, pipeline.run(book, query.words, limits), edit found)
   }
 
   Results { findings: found, name_count: atlas.names.size, sample_count: samples.size, fired_on }

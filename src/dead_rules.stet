@@ -30,7 +30,7 @@ pub fn find(book: Rulebook, limits: Limits, edit found: Findings) {
 // Shows what happens when a traveler types the rule's own words.
 fn example_of(dead: DeadRule, book: Rulebook, limits: Limits) -> Example {
   query = queries.of_phrase(dead.rule, dead.phrase)
-  run = pipeline.run(book.stages[..dead.blocker.stage + 1], dead.phrase, limits)
+  run = pipeline.run_first_stages(book, dead.blocker.stage + 1, dead.phrase, limits)
   halt = run.halt else return Example(query, run.results[0])
   Example(query, halt.trace, halt.reason)
 }

@@ -66,7 +66,7 @@ test "no query of up to four words sets off a rule with a phrase that's called d
 
   if unreachable.is_empty() { return }
   for query in model.every_query(max_words: 4) {
-    for trace in pipeline.run(book.stages, words.split(query), model.limits).traces() {
+    for trace in pipeline.run(book, words.split(query), model.limits).traces() {
       var fired = Set<Size>()
       for index, step in trace.steps {
         matched = trace.query_after(index)[step.span.start..step.span.end]

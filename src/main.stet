@@ -72,7 +72,7 @@ fn check_files(given: Check, limits: pipeline.Limits) -> Outcome {
 }
 
 fn trace(rules: cli.File, query: Str, limits: pipeline.Limits) -> Outcome {
-  run = pipeline.run(load(rules, rulebook.parse).stages, words.split(query), limits)
+  run = pipeline.run(load(rules, rulebook.parse), words.split(query), limits)
   Outcome { text: report.of_run(run), exit: if run.halt is none { :clean } else { :problems } }
 }
 

@@ -1,5 +1,6 @@
 // Runs a query through the stages, as the site's search would.
-import ./rulebook { Stage }
+import ./order
+import ./rulebook { Rulebook }
 import ./rules { Rule }
 import ./traces { Trace }
 import ./words { Phrase, Span }
@@ -38,12 +39,31 @@ pub spec fn Run.starts_from(self, query: [Text]) -> Bool {
     and if @halt is some(halt) { halt.is_true_of(query) }
 }
 
-pub fn run(stages: [Stage], query: [Text], limits: Limits) -> Run {
+// Every trace takes the stages in order, and each result has been through that many of them.
+pub spec fn Run.is_in_order(self, book: Rulebook, stage_count: Int) -> Bool {
+  all_at(book, @results, stage_count)
+    and (every trace in @dropped { order.is_kept(book, trace) })
+    and if @halt is some(halt) { order.is_kept(book, halt.trace) }
+}
+
+pub fn run(book: Rulebook, query: [Text], limits: Limits) -> Run {
+  claim result.starts_from(query) and result.is_in_order(book, book.stages.size)
+
+  run_first_stages(book, book.stages.size, query, limits)
+}
+
+pub fn run_first_stages(book: Rulebook, stage_count: Size, query: [Text], limits: Limits) -> Run {
+  require stage_count <= book.stages.size
   claim result.starts_from(query)
+  claim result.is_in_order(book, stage_count)
 
   var variants: List<Trace> = [Trace.new(query)], dropped = List<Trace>()
-  for stage in stages {
-    run_stage(stage, edit variants, limits) catch halt {
+  for stage in 0..stage_count {
+    invariant all_start_from(variants, query) and all_start_from(dropped, query)
+    invariant all_at(book, variants, stage)
+    invariant every trace in dropped { order.is_kept(book, trace) }
+
+    run_stage(book, stage, edit variants, limits) catch halt {
       return Run { results: [], dropped: dropped + variants, halt }
     }
 
@@ -57,6 +77,10 @@ spec fn all_start_from(variants: [Trace], query: [Text]) -> Bool {
   every trace in variants { trace.original == query }
 }
 
+spec fn all_at(book: Rulebook, variants: [Trace], stage: Int) -> Bool {
+  every trace in variants { order.is_at(book, trace, stage) }
+}
+
 spec fn Halt.is_true_of(self, query: [Text]) -> Bool {
   @trace.original == query
     and if @reason is :repeats(since) {
@@ -64,26 +88,43 @@ spec fn Halt.is_true_of(self, query: [Text]) -> Bool {
     }
 }
 
-fn run_stage(stage: Stage, edit variants: List<Trace>, limits: Limits) {
-  match stage.kind {
-    :ignore | :rewrite => for edit trace in variants { rewrite(stage, edit trace, limits) }
-    :synonyms => expand(stage, edit variants, limits)
+fn run_stage(book: Rulebook, stage: Size, edit variants: List<Trace>, limits: Limits) {
+  proved require all_at(book, variants, stage)
+  claim every trace in variants { order.is_kept(book, trace) }
+  claim if fails Halt(halt) {
+    order.is_at(book, halt.trace, stage)
+  } else {
+    all_at(book, variants, stage + 1)
+  }
+
+  match book.stages[stage].kind {
+    :ignore | :rewrite => for edit trace in variants { rewrite(book, stage, edit trace, limits) }
+    :synonyms => expand(book, stage, edit variants, limits)
   }
 }
 
 // Fires the first rule that matches, over and over, until none does.
-fn rewrite(stage: Stage, edit trace: Trace, limits: Limits) {
+fn rewrite(book: Rulebook, stage: Size, edit trace: Trace, limits: Limits) {
+  proved require order.is_at(book, trace, stage)
+  claim order.is_kept(book, trace)
+  claim if fails Halt(halt) {
+    order.is_at(book, halt.trace, stage)
+  } else {
+    order.is_at(book, trace, stage + 1)
+  }
+
   claim trace.original == old trace.original
   claim if fails Halt(halt) { halt.is_true_of(old trace.original) }
 
   var seen_after = Map<Phrase, Size>()
-  while first_match(stage, trace.query()) is some((rule, span)) {
+  while first_match(book, stage, trace.query()) is some((rule, span)) {
+    invariant order.is_at(book, trace, stage)
     invariant every query, count in seen_after {
       count < trace.steps.size and trace.query_after(count) == query
     }
 
     // Ignoring always ends, since each step removes a word.
-    if stage.kind is :rewrite and seen_after.size >= limits.max_steps {
+    if book.stages[stage].kind is :rewrite and seen_after.size >= limits.max_steps {
       fail Halt { reason: :too_many_steps, trace }
     }
 
@@ -97,23 +138,37 @@ fn rewrite(stage: Stage, edit trace: Trace, limits: Limits) {
 }
 
 // The earliest rule in the stage that matches, and its leftmost match.
-fn first_match(stage: Stage, query: [Text]) -> (Frozen<Rule>, Span)? {
-  candidates = stage.by_input.matches(query)
-    .map(span => (stage.by_input.get(query[span.start..span.end])[0], span))
+fn first_match(book: Rulebook, stage: Size, query: [Text]) -> (Frozen<Rule>, Span)? {
+  claim if result is some((rule, span)) {
+    book.rules.has(rule) and rule.stage == stage and order.goes_first(book, rule, span, query)
+  } else {
+    order.may_pass(book, query, stage, stage + 1)
+  }
+
+  by_input = book.stages[stage].by_input
+  candidates =
+    by_input.matches(query).map(span => (by_input.get(query[span.start..span.end])[0], span))
   candidates.min_by(((rule, span)) => (rule.number, span.start))
 }
 
 // Adds every query that swapping synonyms leads to. The search is breadth first, so each one is
 // reached by as few swaps as it can be.
-fn expand(stage: Stage, edit variants: List<Trace>, limits: Limits) {
+fn expand(book: Rulebook, stage: Size, edit variants: List<Trace>, limits: Limits) {
+  proved require book.stages.get(stage)?.kind == :synonyms and all_at(book, variants, stage)
+  claim all_at(book, variants, stage + 1)
+  claim if fails Halt(halt) { order.is_at(book, halt.trace, stage) }
+
+  by_input = book.stages[stage].by_input
   var known = Set<Phrase>(), next = 0
   for trace in variants { known.add(trace.query()) }
   while next < variants.size {
+    invariant all_at(book, variants, stage)
+
     parent = variants[next]
     next += 1
-    for span in stage.by_input.outermost_matches(parent.query()) {
+    for span in by_input.outermost_matches(parent.query()) {
       found = parent.query()[span.start..span.end]
-      for rule in stage.by_input.get(found) {
+      for rule in by_input.get(found) {
         for written in rule.replacements(found) {
           var trace = parent
           trace.fire(rule, span, written)

@@ -5,7 +5,7 @@ const small_limits = Limits { max_growth: 3, max_steps: 5, max_variants: 8 }
 
 // Lists what the query is searched as, or says why and where it was halted.
 fn outcome(rules_text: Str, query: Str) -> Text {
-  done = run(rulebook.parse(rules_text).stages, words.split(query), small_limits)
+  done = run(rulebook.parse(rules_text), words.split(query), small_limits)
   if done.halt is some(halt) { return "{halt.reason} at {halt.trace.query().join(" ")}" }
   done.results.map(trace => trace.query().join(" ")).join(", ")
 }
@@ -70,7 +70,7 @@ test "the stages agree with a model that works on plain text" (seed: u64) {
   book = rulebook.parse(model.rules_text(sections))
   for _ in 0..10 {
     query = model.draw_words(edit rng)
-    done = run(book.stages, words.split(model.spelled(query)), model.limits)
+    done = run(book, words.split(model.spelled(query)), model.limits)
     expected = model.searched_as(sections, query)
     expect (done.halt is none) == (expected is not none)
     expect done.results.map(trace => trace.query().join(" ")).sorted() == (expected else [])
