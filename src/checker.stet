@@ -17,6 +17,8 @@ pub data Results {
 }
 
 pub fn check_all(book: Rulebook, atlas: Directory, samples: [Query], limits: Limits) -> Results {
+  claim terminates
+
   var found = Findings.new(), fired_on = List.filled(book.rules.size, 0)
   var arrivals = collapses.Arrivals.new()
   for query in queries.of_names(atlas) + samples {

@@ -52,7 +52,10 @@ fn blocker_in_same_stage(stage: Stage, rule: Rule, phrase: [Text]) -> Frozen<Rul
 }
 
 // `writers` lists the rules of a stage that write a word, or for none, those that only delete.
-type Search { stages: [Stage], writers: Map<(Size, Text?), List<Frozen<Rule>>> }
+type Search { book: read Rulebook, writers: Map<(Size, Text?), List<Frozen<Rule>>> }
+  claim every _, listed in @writers {
+    every rule in listed { @book.rules.has(rule) }
+  }
 
 fn Search.new(book: Rulebook) -> Search {
   var writers = Map<(Size, Text?), List<Frozen<Rule>>>()
@@ -62,12 +65,12 @@ fn Search.new(book: Rulebook) -> Search {
     if written.is_empty() { writers.get_or_insert((rule.stage, none), []).push(rule) }
   }
 
-  Search { stages: book.stages, writers }
+  Search { book, writers }
 }
 
 fn Search.blocker_in_earlier_stage(self, rule: Rule, phrase: [Text]) -> Frozen<Rule>? {
   var suspects = List<Removal>()
-  for stage in reverse @stages[..rule.stage] { suspects += removals(stage, phrase) }
+  for stage in reverse @book.stages[..rule.stage] { suspects += removals(stage, phrase) }
   nearest = try suspects.first()
 
   // The search for a removed part often ends where one for the whole phrase wouldn't.
@@ -87,14 +90,25 @@ fn Search.may_reach(self, phrase: [Text], rule: Rule) -> Bool {
   var pending: List<Goal> = [Goal { phrase, stage: rule.stage }]
   var known = Set.of(pending), words_searched = 0
   while pending.pop() is some(goal) {
+    decreases max_words_searched - words_searched + pending.size
+    invariant words_searched <= max_words_searched
+
+    spec spent = words_searched - pending.size
+
     // If no stage before this one removes the phrase, a traveler may simply type it.
-    remover = @stages[..goal.stage].find_last_where(
+    remover = @book.stages[..goal.stage].find_last_where(
       stage => not removals(stage, goal.phrase).is_empty()
     ) else return true
     for stage in remover + 1..=goal.stage {
+      invariant spent + pending.size <= words_searched <= max_words_searched
+
       for writer in @writers_of(goal.phrase, stage) {
+        invariant spent + pending.size <= words_searched <= max_words_searched
+
         if writer.number == rule.number { continue }
         for source in sources(goal.phrase, writer) {
+          invariant spent + pending.size <= words_searched <= max_words_searched
+
           earlier = Goal { phrase: source, stage }
           if not known.add(earlier) { continue }
           words_searched += source.size
@@ -110,12 +124,18 @@ fn Search.may_reach(self, phrase: [Text], rule: Rule) -> Bool {
 
 // The rules of a stage that might make the phrase appear. Some may be listed twice.
 fn Search.writers_of(self, phrase: [Text], stage: Size) -> List<Frozen<Rule>> {
+  claim every rule in result { not rule.has_input([]) }
+
   keys: List<Text?> = phrase.map(word => some(word)) + [none]
   keys.flat_map(key => @writers.get((stage, key)) else [])
 }
 
 // All that one firing of the rule could turn into words that contain the phrase.
 fn sources(phrase: [Text], rule: Rule) -> List<Phrase> {
+  claim if not rule.has_input([]) {
+    every source in result { not source.is_empty() }
+  }
+
   var found = List<Phrase>()
   for output in rule.outputs() {
     for span in overlaps(phrase, output) {

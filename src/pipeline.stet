@@ -46,8 +46,18 @@ pub spec fn Run.is_in_order(self, book: Rulebook, stage_count: Int) -> Bool {
     and if @halt is some(halt) { order.is_kept(book, halt.trace) }
 }
 
+// A query either gets through within the limits, or is halted at one that it really meets.
+pub spec fn Run.keeps_to(self, book: Rulebook, limits: Limits) -> Bool {
+  if @halt is some(halt) {
+    return @results.is_empty() and halt.meets(book, limits, @dropped.size)
+  }
+
+  1 <= @results.size <= max(limits.max_variants, 1) and all_fit(@results, limits)
+}
+
 pub fn run(book: Rulebook, query: [Text], limits: Limits) -> Run {
   claim result.starts_from(query) and result.is_in_order(book, book.stages.size)
+  claim result.keeps_to(book, limits)
 
   run_first_stages(book, book.stages.size, query, limits)
 }
@@ -56,11 +66,15 @@ pub fn run_first_stages(book: Rulebook, stage_count: Size, query: [Text], limits
   require stage_count <= book.stages.size
   claim result.starts_from(query)
   claim result.is_in_order(book, stage_count)
+  claim result.keeps_to(book, limits)
+  claim terminates
 
   var variants: List<Trace> = [Trace.new(query)], dropped = List<Trace>()
   for stage in 0..stage_count {
     invariant all_start_from(variants, query) and all_start_from(dropped, query)
     invariant all_at(book, variants, stage)
+    invariant 1 <= variants.size <= max(limits.max_variants, 1) and all_fit(variants, limits)
+    invariant all_differ(variants)
     invariant every trace in dropped { order.is_kept(book, trace) }
 
     run_stage(book, stage, edit variants, limits) catch halt {
@@ -88,14 +102,47 @@ spec fn Halt.is_true_of(self, query: [Text]) -> Bool {
     }
 }
 
+spec fn all_differ(variants: [Trace]) -> Bool {
+  every i, trace in variants {
+    every earlier in variants[..i] { earlier.query() != trace.query() }
+  }
+}
+
+spec fn all_fit(variants: [Trace], limits: Limits) -> Bool {
+  every trace in variants { growth(trace) <= max(limits.max_growth, 0) }
+}
+
+spec fn growth(trace: Trace) -> Int { trace.query().size - trace.original.size }
+
+spec fn Halt.meets(self, book: Rulebook, limits: Limits, other_variants: Int) -> Bool {
+  match @reason {
+    :repeats(_) => true
+    :too_long => growth(@trace) > limits.max_growth
+    :too_many_steps => any stage in 0..book.stages.size {
+      book.stages[stage].kind is :rewrite
+        and steps_in(@trace, stage) >= limits.max_steps
+        and not order.may_pass(book, @trace.query(), stage, stage + 1)
+    }
+    :too_many_variants => other_variants >= limits.max_variants
+  }
+}
+
+spec fn steps_in(trace: Trace, stage: Int) -> Int {
+  trace.steps.count(step => step.rule.stage == stage)
+}
+
 fn run_stage(book: Rulebook, stage: Size, edit variants: List<Trace>, limits: Limits) {
-  proved require all_at(book, variants, stage)
+  proved require all_at(book, variants, stage) and all_differ(variants)
   claim every trace in variants { order.is_kept(book, trace) }
   claim if fails Halt(halt) {
     order.is_at(book, halt.trace, stage)
   } else {
     all_at(book, variants, stage + 1)
   }
+
+  claim if fails Halt(halt) { halt.meets(book, limits, variants.size) }
+  claim old variants.size <= variants.size <= max(limits.max_variants, old variants.size)
+  claim if succeeds and all_fit(old variants, limits) { all_fit(variants, limits) }
 
   match book.stages[stage].kind {
     :ignore | :rewrite => for edit trace in variants { rewrite(book, stage, edit trace, limits) }
@@ -105,7 +152,7 @@ fn run_stage(book: Rulebook, stage: Size, edit variants: List<Trace>, limits: Li
 
 // Fires the first rule that matches, over and over, until none does.
 fn rewrite(book: Rulebook, stage: Size, edit trace: Trace, limits: Limits) {
-  proved require order.is_at(book, trace, stage)
+  proved require book.stages.get(stage)?.kind != :synonyms and order.is_at(book, trace, stage)
   claim order.is_kept(book, trace)
   claim if fails Halt(halt) {
     order.is_at(book, halt.trace, stage)
@@ -114,10 +161,22 @@ fn rewrite(book: Rulebook, stage: Size, edit trace: Trace, limits: Limits) {
   }
 
   claim trace.original == old trace.original
+  claim if fails Halt(halt) {
+    halt.reason is not :too_many_variants and halt.meets(book, limits, 0)
+  }
+
+  claim if succeeds { growth(trace) <= max(limits.max_growth, growth(old trace)) }
   claim if fails Halt(halt) { halt.is_true_of(old trace.original) }
 
   var seen_after = Map<Phrase, Size>()
   while first_match(book, stage, trace.query()) is some((rule, span)) {
+    decreases if book.stages[stage].kind is :rewrite {
+      max(limits.max_steps - seen_after.size, 0)
+    } else {
+      trace.query().size
+    }
+
+    invariant not seen_after.has(trace.query()) and seen_after.size <= steps_in(trace, stage)
     invariant order.is_at(book, trace, stage)
     invariant every query, count in seen_after {
       count < trace.steps.size and trace.query_after(count) == query
@@ -140,7 +199,11 @@ fn rewrite(book: Rulebook, stage: Size, edit trace: Trace, limits: Limits) {
 // The earliest rule in the stage that matches, and its leftmost match.
 fn first_match(book: Rulebook, stage: Size, query: [Text]) -> (Frozen<Rule>, Span)? {
   claim if result is some((rule, span)) {
-    book.rules.has(rule) and rule.stage == stage and order.goes_first(book, rule, span, query)
+    book.rules.has(rule)
+      and rule.stage == stage
+      and order.goes_first(book, rule, span, query)
+      and span.start < span.end <= query.size
+      and rule.has_input(query[span.start..span.end])
   } else {
     order.may_pass(book, query, stage, stage + 1)
   }
@@ -155,13 +218,24 @@ fn first_match(book: Rulebook, stage: Size, query: [Text]) -> (Frozen<Rule>, Spa
 // reached by as few swaps as it can be.
 fn expand(book: Rulebook, stage: Size, edit variants: List<Trace>, limits: Limits) {
   proved require book.stages.get(stage)?.kind == :synonyms and all_at(book, variants, stage)
+  proved require all_differ(variants)
+  claim old variants.size <= variants.size <= max(limits.max_variants, old variants.size)
+  claim if fails Halt(halt) { halt.meets(book, limits, variants.size) }
   claim all_at(book, variants, stage + 1)
   claim if fails Halt(halt) { order.is_at(book, halt.trace, stage) }
 
   by_input = book.stages[stage].by_input
   var known = Set<Phrase>(), next = 0
-  for trace in variants { known.add(trace.query()) }
+  for at, trace in variants {
+    invariant known.size == at
+      and every query in known { variants[..at].any(earlier => earlier.query() == query) }
+
+    known.add(trace.query())
+  }
+
   while next < variants.size {
+    decreases max(limits.max_variants - known.size, 0) + variants.size - next
+    invariant known.size == variants.size
     invariant all_at(book, variants, stage)
 
     parent = variants[next]
@@ -189,8 +263,12 @@ fn check_growth(trace: Trace, limits: Limits) {
 }
 
 fn without_repeats(variants: [Trace], edit dropped: List<Trace>) -> List<Trace> {
+  claim min(variants.size, 1) <= result.size <= variants.size and all_differ(result)
+
   var known = Set<Phrase>(), kept = List<Trace>()
   for trace in variants {
+    invariant all_differ(kept) and every earlier in kept { known.has(earlier.query()) }
+
     if known.add(trace.query()) { kept.push(trace) } else { dropped.push(trace) }
   }
 
