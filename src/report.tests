@@ -1,35 +1,11 @@
 // These tests read the printed report of a generated site, and judge it by the input files alone.
-import random
-import ./fixture
 import ./model
-
-data Row { id: Text, name: model.Words }
-data Site { sections: List<model.Section>, rows: List<Row>, report: Text }
-
-fn draw_site(seed: u64) -> Site {
-  var rng = random.new(seed), rows = List<Row>(), samples = ""
-  sections = model.draw_sections(edit rng)
-  for _ in 0..6 {
-    id = "p{rng.below(5)}"
-    rows.push(Row { id, name: model.draw_words(edit rng) })
-    samples += model.spelled(model.draw_words(edit rng))
-    samples += if rng.below(3) == 0 { " => {id}\n" } else { "\n" }
-  }
-
-  listed = rows.map(row => "{row.id},{model.spelled(row.name)}").join("\n")
-  results = fixture.results_of(model.rules_text(sections), listed, samples)
-  Site { sections, rows, report: of_findings(results, is_brief: false) }
-}
-
-fn between(text: Str, opening: Str, closing: Str) -> Text {
-  rest = text.cut_text(opening).1 else panic("the line has that part")
-  rest.cut_text(closing).0
-}
+import ./sites { Site, between }
 
 fn number_in(text: Str) -> Int { text.trim().to_int() else panic("that's a number") }
 
 test "every printed step can be replayed by hand, from the original query" (seed: u64) {
-  site = draw_site(seed)
+  site = sites.draw(seed)
   rules_text = model.rules_text(site.sections)
   var query = "", next_step = 0
   for line in site.report.lines() {
@@ -62,36 +38,23 @@ fn replayed(query: Str, step: Str, rules_text: Str) -> Text {
 
 // The ids in each headline of one kind.
 fn Site.blamed(self, heading: Str) -> List<List<Text>> {
-  @report.lines()
-    .filter(line => line.starts_with(heading))
-    .map(
-      line => line.words()
-        .filter(word => word.starts_with("["))
-        .map(word => between(word, "[", "]"))
-    )
+  @findings(heading).map(finding => finding.ids)
 }
-
-fn Site.are_namesakes(self, id: Str, other_id: Str) -> Bool {
-  @rows.any(
-    row => row.id == id and @rows.any(other => other.id == other_id and other.name == row.name)
-  )
-}
-
-fn Site.searches(self, row: Row) -> List<Text> { model.searched_as(@sections, row.name) else [] }
 
 test "no finding is about two places that share a name" (seed: u64) {
-  site = draw_site(seed)
+  site = sites.draw(seed)
   for ids in site.blamed("COLLAPSE") + site.blamed("WRONG PLACE") {
     expect not site.are_namesakes(ids[0], ids[1])
   }
 }
 
 test "the places that collapse or are erased are just those that the model finds" (seed: u64) {
-  site = draw_site(seed)
+  site = sites.draw(seed)
   var pairs = List<List<Text>>()
   for row in site.rows {
     for other in site.rows {
-      do_meet = site.searches(row).any(query => query != "" and site.searches(other).has(query))
+      do_meet =
+        site.searches(row.name).any(query => query != "" and site.searches(other.name).has(query))
       if do_meet and not site.are_namesakes(row.id, other.id) { pairs.push([row.id, other.id]) }
     }
   }
@@ -100,13 +63,13 @@ test "the places that collapse or are erased are just those that the model finds
   expect reported.all(pair => pairs.has(pair))
   expect Set.of(reported.flat_map(ids => ids)) == Set.of(pairs.flat_map(ids => ids))
   expect Set.of(site.blamed("ERASED").map(ids => ids[0]))
-    == Set.of(site.rows.filter(row => site.searches(row).has("")).map(row => row.id))
+    == Set.of(site.rows.filter(row => site.searches(row.name).has("")).map(row => row.id))
 }
 
 test "a name that becomes one which only strangers have is sent to the wrong place" (seed: u64) {
-  site = draw_site(seed)
+  site = sites.draw(seed)
   for row in site.rows {
-    for query in site.searches(row) {
+    for query in site.searches(row.name) {
       owners = site.rows.filter(other => model.spelled(other.name) == query).map(other => other.id)
       if owners.is_empty() or owners.any(id => site.are_namesakes(row.id, id)) { continue }
       expect site.blamed("WRONG PLACE").any(ids => ids[0] == row.id and owners.has(ids[1]))
@@ -115,11 +78,36 @@ test "a name that becomes one which only strangers have is sent to the wrong pla
 }
 
 test "every name that the model can't finish is shown in a loop or a runaway" (seed: u64) {
-  site = draw_site(seed)
+  site = sites.draw(seed)
   halts = site.report.split_text("\n\n")
     .filter(part => part.starts_with("LOOP") or part.starts_with("RUNAWAY"))
   for row in site.rows {
     expect halts.any(part => part.contains("\n  {model.spelled(row.name)} (destinations"))
       == (model.searched_as(site.sections, row.name) is none)
+  }
+}
+
+fn Site.is_search_for(self, id: Str, example: sites.Example) -> Bool {
+  @rows.any(row => {
+    row.id == id
+      and example.title.starts_with("{model.spelled(row.name)} (destinations")
+      and @searches(row.name).has(example.ending)
+  })
+}
+
+test "the printed steps of a collapse meet, and those of an erased name leave nothing" (seed: u64) {
+  site = sites.draw(seed)
+  for finding in site.findings("COLLAPSE") {
+    for pair in finding.examples.chunks(2) {
+      expect pair[0].ending == pair[1].ending and pair[0].ending != ""
+      expect site.is_search_for(finding.ids[0], pair[0])
+      expect site.is_search_for(finding.ids[1], pair[1])
+    }
+  }
+
+  for finding in site.findings("ERASED") {
+    for example in finding.examples {
+      expect example.ending == "" and site.is_search_for(finding.ids[0], example)
+    }
   }
 }

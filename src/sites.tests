@@ -1,0 +1,84 @@
+// A generated site, and its printed report read back as data.
+import random
+import ./fixture
+import ./model
+import ./report
+
+pub data Row { id: Text, name: model.Words }
+
+// A place name or a sample. `title` is the line that its steps are printed under.
+pub data Query { title: Text, words: List<model.Word>, meant: Text? = none }
+
+pub data Site { sections: List<model.Section>, rows: List<Row>, queries: List<Query>, report: Text }
+
+pub fn draw(seed: u64) -> Site {
+  var rng = random.new(seed), rows = List<Row>(), queries = List<Query>(), samples = ""
+  sections = model.draw_sections(edit rng)
+  for line in 2..=7 {
+    name = model.draw_words(edit rng)
+    if not rows.any(row => row.name == name) {
+      queries.push(Query {
+        title: "{model.spelled(name)} (destinations, line {line})",
+        words: name,
+      })
+    }
+
+    rows.push(Row { id: "p{rng.below(5)}", name })
+  }
+
+  for line in 1..=12 {
+    var words: List<model.Word> = model.draw_words(edit rng)
+    if line > 6 { words += model.draw_words(edit rng) }  // These often name two places.
+    meant: Text? = if rng.below(3) == 0 { rows[rng.below(rows.size)].id } else { none }
+    queries.push(Query { title: "{model.spelled(words)} (samples, line {line})", words, meant })
+    samples += model.spelled(words)
+    samples += if meant is some(id) { " => {id}\n" } else { "\n" }
+  }
+
+  listed = rows.map(row => "{row.id},{model.spelled(row.name)}").join("\n")
+  results = fixture.results_of(model.rules_text(sections), listed, samples)
+  Site { sections, rows, queries, report: report.of_findings(results, is_brief: false) }
+}
+
+pub fn Site.are_namesakes(self, id: Str, other_id: Str) -> Bool {
+  @rows.any(
+    row => row.id == id and @rows.any(other => other.id == other_id and other.name == row.name)
+  )
+}
+
+pub fn Site.searches(self, query: [model.Word]) -> List<Text> {
+  model.searched_as(@sections, query) else []
+}
+
+// One query under a headline, with what its last printed step left.
+pub data Example { title: Text, ending: Text }
+
+// `ids` and `lines` are the places and the rules that the headline names.
+pub data Finding { ids: List<Text>, lines: List<Int>, examples: List<Example> }
+
+pub fn Site.findings(self, heading: Str) -> List<Finding> {
+  @report.split_text("\n\n").filter(part => part.starts_with(heading)).map(read_finding)
+}
+
+fn read_finding(text: Str) -> Finding {
+  var examples = List<Example>()
+  for line in text.lines()[1..] {
+    if line.ends_with(")") {
+      examples.push(Example { title: line.trim(), ending: "" })
+    } else if line.contains(".  \"") {
+      examples[examples.size - 1].ending = between(line, "\"", "\"")
+    }
+  }
+
+  headline = text.lines()[0].words().list()
+  Finding {
+    ids: headline.filter(word => word.starts_with("[")).map(word => between(word, "[", "]")),
+    lines: headline.filter_map(word => word.trim_suffix(",").to_int()),
+    examples,
+  }
+}
+
+pub fn between(text: Str, opening: Str, closing: Str) -> Text {
+  rest = text.cut_text(opening).1 else panic("the line has that part")
+  rest.cut_text(closing).0
+}
