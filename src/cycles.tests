@@ -1,4 +1,6 @@
 import ./fixture { problems }
+import ./model
+import ./sites { Site }
 
 test "a loop is one finding, wherever a query enters it" {
   rules = "[rewrite]\nste => st\nst => saint\nsaint => st"
@@ -46,4 +48,61 @@ test "a cancellation that needs other words beside it is found from a rule's rig
 test "a query is shown once, however many of its variants have the cancellation" {
   expect problems("[rewrite]\na => b\n[rewrite]\nb => a\n[synonyms]\nx <=> y", samples: "a x")
     == ["cancel 2 4: a x"]
+}
+
+// The lines that are blamed by each finding of one kind that shows the query.
+fn Site.blamed_for(self, query: sites.Query, heading: Str) -> List<List<Int>> {
+  @findings(heading)
+    .filter(finding => finding.examples.any(example => example.title == query.title))
+    .map(finding => finding.lines)
+}
+
+test "a name or sample is shown in a loop or a runaway just when the model finds one" (seed: u64) {
+  site = sites.draw(seed)
+  for query in site.queries {
+    loops = site.blamed_for(query, "LOOP")
+    runaways = site.blamed_for(query, "RUNAWAY")
+    match model.journey(site.sections, query.words).trouble {
+      some(:loops(lines)) => expect loops == [lines] and runaways.is_empty()
+      some(:runs_away) => expect loops.is_empty() and runaways.size == 1
+      none => expect loops.is_empty() and runaways.is_empty()
+    }
+  }
+}
+
+fn round_trips(journey: model.Journey) -> Set<List<Int>> {
+  var found = Set<List<Int>>()
+  for route in journey.arrived + journey.merged {
+    for count in 0..route.texts.size {
+      if route.round_trip(count) is some(lines) { found.add(lines) }
+    }
+  }
+
+  found
+}
+
+test "a name or sample is shown in just the cancellations that the model finds" (seed: u64) {
+  site = sites.draw(seed)
+  for query in site.queries {
+    expect Set.of(site.blamed_for(query, "CANCELLATION"))
+      == round_trips(model.journey(site.sections, query.words))
+  }
+}
+
+test "no loop, runaway or cancellation of a rule's own phrase is missed" (seed: u64) {
+  site = sites.draw(seed)
+  for section in site.sections {
+    var phrases = section.lines.map(line => line.left)
+    if section.kind is not :ignore { phrases += section.lines.map(line => line.right) }
+    for phrase in phrases {
+      journey = model.journey(site.sections, phrase)
+      match journey.trouble {
+        some(:loops(lines)) => expect site.findings("LOOP").any(finding => finding.lines == lines)
+        some(:runs_away) => expect not site.findings("RUNAWAY").is_empty()
+        none => for lines in round_trips(journey) {
+          expect site.findings("CANCELLATION").any(finding => finding.lines == lines)
+        }
+      }
+    }
+  }
 }

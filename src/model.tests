@@ -7,7 +7,7 @@ import ./pipeline
 pub type Word = a | b | c | ab
 pub type Words = List<Word> where 1 <= it.size <= 3
 pub type Kind = ignore | rewrite | synonyms
-pub data Line { left: Words, right: Words }  // An ignore stage only uses `left`.
+pub data Line { number: Int, left: Words, right: Words }  // An ignore stage only uses `left`.
 pub data Section { kind: Kind, lines: List<Line> }
 
 pub fn draw_words(edit rng: random.Rng) -> Words {
@@ -16,12 +16,14 @@ pub fn draw_words(edit rng: random.Rng) -> Words {
 }
 
 pub fn draw_sections(edit rng: random.Rng) -> List<Section> {
-  var sections = List<Section>()
+  var sections = List<Section>(), number = 0
   for _ in 0..=rng.below(4) {
     var lines = List<Line>()
+    number += 1  // The heading takes a line.
     for _ in 0..=rng.below(3) {
       left = draw_words(edit rng)
-      lines.push(Line { left, right: draw_words(edit rng) })
+      number += 1
+      lines.push(Line { number, left, right: draw_words(edit rng) })
     }
 
     sections.push(Section { kind: Kind.all[rng.below(3)], lines })
@@ -57,68 +59,118 @@ pub fn rules_text(sections: [Section]) -> Text {
 
 pub const limits = pipeline.Limits { max_growth: 4, max_steps: 12, max_variants: 20 }
 
+// One step, in which a line of the rules file put `to` in place of the text from `start` to `end`.
+pub data Swap { line: Int, start: Int, end: Int, to: Text }
+
+// `texts` is the original query, and then what each swap left.
+pub data Route { texts: List<Text>, swaps: List<Swap> = [] }
+
+pub fn Route.end(self) -> Str { @texts[@texts.size - 1] }
+
+fn Route.then(self, step: Swap) -> Route {
+  text = "{@end()[..step.start]}{step.to}{@end()[step.end..]}"
+  Route { texts: @texts + [text], swaps: @swaps + [step] }
+}
+
+// If the query has come back after that many swaps, returns the lines that fired since it left.
+pub fn Route.round_trip(self, count: Int) -> List<Int>? {
+  since = try @texts[..count].find_last_where(text => text == @texts[count])
+  Set.of(@swaps[since..count].map(step => step.line)).keys().sorted()
+}
+
+pub type Trouble = loops(lines: List<Int>) | runs_away
+
+// `merged` has the routes that were given up on meeting another.
+pub data Journey { arrived: List<Route>, merged: List<Route> = [], trouble: Trouble? = none }
+
+pub fn journey(sections: [Section], query: [Word]) -> Journey {
+  through(sections, query) catch trouble { Journey { arrived: [], trouble } }
+}
+
 // Returns all that the query is searched as, in sorted order, or none if it loops or runs away.
 pub fn searched_as(sections: [Section], query: [Word]) -> List<Text>? {
+  done = through(sections, query) catch _ { return none }
+  done.arrived.map(route => "{route.end().trim()}").sorted()
+}
+
+fn through(sections: [Section], query: [Word]) -> Journey {
   max_words = query.size + limits.max_growth
-  var queries: List<Text> = [padded(query)]
+  var arrived: List<Route> = [Route { texts: [padded(query)] }], merged = List<Route>()
   for section in sections {
     if section.kind is :synonyms {
-      queries = try expanded(section, queries, max_words)
+      arrived = expanded(section, arrived, max_words)
       continue
     }
 
-    var next = List<Text>()
-    for text in queries { next.push_unique(try rewritten(section, text, max_words)) }
-    queries = next
-  }
-
-  queries.map(text => "{text.trim()}").sorted()
-}
-
-fn padded(phrase: [Word]) -> Text { " {spelled(phrase)} " }
-
-fn rewritten(section: Section, take query: Text, max_words: Int) -> Text? {
-  var steps = 0
-  while section.lines.first_where(line => query.contains(padded(line.left))) is some(line) {
-    (before, after) = query.cut_text(padded(line.left))
-    middle: Text = if section.kind is :ignore { " " } else { padded(line.right) }
-    query = "{before}{middle}{after else panic("it matched")}"
-    if section.kind is :rewrite { steps += 1 }
-    if steps > limits.max_steps or query.words().count() > max_words { return none }
-  }
-
-  query
-}
-
-fn expanded(section: Section, take queries: List<Text>, max_words: Int) -> List<Text>? {
-  loop {
-    count = queries.size
-    for query in queries.flat_map(known => swapped(section, known)) { queries.push_unique(query) }
-    if queries.size > limits.max_variants
-        or queries.any(query => query.words().count() > max_words) {
-      return none
+    var next = List<Route>()
+    for route in arrived.map(before => rewritten(section, before, max_words)) {
+      if is_new(route, next) { next.push(route) } else { merged.push(route) }
     }
 
-    if queries.size == count { return queries }
+    arrived = next
   }
+
+  Journey { arrived, merged }
 }
 
-data Swap { start: Int, end: Int, to: Text }
+pub fn padded(phrase: [Word]) -> Text { " {spelled(phrase)} " }
 
-fn swapped(section: Section, query: Str) -> List<Text> {
+fn is_new(route: Route, known: [Route]) -> Bool { known.all(other => other.end() != route.end()) }
+
+fn rewritten(section: Section, take route: Route, max_words: Int) -> Route {
+  var seen = List<Text>()
+  while section.lines.first_where(line => route.end().contains(padded(line.left))) is some(line) {
+    if section.kind is :rewrite and seen.size == limits.max_steps { fail Trouble.runs_away }
+    seen.push(route.end())
+    start = route.end().cut_text(padded(line.left)).0.size
+    to: Text = if section.kind is :ignore { " " } else { padded(line.right) }
+    route = route.then(Swap { line: line.number, start, end: start + padded(line.left).size, to })
+    if seen.has(route.end()) {
+      fail Trouble.loops(route.round_trip(route.swaps.size) else panic("it came back"))
+    }
+
+    if route.end().words().count() > max_words { fail Trouble.runs_away }
+  }
+
+  route
+}
+
+fn expanded(section: Section, take routes: List<Route>, max_words: Int) -> List<Route> {
+  var newest = copy routes
+  while not newest.is_empty() {
+    count = routes.size
+    for route in newest.flat_map(known => swapped(section, known)) {
+      if is_new(route, routes) { routes.push(route) }
+    }
+
+    if routes.size > limits.max_variants
+        or routes.any(route => route.end().words().count() > max_words) {
+      fail Trouble.runs_away
+    }
+
+    newest = routes[count..]
+  }
+
+  routes
+}
+
+fn swapped(section: Section, route: Route) -> List<Route> {
+  query = route.end()
   var swaps = List<Swap>()
   for line in section.lines {
-    for (from, to) in [(line.left, line.right), (line.right, line.left)] {
+    (left, right) = (padded(line.left), padded(line.right))
+    for (from, to) in [(left, right), (right, left)] {
       for start in 0..query.size {
-        if not query[start..].starts_with(padded(from)) { continue }
-        swaps.push(Swap { start, end: start + padded(from).size, to: padded(to) })
+        if not query[start..].starts_with(from) { continue }
+        swaps.push(Swap { line: line.number, start, end: start + from.size, to })
       }
     }
   }
 
   swaps
     .filter(inner => not swaps.any(outer => is_inside(inner, outer)))
-    .map(one => "{query[..one.start]}{one.to}{query[one.end..]}")
+    .sorted_by(one => one.start)
+    .map(one => route.then(one))
 }
 
 fn is_inside(inner: Swap, outer: Swap) -> Bool {
