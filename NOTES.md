@@ -27,7 +27,9 @@
   sample shows. They don't count toward `--fired`.
 - A query that loops or runs away is checked for nothing else, so mending that may show more.
 - A query names a place wherever it has the place's name, except inside a longer name. A sample is
-  also sent to a place if it ends as what the rules make of that place's name.
+  also sent to a place if it ends as what the rules make of that place's name, unless the traveler
+  typed those very words.
+- A search that ends just as it was typed is never a wrong place, whatever happened on the way.
 - One harmful variant is enough for a finding, even if the original query is searched for too.
 - One fault may be several findings, such as a wrong place and a collapse.
 - When many places collapse together, each is listed with one of the others, and not with all. A

@@ -43,7 +43,7 @@ pub fn Example.new(
 pub spec fn Example.shows(self, problem: Problem) -> Bool {
   match problem {
     // Where it ends up depends on other names' runs too, so wrong_places.find claims that.
-    :wrong_place(pair) => @query.may_ask_for(pair.first) and not @trace.steps.is_empty()
+    :wrong_place(pair) => @query.may_ask_for(pair.first) and @trace.query() != @trace.original
     :collapse(_) => false  // That takes two.
     :erased(place) => place.names.has(@trace.original) and @trace.query().is_empty()
     :endless_loop(culprits) =>

@@ -19,7 +19,7 @@ fn Mention.has_namesake_of(self, place: Place) -> Bool {
 data Detour { pair: Strangers, trace: read Trace, is_indirect: Bool }
 
 spec fn Detour.is_real(self, query: Query, arrivals: Arrivals) -> Bool {
-  not @trace.steps.is_empty()
+  @trace.query() != @trace.original
     and query.may_ask_for(@pair.first)
     and leads_to(@trace.query(), @pair.second, arrivals)
 }
@@ -58,7 +58,7 @@ pub fn find(query: Query, run: Run, atlas: Directory, arrivals: Arrivals, edit f
 fn detours(query: Query, trace: Trace, atlas: Directory, arrivals: Arrivals) -> List<Detour> {
   claim every detour in result { detour.trace == trace and detour.is_real(query, arrivals) }
 
-  if trace.steps.is_empty() { return [] }
+  if trace.query() == trace.original { return [] }
 
   named = mentions(trace.query(), atlas)
   prove every mention in named {

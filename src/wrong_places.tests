@@ -1,4 +1,7 @@
 import ./fixture
+import ./model
+import ./model_places
+import ./sites { Site }
 
 const atlas = """
   lpb,La Paz
@@ -63,8 +66,68 @@ test "no rule is blamed for a place that the traveler typed" {
   expect wrong("[ignore]\nthe, hotels", "york hotels => nyc\nhague hotels => rtm").is_empty()
 }
 
+test "a query that ends as it was typed has a cancellation, and isn't sent anywhere" {
+  rules = "[ignore]\nnice\n[synonyms]\nhotel <=> hotel nice"
+  expect fixture.problems(rules, atlas, "hotel nice => par")
+      .filter(line => line.ends_with(": hotel nice"))
+    == ["cancel 2 4: hotel nice", "dead 4 by 2: hotel nice"]
+}
+
 test "a namesake isn't the wrong place, but each namesake can be sent to one" {
   expect wrong("[synonyms]\nspringfield <=> lincoln's home", "springfield => mo").is_empty()
   expect wrong("[rewrite]\nspringfield => york")
     == ["sent il to yrk: Springfield", "sent mo to yrk: Springfield"]
+}
+
+test "names and samples are sent to just the wrong places that the model finds" (seed: u64) {
+  site = sites.draw(seed)
+  reported = site.findings("WRONG PLACE")
+  for query in site.queries {
+    expected = model_places.detours(site, query)
+    var shown = List<List<Text>>()
+    for finding in reported {
+      for example in finding.examples.filter(example => example.title == query.title) {
+        shown.push(finding.ids)
+        expect expected.any(
+          detour => is_about(finding.ids, detour) and detour.ending == example.ending
+        )
+      }
+    }
+
+    for detour in expected { expect shown.any(ids => is_about(ids, detour)) }
+  }
+}
+
+fn is_about(ids: [Text], detour: model_places.Detour) -> Bool {
+  ids[0] == detour.from and detour.to.has(ids[1])
+}
+
+fn Site.is_named(self, id: Str, query: Str) -> Bool {
+  @rows.any(row => @are_namesakes(id, row.id) and " {query} ".contains(model.padded(row.name)))
+}
+
+// The next two tests are worded from the traveler's side, and follow no words through the steps.
+test "nobody whose search is just what they typed is said to be sent astray" (seed: u64) {
+  for finding in sites.draw(seed).findings("WRONG PLACE") {
+    for example in finding.examples { expect not example.title.starts_with("{example.ending} (") }
+  }
+}
+
+test "a sample that loses the place it means and gains another is reported" (seed: u64) {
+  site = sites.draw(seed)
+  reported = site.findings("WRONG PLACE")
+  for query in site.queries {
+    meant = query.meant else continue
+    typed = model.spelled(query.words)
+    for search in site.searches(query.words) {
+      named = site.rows.filter(row => site.is_named(row.id, search)).map(row => row.id)
+      if named.is_empty() or named.has(meant) or named.any(id => site.is_named(id, typed)) {
+        continue
+      }
+
+      expect reported.any(finding => {
+        finding.ids[0] == meant and finding.examples.any(example => example.title == query.title)
+      })
+    }
+  }
 }
