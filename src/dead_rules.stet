@@ -3,23 +3,48 @@
 // An ignore or rewrite stage only ends when none of its rules match, so it removes all of their
 // phrases. But a later rule may write a phrase again, or close a gap between its words. So before a
 // rule is called dead, a search goes back from it, through all that could have become its words.
+part proofs/dead_rules
+
 import ./findings { DeadRule, Example, Findings }
+import ./order
 import ./pipeline { Limits }
 import ./queries
 import ./rulebook { Rulebook, Stage }
 import ./rules { Rule }
-import ./words { Phrase, Span }
+import ./traces { Step, Trace }
+import ./words { Phrase, Span, occurs, occurs_at }
 
 // The search may find longer and longer phrases without end. Once they add up to this many words,
 // it's assumed that the rule can be reached.
 const max_words_searched = 500
 
+// Whatever a traveler types, the query doesn't have the phrase when the rule first fires.
+spec fn never_meets(book: Rulebook, rule: Rule, phrase: [Text]) -> Bool {
+  every trace: Trace {
+    every count, step in trace.steps {
+      if order.is_kept(book, trace)
+          and step.rule.value == rule
+          and not has_fired(rule, trace, count) {
+        not occurs(trace.query_after(count), phrase)
+      }
+    }
+  }
+}
+
+spec fn has_fired(rule: Rule, trace: Trace, step_count: Int) -> Bool {
+  any i, step in trace.steps { i < step_count and step.rule.number == rule.number }
+}
+
 pub fn find(book: Rulebook, limits: Limits, edit found: Findings) {
+  claim before Findings.add(_, problem, _) {
+    problem is :dead_rule(dead) and never_meets(book, dead.rule, dead.phrase)
+  }
+
   search = Search.new(book)
   for rule in book.rules {
     for phrase in rule.inputs() {
       blocker = search.blocker_in_earlier_stage(rule, phrase)
-        else blocker_in_same_stage(book.stages[rule.stage], rule, phrase)
+        else blocker_in_same_stage(book, rule, phrase)
         else continue
       dead = DeadRule { rule, phrase, blocker }
       found.add(:dead_rule(dead), example_of(dead, book, limits))
@@ -39,6 +64,12 @@ data Removal { rule: Frozen<Rule>, part: [Text] }
 
 // The parts of the phrase that no query still has after this stage.
 fn removals(stage: Stage, phrase: [Text]) -> List<Removal> {
+  claim every removal in result {
+    stage.kind is not :synonyms
+      and occurs(phrase, removal.part)
+      and stage.by_input.get(removal.part).has(removal.rule)
+  }
+
   if stage.kind is :synonyms { return [] }
   stage.by_input.matches(phrase).map(span => {
     part = phrase[span.start..span.end]
@@ -47,34 +78,77 @@ fn removals(stage: Stage, phrase: [Text]) -> List<Removal> {
 }
 
 // An earlier rule that matches whenever this one does, and so always goes first.
-fn blocker_in_same_stage(stage: Stage, rule: Rule, phrase: [Text]) -> Frozen<Rule>? {
-  removals(stage, phrase).first_where(removal => removal.rule.number < rule.number)?.rule
-}
-
-// `writers` lists the rules of a stage that write a word, or for none, those that only delete.
-type Search { book: read Rulebook, writers: Map<(Size, Text?), List<Frozen<Rule>>> }
-  claim every _, listed in @writers {
-    every rule in listed { @book.rules.has(rule) }
+fn blocker_in_same_stage(book: Rulebook, rule: Rule, phrase: [Text]) -> Frozen<Rule>? {
+  claim if result is some(blocker) {
+    findings.blocks(blocker, rule, phrase) and never_meets(book, rule, phrase)
   }
 
+  removed = removals(book.stages[rule.stage], phrase)
+  above = try removed.first_where(removal => removal.rule.number < rule.number)
+  proof never_goes_first(book, rule, phrase, above.rule)
+  above.rule
+}
+
+// Lists the rules of a stage that write a word, or for none, those that only delete.
+type Writers = Map<(Size, Text?), List<Frozen<Rule>>>
+
+type Search { book: read Rulebook, writers: Writers }
+  claim every key, listed in @writers {
+    every rule in listed { @book.rules.has(rule) and rule.stage == key.0 }
+  }
+
+  claim every rule in @book.rules { is_listed(@writers, rule) }
+
 fn Search.new(book: Rulebook) -> Search {
-  var writers = Map<(Size, Text?), List<Frozen<Rule>>>()
-  for rule in book.rules {
-    written = Set.of(rule.outputs().flat_map(output => output))
-    for word in written { writers.get_or_insert((rule.stage, word), []).push(rule) }
-    if written.is_empty() { writers.get_or_insert((rule.stage, none), []).push(rule) }
+  var writers = Writers()
+  for at, rule in book.rules {
+    invariant every done in book.rules[..at] { is_listed(writers, done) }
+
+    list_writer(edit writers, rule)
   }
 
   Search { book, writers }
 }
 
+fn list_writer(edit writers: Writers, rule: Frozen<Rule>) {
+  proved require not rule.has_input([])
+  claim is_listed(writers, rule)
+  claim keeps_writers(writers, old writers)
+
+  written = Set.of(rule.outputs().flat_map(output => output))
+  prove every word: Text {
+    if writes(rule, word) { written.has(word) }
+  }
+
+  for word in written {
+    invariant keeps_writers(writers, old writers)
+    invariant every done in written { _rest.has(done) or lists(writers, (rule.stage, done), rule) }
+
+    writers.get_or_insert((rule.stage, word), []).push(rule)
+  }
+
+  if written.is_empty() { writers.get_or_insert((rule.stage, none), []).push(rule) }
+}
+
 fn Search.blocker_in_earlier_stage(self, rule: Rule, phrase: [Text]) -> Frozen<Rule>? {
+  claim if result is some(blocker) {
+    findings.blocks(blocker, rule, phrase) and never_meets(@book, rule, phrase)
+  }
+
   var suspects = List<Removal>()
-  for stage in reverse @book.stages[..rule.stage] { suspects += removals(stage, phrase) }
+  for stage in reverse 0..rule.stage {
+    invariant every suspect in suspects {
+      occurs(phrase, suspect.part) and findings.blocks(suspect.rule, rule, phrase)
+    }
+
+    suspects += removals(@book.stages[stage], phrase)
+  }
+
   nearest = try suspects.first()
 
   // The search for a removed part often ends where one for the whole phrase wouldn't.
   for suspect in suspects {
+    proof nor_the_whole(@book, rule, phrase, suspect.part)
     if not @may_reach(suspect.part, rule) { return suspect.rule }
   }
 
@@ -84,67 +158,134 @@ fn Search.blocker_in_earlier_stage(self, rule: Rule, phrase: [Text]) -> Frozen<R
 // A phrase that some query might contain at some time during a stage.
 data Goal { phrase: Phrase, stage: Size }
 
+// The goals that are `known` and no longer `pending` have been searched.
+data Goals { known: Set<Goal>, pending: List<Goal>, words_left: Size = max_words_searched }
+
+type GaveUp {}
+
 // Returns false only if no query can contain the phrase in the rule's stage, before that rule has
 // fired on it.
 fn Search.may_reach(self, phrase: [Text], rule: Rule) -> Bool {
-  var pending: List<Goal> = [Goal { phrase, stage: rule.stage }]
-  var known = Set.of(pending), words_searched = 0
-  while pending.pop() is some(goal) {
-    decreases max_words_searched - words_searched + pending.size
-    invariant words_searched <= max_words_searched
+  claim result or never_meets(@book, rule, phrase)
 
-    spec spent = words_searched - pending.size
+  start = Goal { phrase, stage: rule.stage }
+  spec first = start
+  var goals = Goals { known: Set.of([start]), pending: [start] }
+  while goals.pending.pop() is some(goal) {
+    decreases goals.words_left + goals.pending.size
+    invariant goals.known.has(first)
+    invariant every other in goals.known {
+      goals.pending.has(other) or is_searched(@book, goals.known, other, rule)
+    }
 
     // If no stage before this one removes the phrase, a traveler may simply type it.
-    remover = @book.stages[..goal.stage].find_last_where(
-      stage => not removals(stage, goal.phrase).is_empty()
-    ) else return true
-    for stage in remover + 1..=goal.stage {
-      invariant spent + pending.size <= words_searched <= max_words_searched
+    remover = @last_remover(goal) else return true
+    spec before = goals
+    for stage in remover + 1..goal.stage + 1 {
+      invariant goals.extends(before)
+      invariant covers_stages(@book, goals.known, goal.phrase, rule, remover + 1, stage)
 
-      for writer in @writers_of(goal.phrase, stage) {
-        invariant spent + pending.size <= words_searched <= max_words_searched
+      @add_sources(edit goals, goal.phrase, stage, rule) catch _ { return true }
+    }
 
-        if writer.number == rule.number { continue }
-        for source in sources(goal.phrase, writer) {
-          invariant spent + pending.size <= words_searched <= max_words_searched
+    prove is_searched_from(@book, goals.known, goal, rule, remover)
+    proof stays_searched(@book, before.known, goals.known, rule)
+  }
 
-          earlier = Goal { phrase: source, stage }
-          if not known.add(earlier) { continue }
-          words_searched += source.size
-          if words_searched > max_words_searched { return true }
-          pending.push(earlier)
-        }
-      }
+  proof nothing_is_met(@book, goals.known, first, rule)
+  false
+}
+
+// The last stage before the goal's own that removes its phrase.
+fn Search.last_remover(self, goal: Goal) -> Size? {
+  claim if result is some(stage) { stage < goal.stage and removes(@book, stage, goal.phrase) }
+
+  for stage in reverse 0..goal.stage {
+    if removals(@book.stages[stage], goal.phrase) is [removal, ..] {
+      prove @book.rules.has(removal.rule) and removal.rule.takes_part_of(goal.phrase)
+      return removal.rule.stage
     }
   }
 
-  false
+  none
+}
+
+// Adds all that the stage's other rules could turn into the phrase.
+fn Search.add_sources(self, edit goals: Goals, phrase: [Text], stage: Size, rule: Rule) {
+  claim if succeeds { goals.extends(old goals) }
+  claim if succeeds {
+    covers_stages(@book, goals.known, phrase, rule, stage, stage + 1)
+  }
+
+  writers = @writers_of(phrase, stage)
+  for at, writer in writers {
+    invariant goals.extends(old goals)
+    invariant every done in writers[..at] {
+      done.number == rule.number or covers(goals.known, phrase, done)
+    }
+
+    if writer.number != rule.number { goals.add_all(sources(phrase, writer), stage) }
+  }
+}
+
+fn Goals.add_all(edit self, phrases: [Phrase], stage: Size) {
+  proved require every phrase in phrases { not phrase.is_empty() }
+  claim if succeeds { @extends(old self) }
+  claim if succeeds {
+    every phrase in phrases { @known.has(Goal { phrase, stage }) }
+  }
+
+  for phrase in phrases {
+    goal = Goal { phrase, stage }
+    if not @known.add(goal) { continue }
+    @words_left = Size.of(@words_left - phrase.size) else fail GaveUp {}
+    @pending.push(goal)
+  }
 }
 
 // The rules of a stage that might make the phrase appear. Some may be listed twice.
 fn Search.writers_of(self, phrase: [Text], stage: Size) -> List<Frozen<Rule>> {
-  claim every rule in result { not rule.has_input([]) }
+  claim every rule in result { rule.stage == stage and not rule.has_input([]) }
+  claim every rule in @book.rules {
+    if rule.stage == stage and may_write(rule, phrase) { result.has(rule) }
+  }
 
-  keys: List<Text?> = phrase.map(word => some(word)) + [none]
-  keys.flat_map(key => @writers.get((stage, key)) else [])
+  phrase.flat_map(word => @writers.get((stage, word)) else [])
+    + (@writers.get((stage, none)) else [])
 }
 
 // All that one firing of the rule could turn into words that contain the phrase.
 fn sources(phrase: [Text], rule: Rule) -> List<Phrase> {
-  claim if not rule.has_input([]) {
-    every source in result { not source.is_empty() }
-  }
+  claim rule.has_input([]) or every source in result { not source.is_empty() }
+  claim lists_all_sources(result, phrase, rule)
 
   var found = List<Phrase>()
-  for output in rule.outputs() {
-    for span in overlaps(phrase, output) {
-      for input in rule.inputs() {
-        if input != output {
-          found.push(phrase[..span.start] + input + phrase[span.end..])
-        }
+  outputs = rule.outputs()
+  for at, output in outputs {
+    invariant every done in outputs[..at] { lists_sources_by(found, phrase, rule, done) }
+
+    found += sources_by(phrase, rule, output)
+  }
+
+  proof undo_any(found, phrase, rule)
+  found
+}
+
+fn sources_by(phrase: [Text], rule: Rule, output: [Text]) -> List<Phrase> {
+  claim rule.has_input([]) or every source in result { not source.is_empty() }
+  claim lists_sources_by(result, phrase, rule, output)
+
+  var found = List<Phrase>()
+  spans = overlaps(phrase, output)
+  for at, span in spans {
+    invariant every done in spans[..at] {
+      every input: Phrase {
+        if rule.has_input(input) and input != output { has_source(found, phrase, input, done) }
       }
     }
+
+    inputs = rule.inputs().filter(input => input != output)
+    found += inputs.map(input => phrase[..span.start] + input + phrase[span.end..])
   }
 
   found
@@ -153,8 +294,20 @@ fn sources(phrase: [Text], rule: Rule) -> List<Phrase> {
 // The parts of the phrase that `output` could have supplied. It may stick out at either end, and
 // if it's empty, it fits between any two words.
 fn overlaps(phrase: [Text], output: [Text]) -> List<Span> {
+  claim every offset: Int {
+    every span: Span {
+      if supplies(output, phrase, offset, span) { result.has(span) }
+    }
+  }
+
   var spans = List<Span>()
   for offset in 1 - output.size..phrase.size {
+    invariant every earlier: Int {
+      every span: Span {
+        if earlier < offset and supplies(output, phrase, earlier, span) { spans.has(span) }
+      }
+    }
+
     start = max(offset, 0)
     end = min(offset + output.size, phrase.size)
     if phrase[start..end] == output[start - offset..end - offset] {

@@ -52,7 +52,9 @@ pub spec fn Example.shows(self, problem: Problem) -> Bool {
       and not culprits.is_empty()
       and all_fired(culprits, @trace.steps)
     :cancellation(culprits) => cancels(@trace, culprits)
-    else => true
+    :dead_rule(dead) => @trace.original == dead.phrase
+      and dead.rule.has_input(dead.phrase)
+      and blocks(dead.blocker, dead.rule, dead.phrase)
   }
 }
 
@@ -78,6 +80,11 @@ pub spec fn cancels(trace: Trace, culprits: Culprits) -> Bool {
   any count in 0..=trace.steps.size {
     any since in 0..count { comes_back(trace, since, count, culprits) }
   }
+}
+
+// The blocker takes some of the phrase's words, and has its turn before the rule does.
+pub spec fn blocks(blocker: Rule, rule: Rule, phrase: [Text]) -> Bool {
+  blocker.takes_part_of(phrase) and (blocker.stage, blocker.number) < (rule.stage, rule.number)
 }
 
 // A name of each place ends as one query, which still has words.

@@ -12,6 +12,10 @@ pub spec fn is_due(rule: Rule, query: [Text], span: Span) -> Bool {
     and rule.has_input(query[span.start..span.end])
 }
 
+pub spec fn is_due_in(rule: Rule, query: [Text]) -> Bool {
+  any span: Span { is_due(rule, query, span) }
+}
+
 // A query only gets from one stage to a later one unchanged if no ignore or rewrite rule on the way
 // matches it.
 pub spec fn may_pass(book: Rulebook, query: [Text], from: Int, to: Int) -> Bool {

@@ -44,6 +44,13 @@ pub spec fn Rule.has_input(self, found: [Text]) -> Bool {
   }
 }
 
+pub spec fn Rule.takes_part_of(self, phrase: [Text]) -> Bool {
+  match @action {
+    :ignore(part) | :rewrite(part, _) => words.occurs(phrase, part)
+    :synonyms(_) => false
+  }
+}
+
 // The phrases that set the rule off.
 pub fn Rule.inputs(self) -> List<Phrase> {
   claim every phrase: Phrase { result.has(phrase) == @has_input(phrase) }

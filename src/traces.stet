@@ -7,7 +7,7 @@ import ./words { Phrase, Span }
 pub data Step { rule: Frozen<Rule>, span: Span, written: Phrase, query: Phrase }
 
 // A step replaces a run of whole words, in a way that its rule allows, and changes nothing else.
-spec fn Step.follows(self, before: [Text]) -> Bool {
+pub spec fn Step.follows(self, before: [Text]) -> Bool {
   @span.end <= before.size
     and @rule.allows(before[@span.start..@span.end], @written)
     and @query == before[..@span.start] + @written + before[@span.end..]
