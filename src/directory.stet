@@ -14,22 +14,38 @@ pub type Directory {
   pub readonly by_name: PhraseIndex<Frozen<Place>>,
   pub readonly names: Map<Phrase, Spelling>,
 }
+  claim every id, place in @by_id { place.id == id }
+
   // A name only leads to places that have it.
   claim every name: Phrase {
-    every place in @by_name.get(name) { place.names.has(name) }
+    every place in @by_name.get(name) { place.names.has(name) and @by_id.get(place.id) == place }
   }
 
-data Row { id: Text, spelling: Spelling }
+data Row { id: Text, name: Phrase, spelling: Spelling }
 
 pub fn parse(text: Str) -> Directory {
   rows = read_rows(text) catch csv.ParseError(e) {
     fail BadLine { line: e.line, message: "{e.kind.message()}" }
   }
 
+  of_rows(rows)
+}
+
+fn of_rows(rows: [Row]) -> Directory {
+  // A place has every name that's listed for its id, so no namesake can pass for a stranger.
+  claim every row in rows {
+    result.by_id.get(row.id) is some(place) and place.names.has(row.name)
+  }
+
   var directory = Directory { by_id: Map(), by_name: PhraseIndex.new(), names: Map() }
   var drafts = Map<Text, Place>()
-  for row in rows {
-    name = input.phrase(row.spelling.text, row.spelling.line)
+  for at, row in rows {
+    invariant every id, draft in drafts { draft.id == id }
+    invariant every done in rows[..at] {
+      drafts.get(done.id) is some(draft) and draft.names.has(done.name)
+    }
+
+    name = row.name
     edit place =
       drafts.get_or_insert(row.id, Place { id: row.id, title: row.spelling.text, names: [] })
     place.names.push_unique(name)
@@ -37,6 +53,11 @@ pub fn parse(text: Str) -> Directory {
   }
 
   for id, draft in drafts {
+    invariant every done, place in directory.by_id { place.id == done and not _rest.has(done) }
+    invariant every done, drafted in drafts {
+      _rest.has(done) or directory.by_id.get(done)?.names == drafted.names
+    }
+
     place = Frozen.of(draft)
     directory.by_id[id] = place
     for name in place.names { directory.by_name.add(name, place) }
@@ -57,7 +78,7 @@ fn read_rows(text: Str) -> List<Row> {
     }
 
     spelling = Spelling { text: unicode.trim(reader.row[name_column]), line: reader.line }
-    rows.push(Row { id, spelling })
+    rows.push(Row { id, name: input.phrase(spelling.text, spelling.line), spelling })
   }
 
   rows

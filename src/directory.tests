@@ -36,3 +36,7 @@ test "a mistake is refused with its line" {
   expect parse("id,name\nprx,Paris, Texas") fails BadLine { line: 2, .. }
   expect parse("id,name\nprx") fails BadLine { line: 2, .. }
 }
+
+test "the first of two mistakes is the one that's named" {
+  expect parse("id,name\nrom,--\n,Oslo") fails BadLine { line: 2, .. }
+}
