@@ -19,9 +19,23 @@ pub data Results {
 pub fn check_all(book: Rulebook, atlas: Directory, samples: [Query], limits: Limits) -> Results {
   claim terminates
 
+  // No name or sample loops or runs away unreported.
+  claim every query in queries.of_names(atlas) + samples {
+    if query.source is not :rules and pipeline.run(book, query.words, limits).halt is not none {
+      result.findings.has_halted(query)
+    }
+  }
+
   var found = Findings.new(), fired_on = List.filled(book.rules.size, 0)
   var arrivals = collapses.Arrivals.new()
-  for query in queries.of_names(atlas) + samples {
+  asked = queries.of_names(atlas) + samples
+  for at, query in asked {
+    invariant every done in asked[..at] {
+      if done.source is not :rules and pipeline.run(book, done.words, limits).halt is not none {
+        found.has_halted(done)
+      }
+    }
+
     run = pipeline.run(book, query.words, limits)
     for number in fired_rules(run) { fired_on[number] += 1 }
     cycles.find(query, run, edit found)

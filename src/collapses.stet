@@ -33,6 +33,8 @@ data Side { place: Frozen<Place>, position: Size }
 // Each place is paired with only the first stranger that it collapses with. That names every place
 // that's affected, without listing all the pairs of a large group.
 pub fn find(arrivals: Arrivals, atlas: Directory, edit found: Findings) {
+  claim found.keeps_halts_of(old found)
+
   // Synonyms make two names meet in several variants, and one of them is enough.
   var shown = Set<(Strangers, Phrase, Phrase)>()
   for result, group in arrivals.by_result {

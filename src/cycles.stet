@@ -7,6 +7,8 @@ import ./words { Phrase }
 
 pub fn find(query: Query, run: Run, edit found: Findings) {
   proved require run.starts_from(query.words)
+  claim found.keeps_halts_of(old found)
+  claim if run.halt is not none and query.source is not :rules { found.has_halted(query) }
 
   if run.halt is some(halt) {
     found.add(problem_behind(halt), Example(query, halt.trace, halt.reason))

@@ -36,6 +36,7 @@ spec fn has_fired(rule: Rule, trace: Trace, step_count: Int) -> Bool {
 }
 
 pub fn find(book: Rulebook, limits: Limits, edit found: Findings) {
+  claim found.keeps_halts_of(old found)
   claim before Findings.add(_, problem, _) {
     problem is :dead_rule(dead) and never_meets(book, dead.rule, dead.phrase)
   }

@@ -109,11 +109,28 @@ pub type Findings { pub readonly examples: Map<Problem, List<Example>> }
   // Those steps end in just that harm.
   claim every problem, shown in @examples { all_show(shown, problem) }
 
+// The query is shown under a loop or a runaway.
+pub spec fn Findings.has_halted(self, query: Query) -> Bool {
+  any problem, shown in @examples {
+    problem is :endless_loop(_) | :runaway(_) and any example in shown { example.query == query }
+  }
+}
+
+pub spec fn Findings.keeps_halts_of(self, earlier: Findings) -> Bool {
+  every query: Query {
+    if earlier.has_halted(query) { @has_halted(query) }
+  }
+}
+
 pub fn Findings.new() -> Findings { Findings { examples: Map() } }
 
 // A phrase from a rule is only shown for a problem that has no example yet.
 pub fn Findings.add(edit self, problem: Problem, take example: Example) {
   proved require example.shows(problem)
+  claim @keeps_halts_of(old self)
+  claim if problem is :endless_loop(_) | :runaway(_) and (old example).query.source is not :rules {
+    @has_halted((old example).query)
+  }
 
   if example.query.source is :rules and @examples.has(problem) { return }
   @examples.get_or_insert(problem, []).push(example)
@@ -126,6 +143,7 @@ pub fn Findings.add_collapse(
   take second: Example,
 ) {
   proved require show_collapse(first, second, pair)
+  claim @keeps_halts_of(old self)
 
   edit shown = @examples.get_or_insert(:collapse(pair), [])
   shown.push(first)

@@ -39,6 +39,7 @@ spec fn stands_for(phrase: [Text], place: Place, arrivals: Arrivals) -> Bool {
 // For a sample, `arrivals` has to hold all the place names already.
 pub fn find(query: Query, run: Run, atlas: Directory, arrivals: Arrivals, edit found: Findings) {
   proved require run.starts_from(query.words)
+  claim found.keeps_halts_of(old found)
   claim before Findings.add(_, problem, example) {
     problem is :wrong_place(pair)
       and run.results.has(example.trace)
