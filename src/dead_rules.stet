@@ -174,7 +174,6 @@ fn Search.may_reach(self, phrase: [Text], rule: Rule) -> Bool {
   var goals = Goals { known: Set.of([start]), pending: [start] }
   while goals.pending.pop() is some(goal) {
     decreases goals.words_left + goals.pending.size
-    invariant goals.known.has(first)
     invariant every other in goals.known {
       goals.pending.has(other) or is_searched(@book, goals.known, other, rule)
     }
@@ -202,10 +201,7 @@ fn Search.last_remover(self, goal: Goal) -> Size? {
   claim if result is some(stage) { stage < goal.stage and removes(@book, stage, goal.phrase) }
 
   for stage in reverse 0..goal.stage {
-    if removals(@book.stages[stage], goal.phrase) is [removal, ..] {
-      prove @book.rules.has(removal.rule) and removal.rule.takes_part_of(goal.phrase)
-      return removal.rule.stage
-    }
+    if removals(@book.stages[stage], goal.phrase) is [removal, ..] { return removal.rule.stage }
   }
 
   none
@@ -220,7 +216,6 @@ fn Search.add_sources(self, edit goals: Goals, phrase: [Text], stage: Size, rule
 
   writers = @writers_of(phrase, stage)
   for at, writer in writers {
-    invariant goals.extends(old goals)
     invariant every done in writers[..at] {
       done.number == rule.number or covers(goals.known, phrase, done)
     }

@@ -71,11 +71,10 @@ pub fn run_first_stages(book: Rulebook, stage_count: Size, query: [Text], limits
 
   var variants: List<Trace> = [Trace.new(query)], dropped = List<Trace>()
   for stage in 0..stage_count {
-    invariant all_start_from(variants, query) and all_start_from(dropped, query)
+    // Every variant has finished the stages before this one.
     invariant all_at(book, variants, stage)
+    invariant all_start_from(variants, query) and all_start_from(dropped, query)
     invariant 1 <= variants.size <= max(limits.max_variants, 1) and all_fit(variants, limits)
-    invariant all_differ(variants)
-    invariant every trace in dropped { order.is_kept(book, trace) }
 
     run_stage(book, stage, edit variants, limits) catch halt {
       return Run { results: [], dropped: dropped + variants, halt }

@@ -42,20 +42,12 @@ proof fn undo_at(step: Step, query: [Text], phrase: [Text], start: Int, span: Sp
     query,
     phrase[..span.start] + query[step.span.start..step.span.end] + phrase[span.end..],
   )
-
-  new_phrase_overlaps(step, query, phrase, start)
-  prove occurs_at(
-    query,
-    phrase[..span.start] + query[step.span.start..step.span.end] + phrase[span.end..],
-    step.span.start - span.start,
-  )
 }
 
 proof fn new_phrase_overlaps(step: Step, query: [Text], phrase: [Text], start: Int) {
   require brings(step, query, phrase) and occurs_at(step.query, phrase, start)
   claim 0 - step.written.size < step.span.start - start < phrase.size
 
-  prove not occurs_at(query, phrase, start)
   prove not occurs_at(query, phrase, start - step.written.size + step.span.end - step.span.start)
 }
 
@@ -111,8 +103,6 @@ proof fn undo_any(found: [Phrase], phrase: [Text], rule: Rule) {
     }
   } by {
     undo(step, query, phrase, found)
-    prove query[step.span.start..step.span.end] != step.written
-    prove has_output(rule, step.written) and rule.has_input(query[step.span.start..step.span.end])
   }
 }
 
@@ -140,7 +130,6 @@ proof fn only_writers_bring(rule: Rule, query: [Text], phrase: [Text]) {
     if step.rule.value == rule and brings(step, query, phrase) { may_write(rule, phrase) }
   } by {
     undo(step, query, phrase, [])
-    prove has_output(rule, step.written)
   }
 }
 
@@ -299,7 +288,6 @@ proof fn is_not_met(
   }
 
   prove not can_bring(step.rule, query, goal.phrase)
-  prove not brings(step, query, goal.phrase)
 }
 
 proof fn nothing_is_met(book: Rulebook, known: Set<Goal>, goal: Goal, rule: Rule) {
