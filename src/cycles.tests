@@ -20,6 +20,7 @@ test "a runaway is blamed on the rules that keep firing" {
   expect problems("[rewrite]\nny => new york\nnew york => new york city", samples: "ny\nnew york")
     == ["runaway 3: ny, new york"]
   expect problems("[synonyms]\na <=> b <=> c", samples: "a a\na a a") == ["runaway 2: a a a"]
+  expect problems("[rewrite]\nx => a b\na => a c c", samples: "x") == ["runaway 3: x"]
 }
 
 test "synonyms that contain each other don't run away, since the longer one matches" {
@@ -43,6 +44,11 @@ test "a later stage of any kind can cancel an earlier one" {
 test "a cancellation that needs other words beside it is found from a rule's right side" {
   expect problems("[rewrite]\nst => saint\n[rewrite]\nsaint louis => st louis")
     == ["cancel 2 4: st louis"]
+}
+
+test "a query that comes back twice has two cancellations, each with its own rules" {
+  expect problems("[rewrite]\na => b\n[rewrite]\nb => a\n[rewrite]\na => c\n[rewrite]\nc => a")
+    == ["cancel 2 4: a", "cancel 6 8: a"]
 }
 
 test "a query is shown once, however many of its variants have the cancellation" {

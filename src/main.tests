@@ -52,6 +52,23 @@ test "trace shows a runaway as far as the limit" with scenarios {
   })
 }
 
+test "trace shows a variant that merges with another, and can limit the variants" with scenarios {
+  expected = """
+    0.  "a"
+
+    0.  "a"
+    1.  "b"  word 1, line 2: a <=> b
+    2.  "a"  word 1, line 4: b => a
+
+    Searched as "a".
+
+    """
+  with_rules("[synonyms]\na <=> b\n[rewrite]\nb => a", () => {
+    expect run_command("trace rules a --max-variants 2") == CommandResult { stdout: expected }
+    expect run_command("trace rules a --max-variants 1").stdout.contains("--max-variants allows")
+  })
+}
+
 fn refused(message: Str) -> CommandResult {
   CommandResult { exit_code: 2, stderr: "synonyms: {message}\n" }
 }

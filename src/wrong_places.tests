@@ -55,6 +55,11 @@ test "a sample can reach a place by what the rules make of its name" {
     == ["sent rtm to hag: rotterdam beach bars"]
 }
 
+test "a name that reaches a place that way is only a collapse" {
+  expect fixture.problems("[rewrite]\nrotterdam => the hague\n[ignore]\nthe", atlas)
+    == ["collapse hag rtm: The Hague, Rotterdam"]
+}
+
 test "a sample may mean a place that it doesn't name" {
   samples = "big apple => nyc\nparis to big apple => nyc"
   expect wrong("[rewrite]\nbig apple => new york", samples).is_empty()
@@ -64,6 +69,11 @@ test "a sample may mean a place that it doesn't name" {
 
 test "no rule is blamed for a place that the traveler typed" {
   expect wrong("[ignore]\nthe, hotels", "york hotels => nyc\nhague hotels => rtm").is_empty()
+}
+
+test "nor for a name that a namesake of the typed place has" {
+  rows = "a,X\na,Y\nb,Y\nb,Z\nc,Z\nd,W"
+  expect fixture.problems("[rewrite]\nx inn => z inn", rows, "x inn => d").is_empty()
 }
 
 test "a query that ends as it was typed has a cancellation, and isn't sent anywhere" {
