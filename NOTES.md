@@ -7,6 +7,10 @@
 - **Are namesakes excused under their other names too?** The spec says "never", so they are. If two
   places are both listed as "Paris", even `paris texas => paris france` isn't reported. To have it
   reported, list them under their full names alone.
+- **Is a synonym's phrase dead if only that same rule can write it?** Here it is, which is an exception
+  to rule 5. Where "the" is ignored first, `den <=> the <=> the hague` is said never to start from
+  "the hague", though it turns "den hague" into that, and then into "den". Without the exception, no
+  phrase of a synonym could be reported while another of its phrases works.
 
 ## Rules that must always hold
 1. A rule matches whole words only: a rule about "york" never touches "yorkshire".
@@ -31,6 +35,8 @@
   typed those very words.
 - A search that ends just as it was typed is never a wrong place, whatever happened on the way.
 - One harmful variant is enough for a finding, even if the original query is searched for too.
+- Where several chains of steps lead to one variant, only the first that's found is followed further.
+  Synonyms try the fewest swaps first, from left to right.
 - One fault may be several findings, such as a wrong place and a collapse.
 - When many places collapse together, each is listed with one of the others, and not with all. A
   wrong place whose name is shared is shown as the first place that has that name.

@@ -55,21 +55,43 @@ unless it ends with an id, as in `big apple => nyc`.
 | DEAD RULE | An earlier stage, or a rule above it, always removes the rule's words. For a synonym this is about one phrase, and the others may still work. |
 
 ## What's proved, and what's tested
-Proved, for all rules and queries:
+The proofs begin once the files have been read and split into words, and end before the findings are
+printed. They hold for all rules, places and queries, but don't rule out a crash, as when memory runs
+out.
+
+Proved of the steps:
 - A step replaces a run of whole words, in a way that its rule allows, and changes nothing else. A
   one-way rule only ever replaces its left side with its right.
 - The recorded steps start from the original query, and each starts from just what the last one left.
-- A query that's halted as a loop has come back to what it was at an earlier step.
-- No wrong place or collapse is about two places that have a name in common.
-- Every finding has at least one query, with its steps, to show it.
+- They take the stages in order. An ignore or rewrite stage fires its first rule that matches, at the
+  leftmost match, and a query leaves it only when none matches.
+- A query either gets through every stage, or is halted because it came back to an earlier form or
+  reached a limit.
+- The check ends, and every name or sample that's halted is shown under a loop or a runaway.
+
+Proved of the findings:
+- Each has at least one query to show it, with steps that start from that query.
+- No wrong place or collapse is about two places that the directory lists under a common name.
+- **Wrong place:** the query names or means the first place. It ends as a different query, which has a
+  name of the second, or what the rules make of one. That it's the words for the first place which
+  became the second is only tested.
+- **Collapse:** in each pair, a name of each place ends as the same query, which isn't empty.
+- **Erased:** a name of the place ends with no words.
+- **Loop, cancellation:** the query comes back to what it was, and the blamed rules are just those
+  that fired in between.
+- **Runaway:** every blamed rule fired in the steps shown.
+- **Dead rule:** no query, however long, sets the rule off with that phrase. For a synonym, that
+  leaves out a query which the same rule has already changed (see NOTES.md).
 
 Only tested:
-- Against a plain model, on generated sites: which rule fires when, that every run ends, that no
-  collapse, erased name or name that loops or runs away is missed, and that the printed steps can be
+- Against plain models, on the printed reports of generated sites: that the wrong places, collapses,
+  erased names, loops, runaways and cancellations of the names and samples are just those that the
+  models find, that the rules' own phrases are checked too, and that the printed steps can be
   replayed from the rules file.
-- That a dead rule can't be set off, by trying every query of up to four words on generated rules.
-- Mostly by examples: reading the files, splitting text into words, and finding wrong places,
-  cancellations and dead rules.
+- Against a plain model, on generated rules: that synonyms make every variant that they should and no
+  other, and that a query is halted at exactly the limit.
+- Mostly by examples: reading the files, splitting text into words, which rules a runaway is blamed
+  on, that dead rules are found and which rule is named as the cause, the options and the exit codes.
 
 test/large.py checks 200,000 places, as many samples and 50,000 rules, which takes about a second and
 400 MB.

@@ -106,7 +106,7 @@ pub type Findings { pub readonly examples: Map<Problem, List<Example>> }
   // No problem is reported without its steps.
   claim every _, shown in @examples { not shown.is_empty() }
 
-  // Those steps end in just that harm.
+  // Those steps show the harm that it names.
   claim every problem, shown in @examples { all_show(shown, problem) }
 
 // The query is shown under a loop or a runaway.
