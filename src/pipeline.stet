@@ -132,6 +132,10 @@ spec fn steps_in(trace: Trace, stage: Int) -> Int {
 
 fn run_stage(book: Rulebook, stage: Size, edit variants: List<Trace>, limits: Limits) {
   proved require all_at(book, variants, stage) and all_differ(variants)
+  claim every query: Phrase {
+    if all_start_from(old variants, query) { all_start_from(variants, query) }
+  }
+
   claim every trace in variants { order.is_kept(book, trace) }
   claim if fails Halt(halt) {
     order.is_at(book, halt.trace, stage)
@@ -218,6 +222,10 @@ fn first_match(book: Rulebook, stage: Size, query: [Text]) -> (Frozen<Rule>, Spa
 fn expand(book: Rulebook, stage: Size, edit variants: List<Trace>, limits: Limits) {
   proved require book.stages.get(stage)?.kind == :synonyms and all_at(book, variants, stage)
   proved require all_differ(variants)
+  claim every query: Phrase {
+    if all_start_from(old variants, query) { all_start_from(variants, query) }
+  }
+
   claim old variants.size <= variants.size <= max(limits.max_variants, old variants.size)
   claim if fails Halt(halt) { halt.meets(book, limits, variants.size) }
   claim all_at(book, variants, stage + 1)
