@@ -223,3 +223,11 @@ test "the example has each kind of problem" with scenarios {
       == "Found 4 wrong places, 2 collapses, 1 erased place, 1 loop, 1 runaway, 1 cancellation, 1 dead rule."
   })
 }
+
+test "a comment doesn't hide the rules of a file whose lines end in CR" with scenarios {
+  with_rules("# Our rules\r[rewrite]\rst louis => mt isa\r", () => {
+    done = run_command("check rules places")
+    expect done.exit_code == 1
+    expect done.stdout.contains("line 3: st louis => mt isa")
+  })
+}
