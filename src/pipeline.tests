@@ -76,3 +76,8 @@ test "the stages agree with a model that works on plain text" (seed: u64) {
     expect done.results.map(trace => trace.query().join(" ")).sorted() == (expected else [])
   }
 }
+
+test "no rule matches what follows an apostrophe, or the dot of a Catalan l·l" {
+  expect outcome("[ignore]\ni, an", "Hawai‘i Xi´an") == "hawai'i xi'an"
+  expect not outcome("[rewrite]\nla => los angeles", "Compostel·la").contains("angeles")
+}
