@@ -19,3 +19,18 @@ test "a word isn't cut at an apostrophe, an ampersand, a mark or a soft hyphen" 
 test "a query that's copied from a report reads as the same words" (text: Text) {
   expect split(quoted(split(text))) == split(text)
 }
+
+test "text has the same words whichever mark is typed for its apostrophes" (parts: List<Text>) {
+  for mark in "’‘‛´`′＇՚׳".chars { expect split(parts.join("{mark}")) == split(parts.join("'")) }
+}
+
+test "a name that its own language spells as one word is one word" {
+  name =
+    each("O‘ahu", "L`Aquila", "Sant′Agata", "COMPOSTEL·LA", "Composteŀla", "ג׳נין", "ת\u{05f4}א")
+  expect split(name).size == 1
+}
+
+test "a middle dot only joins a Catalan l·l" {
+  expect split("Compostel·la") == split("Composteŀla")
+  expect split("Paris·France") == ["paris", "france"]
+}
