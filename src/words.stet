@@ -26,7 +26,7 @@ pub fn contains(query: [Text], phrase: [Text]) -> Bool {
 }
 
 // Splits text into words in lower case. Accents count, and punctuation separates words, except for
-// "&" and an apostrophe inside a word.
+// "&", an apostrophe inside a word, and the marks that Catalan and Hebrew spell words with.
 pub fn split(text: Str) -> Phrase {
   var visible = ""
   for char in unicode.nfc(text).chars {
@@ -36,8 +36,9 @@ pub fn split(text: Str) -> Phrase {
 
   // Full folding would turn ß into ss, and make a loop of the rule `straße => strasse`.
   folded = unicode.nfc(unicode.fold_simple(visible))
+  joined = folded.replace("l·l", "ŀl")  // Here the dot is part of a letter.
   var phrase = Phrase()
-  for part in unicode.split_where(folded, char => not is_in_word(char)) {
+  for part in unicode.split_where(joined, char => not is_in_word(char)) {
     word = part.trim_chars("'")
     if not word.is_empty() { phrase.push(word) }
   }
@@ -45,14 +46,17 @@ pub fn split(text: Str) -> Phrase {
   phrase
 }
 
-table plain_form(char: Char) -> Char {
-  '’'  => '\''
-  'İ'  => 'i'  // Simple folding leaves this capital alone.
-  else => char
+const apostrophes = "’‘‛´`′＇՚׳".char_list()
+const gershayim = '\u{5f4}'  // It stands inside a Hebrew abbreviation.
+
+fn plain_form(char: Char) -> Char {
+  if char == 'İ' { return 'i' }  // Simple folding leaves this capital alone.
+  if apostrophes.has(char) { '\'' } else { char }
 }
 
 fn is_in_word(char: Char) -> Bool {
   char is '\'' | '&'
+    or char == gershayim
     or unicode.is_letter(char)
     or unicode.category(char) is :decimal_number | :letter_number | :other_number
     or unicode.category(char) is :nonspacing_mark | :spacing_mark
