@@ -75,3 +75,15 @@ test "no query of up to four words sets off a rule with a phrase that's called d
     }
   }
 }
+
+test "the rule that really takes the words is blamed, and not another dead one" {
+  expect dead("[rewrite]\nyork => jorvik\nnew york => nyc\nnew york city => nyc")
+    == ["dead 3 by 2: new york", "dead 4 by 2: new york city"]
+  expect dead("[ignore]\nthe\n[rewrite]\nthe big => big\n[rewrite]\nthe big apple => nyc")
+    == ["dead 4 by 2: the big", "dead 6 by 2: the big apple"]
+}
+
+test "of two rules that could take the words, the one that goes first is blamed" {
+  expect dead("[rewrite]\nyork city => yc\nnew york => ny\nnew york city => nyc")
+    == ["dead 4 by 2: new york city"]
+}
