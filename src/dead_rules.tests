@@ -1,6 +1,7 @@
 import random
 import ./fixture
 import ./model
+import ./sites
 
 fn dead(rules_text: Str) -> List<Text> {
   fixture.problems(rules_text).filter(line => line.starts_with("dead"))
@@ -86,4 +87,20 @@ test "the rule that really takes the words is blamed, and not another dead one" 
 test "of two rules that could take the words, the one that goes first is blamed" {
   expect dead("[rewrite]\nyork city => yc\nnew york => ny\nnew york city => nyc")
     == ["dead 4 by 2: new york city"]
+}
+
+test "no rule is both called dead and said to remove words" (seed: u64) {
+  reported = sites.draw(seed).findings("DEAD RULE")
+  for finding in reported {
+    expect not reported.any(other => other.lines[0] == finding.lines[1])
+  }
+}
+
+test "in a single stage, the rule that's blamed is the first to fire" (seed: u64) {
+  var rng = random.new(seed)
+  lines = model.draw_sections(edit rng).flat_map(section => section.lines)
+  stage = model.Section { kind: each(model.Kind.all), lines }
+  for problem, examples in fixture.results_of(model.rules_text([stage])).findings.examples {
+    if problem is :dead_rule(one) { expect examples[0].trace.steps[0].rule == one.blocker }
+  }
 }
