@@ -42,11 +42,19 @@ pub fn find(book: Rulebook, limits: Limits, edit found: Findings) {
   }
 
   search = Search.new(book)
+  var blockers = Map<Frozen<Rule>, Frozen<Rule>>()  // For each dead one-way rule, its blocker.
   for rule in book.rules {
+    invariant every blocked, blocker in blockers { blocks_all(blocker, blocked) }
+
     for phrase in rule.inputs() {
-      blocker = search.blocker_in_earlier_stage(rule, phrase)
+      suspect = search.blocker_in_earlier_stage(rule, phrase)
         else blocker_in_same_stage(book, rule, phrase)
         else continue
+
+      // A rule that never fires removes nothing, so it passes the blame on.
+      blocker = blockers.get(suspect) else suspect
+      proof blame_passes_on(blocker, suspect, rule, phrase)
+      if rule.action is not :synonyms(_) { blockers[rule] = blocker }
       dead = DeadRule { rule, phrase, blocker }
       found.add(:dead_rule(dead), example_of(dead, book, limits))
     }
@@ -63,7 +71,7 @@ fn example_of(dead: DeadRule, book: Rulebook, limits: Limits) -> Example {
 
 data Removal { rule: Frozen<Rule>, part: [Text] }
 
-// The parts of the phrase that no query still has after this stage.
+// The parts of the phrase that no query still has after this stage, earliest rule first.
 fn removals(stage: Stage, phrase: [Text]) -> List<Removal> {
   claim every removal in result {
     stage.kind is not :synonyms
@@ -72,10 +80,12 @@ fn removals(stage: Stage, phrase: [Text]) -> List<Removal> {
   }
 
   if stage.kind is :synonyms { return [] }
-  stage.by_input.matches(phrase).map(span => {
-    part = phrase[span.start..span.end]
-    Removal { rule: stage.by_input.get(part)[0], part }
-  })
+  stage.by_input.matches(phrase)
+    .map(span => {
+      part = phrase[span.start..span.end]
+      Removal { rule: stage.by_input.get(part)[0], part }
+    })
+    .sorted_by(removal => removal.rule.number)
 }
 
 // An earlier rule that matches whenever this one does, and so always goes first.

@@ -333,3 +333,19 @@ proof fn never_goes_first(book: Rulebook, rule: Rule, phrase: [Text], above: Fro
     due_in_the_whole(above, query, phrase)
   }
 }
+
+spec fn blocks_all(blocker: Rule, rule: Rule) -> Bool {
+  every phrase: Phrase {
+    if rule.has_input(phrase) { findings.blocks(blocker, rule, phrase) }
+  }
+}
+
+proof fn blame_passes_on(blocker: Rule, suspect: Rule, rule: Rule, phrase: [Text]) {
+  require findings.blocks(suspect, rule, phrase)
+  claim if blocks_all(blocker, suspect) { findings.blocks(blocker, rule, phrase) }
+
+  if suspect.action is :ignore(part) | :rewrite(part, _)
+      and blocker.action is :ignore(inner) | :rewrite(inner, _) {
+    part_occurs(phrase, part, inner)
+  }
+}
