@@ -104,3 +104,10 @@ test "in a single stage, the rule that's blamed is the first to fire" (seed: u64
     if problem is :dead_rule(one) { expect examples[0].trace.steps[0].rule == one.blocker }
   }
 }
+
+test "rules that need a removed word don't save each other by writing it" {
+  expect dead("[ignore]\nhotel\n[rewrite]\nhotel ritz => ritz hotel\nhotel savoy => savoy hotel")
+    == ["dead 4 by 2: hotel ritz", "dead 5 by 2: hotel savoy"]
+  expect dead("[rewrite]\nst => saint\n[rewrite]\nst louis => stl\nst street => st")
+    == ["dead 4 by 2: st louis", "dead 5 by 2: st street"]
+}
