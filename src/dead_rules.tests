@@ -111,3 +111,37 @@ test "rules that need a removed word don't save each other by writing it" {
   expect dead("[rewrite]\nst => saint\n[rewrite]\nst louis => stl\nst street => st")
     == ["dead 4 by 2: st louis", "dead 5 by 2: st street"]
 }
+
+// Spells the words with `extra` somewhere among them.
+fn spliced(phrase: [model.Word], extra: Str, edit rng: random.Rng) -> Text {
+  at = rng.below(phrase.size + 1)
+  "{model.spelled(phrase[..at])} {extra} {model.spelled(phrase[at..])}"
+}
+
+test "rules that need a removed phrase are all dead, if no others write it" (seed: u64) {
+  removed = each("the", "hotels in")
+  var rng = random.new(seed), needy = List<Int>()
+  var lines: List<Text> = ["[ignore]", removed]
+  for section in model.draw_sections(edit rng) {
+    lines.push("[{section.kind.name}]")
+    for line in section.lines {
+      // An ignore rule that could fire would bring "hotels" and "in" together again.
+      is_needy = rng.below(2) == 0 or (section.kind is :ignore and removed == "hotels in")
+      extra = if is_needy { removed } else { "" }
+      left = spliced(line.left, extra, edit rng)
+      right = spliced(line.right, extra, edit rng)
+      lines.push(match section.kind {
+        :ignore => left
+        :rewrite => "{left} => {right}"
+        :synonyms => "{left} <=> {right}"
+      })
+
+      if is_needy { needy.push(lines.size) }
+    }
+  }
+
+  reported = dead(lines.join("\n"))
+  for line in needy {
+    expect reported.any(finding => finding.starts_with("dead {line} "))
+  }
+}
