@@ -3,7 +3,8 @@
 // An ignore or rewrite stage only ends when none of its rules match, so it removes all of their
 // phrases. But a later rule may write a phrase again, or close a gap between its words. So before a
 // rule is called dead, a search goes back from it, through all that could have become its words.
-part proofs/dead_rules
+// That's only needed if lost_phrases hasn't already shown that they can't be back.
+part lost_phrases, proofs/dead_rules, proofs/lost_phrases
 
 import ./findings { DeadRule, Example, Findings }
 import ./order
@@ -42,12 +43,14 @@ pub fn find(book: Rulebook, limits: Limits, edit found: Findings) {
   }
 
   search = Search.new(book)
+  var lost = Lost { book }
   var blockers = Map<Frozen<Rule>, Frozen<Rule>>()  // For each dead one-way rule, its blocker.
   for rule in book.rules {
     invariant every blocked, blocker in blockers { blocks_all(blocker, blocked) }
 
+    while lost.stage < rule.stage { lost.enter_next_stage() }
     for phrase in rule.inputs() {
-      suspect = search.blocker_in_earlier_stage(rule, phrase)
+      suspect = search.blocker_in_earlier_stage(rule, phrase, lost)
         else blocker_in_same_stage(book, rule, phrase)
         else continue
 
@@ -141,7 +144,9 @@ fn list_writer(edit writers: Writers, rule: Frozen<Rule>) {
   if written.is_empty() { writers.get_or_insert((rule.stage, none), []).push(rule) }
 }
 
-fn Search.blocker_in_earlier_stage(self, rule: Rule, phrase: [Text]) -> Frozen<Rule>? {
+fn Search.blocker_in_earlier_stage(self, rule: Rule, phrase: [Text], lost: Lost) -> Frozen<Rule>? {
+  require lost.stage == rule.stage
+  proved require identical(lost.book, @book)
   claim if result is some(blocker) {
     findings.blocks(blocker, rule, phrase) and never_meets(@book, rule, phrase)
   }
@@ -160,7 +165,7 @@ fn Search.blocker_in_earlier_stage(self, rule: Rule, phrase: [Text]) -> Frozen<R
   // The search for a removed part often ends where one for the whole phrase wouldn't.
   for suspect in suspects {
     proof nor_the_whole(@book, rule, phrase, suspect.part)
-    if not @may_reach(suspect.part, rule) { return suspect.rule }
+    if lost.phrases.has(suspect.part) or not @may_reach(suspect.part, rule) { return suspect.rule }
   }
 
   if @may_reach(phrase, rule) { none } else { nearest.rule }

@@ -49,11 +49,20 @@ test "a rule is dead if one above it always goes first" {
   expect dead("[rewrite]\nnew york => nyc\nyork => jorvik").is_empty()
 }
 
+test "a rule is found to be dead even if a search back from it wouldn't end" {
+  expect dead("[ignore]\na\n[rewrite]\na => z\na b => a") == ["dead 4 by 2: a", "dead 5 by 2: a b"]
+  expect dead("[ignore]\na\n[rewrite]\na => z\na a a => a")
+    == ["dead 4 by 2: a", "dead 5 by 2: a a a"]
+}
+
+// The last rule writes a word of the phrase, so only a search could tell that it's never back.
 test "a search that wouldn't end gives the rule the benefit of the doubt" {
-  expect dead("[ignore]\na\n[rewrite]\na => z\na b => a") == ["dead 5 by 2: a b"]
+  expect dead("[ignore]\na b\n[rewrite]\na b => z\na b c => a b\nx => c a c")
+    == ["dead 5 by 2: a b c"]
 
   // Here each phrase that's found can be made in more ways than the one before.
-  expect dead("[ignore]\na\n[rewrite]\na => z\na a a => a") == ["dead 5 by 2: a a a"]
+  expect dead("[ignore]\na b\n[rewrite]\na b => z\na b a b a b => a b\nx => c a c")
+    == ["dead 5 by 2: a b a b a b"]
 }
 
 test "no query of up to four words sets off a rule with a phrase that's called dead" (seed: u64) {
