@@ -55,7 +55,18 @@ test "a sample can reach a place by what the rules make of its name" {
     == ["sent rtm to hag: rotterdam beach bars"]
 }
 
-test "a name that reaches a place that way is only a collapse" {
+test "that's so whatever else is in the query, and if it says which place it means" {
+  rules = "[rewrite]\nrotterdam beach => the hague\nrotterdam zoo => the hague zoo\n[ignore]\nthe"
+  sample = each("rotterdam beach bars => rtm", "rotterdam zoo", "the hague to rotterdam beach")
+  expect wrong(rules, sample) == ["sent rtm to hag: {sample.trim_suffix(" => rtm")}"]
+}
+
+test "a name may end with another inside it, as the rules spell that one" {
+  expect wrong("[rewrite]\nla => los angeles\n[rewrite]\nlos angeles => lax")
+    == ["sent lpb to lax: La Paz"]
+}
+
+test "a name that ends just as another does is only a collapse" {
   expect fixture.problems("[rewrite]\nrotterdam => the hague\n[ignore]\nthe", atlas)
     == ["collapse hag rtm: The Hague, Rotterdam"]
 }
