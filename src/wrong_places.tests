@@ -152,3 +152,31 @@ test "a sample that loses the place it means and gains another is reported" (see
     }
   }
 }
+
+// Harmless stages that change how The Hague is spelled, and in some cases Rotterdam too.
+const respellings: List<Text> = [
+  "",
+  "[ignore]\nthe",
+  "[rewrite]\nhague => haag",
+  "[rewrite]\nthe hague => s graven hage",
+  "[rewrite]\nthe hague => hag\nrotterdam => rtm",
+  "[ignore]\nthe\n[synonyms]\nhague <=> den haag",
+]
+
+// These two plant the answer, and need no model.
+test "however the rules spell a place, a sample is reported just if it's sent there" {
+  is_harmful = each(true, false)
+  place = if is_harmful { "the hague" } else { "rotterdam" }
+  written = each("", "old ") + place + each("", " zoo")
+  rules = "[rewrite]\nrotterdam beach => {written}\n{each(respellings)}"
+  typed = each("", "paris to ", "the hague to ") + "rotterdam beach" + each("", " bars")
+  expected: List<Text> = if is_harmful { ["sent rtm to hag: {typed}"] } else { [] }
+  expect wrong(rules, typed + each("", " => rtm")) == expected
+}
+
+test "however the rules spell a place, a name is reported just if it gains that one" {
+  written = each("old the hague", "the hague zoo")
+  rows = "hag,The Hague\nrtm,Rotterdam\nrth,The Hague Airport"
+  expect fixture.problems("[rewrite]\nrotterdam => {written}\n{each(respellings)}", rows)
+    == ["sent rtm to hag: Rotterdam"]
+}
