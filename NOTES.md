@@ -32,9 +32,10 @@
 - The phrases of the rules are run too, to find loops, runaways and cancellations that no name or
   sample shows. They don't count toward `--fired`.
 - A query that loops or runs away is checked for nothing else, so mending that may show more.
-- A query names a place wherever it has the place's name, except inside a longer name. A sample is
-  also sent to a place if it ends as what the rules make of that place's name, unless the traveler
-  typed those very words.
+- A query names a place wherever it has the place's name, except inside a longer name. It's also sent
+  to a place if it gains what the rules make of that place's name, unless those words came from that
+  place as the traveler typed it, in either form. A name that ends as just what the rules make of
+  another is a collapse.
 - A search that ends just as it was typed is never a wrong place, whatever happened on the way.
 - One harmful variant is enough for a finding, even if the original query is searched for too.
 - Where several chains of steps lead to one variant, only the first that's found is followed further.

@@ -28,7 +28,12 @@ pub fn check_all(book: Rulebook, atlas: Directory, samples: [Query], limits: Lim
 
   var found = Findings.new(), fired_on = List.filled(book.rules.size, 0)
   var arrivals = collapses.Arrivals.new()
-  asked = queries.of_names(atlas) + samples
+  names = queries.of_names(atlas)
+
+  // No query can be judged until it's known what the rules make of every name.
+  for name in names { arrivals.add(name, pipeline.run(book, name.words, limits)) }
+
+  asked = names + samples
   for at, query in asked {
     invariant every done in asked[..at] {
       if done.source is not :rules and pipeline.run(book, done.words, limits).halt is not none {
@@ -39,7 +44,6 @@ pub fn check_all(book: Rulebook, atlas: Directory, samples: [Query], limits: Lim
     run = pipeline.run(book, query.words, limits)
     for number in fired_rules(run) { fired_on[number] += 1 }
     cycles.find(query, run, edit found)
-    if query.source is :destinations { arrivals.add(query, run) }
     wrong_places.find(query, run, atlas, arrivals, edit found)
   }
 

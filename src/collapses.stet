@@ -1,30 +1,32 @@
 // Finds distinct destinations whose names end up as the same query, or as none at all.
 import ./directory { Directory }
 import ./findings { Example, Findings }
+import ./phrase_index { PhraseIndex }
 import ./pipeline { Run }
 import ./places { Place, Strangers }
 import ./queries { Query }
 import ./words { Phrase }
 
 // For each query that's searched for, the place names that become it, and how.
-pub type Arrivals { by_result: Map<Phrase, List<Example>> }
-  claim every searched, names in @by_result {
-    every name in names { name.trace.query() == searched }
+pub type Arrivals { pub readonly by_result: PhraseIndex<Example>, erased: List<Example> = [] }
+  claim every searched: Phrase {
+    every name in @by_result.get(searched) { name.trace.query() == searched }
   }
 
-pub fn Arrivals.new() -> Arrivals { Arrivals { by_result: Map() } }
+  claim every name in @erased { name.trace.query().is_empty() }
+
+pub fn Arrivals.new() -> Arrivals { Arrivals { by_result: PhraseIndex.new() } }
 
 pub fn Arrivals.add(edit self, name: Query, run: Run) {
   proved require run.starts_from(name.words)
 
   for trace in run.results {
-    @by_result.get_or_insert(trace.query(), []).push(Example(name, trace))
+    if trace.query().is_empty() {
+      @erased.push(Example(name, trace))
+    } else {
+      @by_result.add(trace.query(), Example(name, trace))
+    }
   }
-}
-
-pub fn Arrivals.at(self, result: [Text]) -> [Example] {
-  names = @by_result.get(result) else return []
-  names
 }
 
 // One half of a collapse: a place, and which of a group's names is its own.
@@ -35,16 +37,15 @@ data Side { place: Frozen<Place>, position: Size }
 pub fn find(arrivals: Arrivals, atlas: Directory, edit found: Findings) {
   claim found.keeps_halts_of(old found)
 
+  for example in arrivals.erased {
+    for place in atlas.by_name.get(example.query.words) { found.add(:erased(place), example) }
+  }
+
   // Synonyms make two names meet in several variants, and one of them is enough.
   var shown = Set<(Strangers, Phrase, Phrase)>()
-  for result, group in arrivals.by_result {
+  for _, group in arrivals.by_result.values {
     for position, example in group {
       for place in atlas.by_name.get(example.query.words) {
-        if result.is_empty() {
-          found.add(:erased(place), example)
-          continue
-        }
-
         side = Side { place, position }
         other = first_stranger(side, group, atlas) else continue
         (first, second) = if place.id < other.place.id { (side, other) } else { (other, side) }

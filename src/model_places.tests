@@ -14,13 +14,16 @@ fn Mention.is_inside(self, other: Mention) -> Bool {
   @marks != other.marks and every i, is_marked in @marks { other.marks[i] or not is_marked }
 }
 
-fn mentions(site: Site, text: Str) -> List<Mention> {
+// Some words that stand for a place.
+data Sign { text: Text, id: Text }
+
+fn mentions(signs: [Sign], text: Str) -> List<Mention> {
   words = text.words().list()
   var found = List<Mention>()
   for start in 0..words.size {
     for end in start + 1..=words.size {
       phrase = words[start..end].join(" ")
-      ids = site.rows.filter(row => model.spelled(row.name) == phrase).map(row => row.id)
+      ids = signs.filter(sign => sign.text == phrase).map(sign => sign.id)
       if ids.is_empty() { continue }
       found.push(Mention { marks: List.filled_by(words.size, i => start <= i < end), ids })
     }
@@ -41,49 +44,56 @@ fn followed(take mention: Mention, route: Route) -> Mention {
   mention
 }
 
-// The places that a wish's words stand for, at the end of the route.
-fn reached(site: Site, query: Query, route: Route, wish: Mention) -> List<Mention> {
-  named = mentions(site, route.end()).filter(mention => mention.touches(wish))
-  if not named.is_empty() or not query.title.contains("(samples") { return named }
-
-  var phrase = " "
-  for i, word in route.end().words().list() {
-    if wish.marks[i] { phrase += "{word} " }
-  }
-
-  if route.texts[0].contains(phrase) { return [] }
-  site.rows.filter(row => site.searches(row.name).has(phrase.trim())).map(row => {
-    Mention {
-      ..wish,
-      ids: site.rows.filter(other => other.name == row.name).map(other => other.id),
-    }
-  })
-}
-
 // Someone who asks for the place `from` gets the search `ending`, which is for the places `to`.
 pub data Detour { from: Text, to: List<Text>, ending: Text }
 
 pub fn detours(site: Site, query: Query) -> List<Detour> {
-  typed = mentions(site, model.spelled(query.words))
-  var wishes = copy typed, found = List<Detour>()
+  listed = site.rows.map(row => Sign { text: model.spelled(row.name), id: row.id })
+  respelled = listed
+    + site.rows.flat_map(row => site.searches(row.name).map(text => Sign { text, id: row.id }))
+  typed = model.spelled(query.words)
+  var wishes = mentions(listed, typed), found = List<Detour>()
   if query.meant is some(id) {
     wishes = [Mention { marks: List.filled(query.words.size, true), ids: [id] }]
   }
 
   for route in model.journey(site.sections, query.words).arrived {
-    if route.end() == route.texts[0] { continue }
-    origins = typed.map(mention => followed(mention, route))
+    ending = route.end().trim()
+    if ending == typed { continue }
     for wish in wishes {
-      ends = reached(site, query, route, followed(wish, route))
-      to = ends.filter(end => not was_typed(site, end, origins)).flat_map(end => end.ids)
-      for from in wish.ids {
-        if to.is_empty() or ends.any(end => has_namesake(site, end, from)) { continue }
-        found.push(Detour { from, to, ending: route.end().trim() })
+      direct = judged(site, route, wish, listed, listed)
+      found += direct
+      if not direct.is_empty() { continue }
+      if query.title.contains("(samples") {
+        found += judged(site, route, wish, respelled, respelled)
+        continue
       }
+
+      collapses =
+        respelled.any(sign => sign.text == ending and not has_namesake(site, wish, sign.id))
+      if collapses or listed.any(sign => sign.text == ending) { continue }
+      found += judged(
+        site,
+        route,
+        wish,
+        respelled.filter(sign => sign.text != typed),
+        respelled.filter(sign => sign.text != ending),
+      )
     }
   }
 
   found
+}
+
+// Reads what was typed by the first signs, and what's searched for by the second.
+fn judged(site: Site, route: Route, wish: Mention, before: [Sign], after: [Sign]) -> List<Detour> {
+  origins = mentions(before, route.texts[0]).map(mention => followed(mention, route))
+  ends = mentions(after, route.end()).filter(mention => mention.touches(followed(wish, route)))
+  to = ends.filter(end => not was_typed(site, end, origins)).flat_map(end => end.ids)
+  if to.is_empty() { return [] }
+  wish.ids
+    .filter(from => not ends.any(end => has_namesake(site, end, from)))
+    .map(from => Detour { from, to, ending: route.end().trim() })
 }
 
 fn has_namesake(site: Site, mention: Mention, id: Str) -> Bool {

@@ -2,7 +2,7 @@
 import ./words { Phrase, Span }
 
 pub type PhraseIndex<T> {
-  values: Map<Phrase, List<T>>,
+  pub readonly values: Map<Phrase, List<T>>,
   sizes_by_first_word: Map<Text, List<Size>>,  // Each list has the longest first.
 }
   claim every phrase, added in @values {
@@ -71,12 +71,19 @@ pub fn PhraseIndex.matches(self, query: [Text]) -> List<Span> {
   spans
 }
 
-// The matches that aren't inside a longer one, as "york" is inside "new york".
 pub fn PhraseIndex.outermost_matches(self, query: [Text]) -> List<Span> {
   claim every span in result { @is_match(query, span) }
 
+  outermost(@matches(query))
+}
+
+// The spans that aren't inside a longer one, as "york" is inside "new york". They have to be in the
+// order that `matches` gives.
+pub fn outermost(matched: [Span]) -> List<Span> {
+  claim every span in result { matched.has(span) }
+
   var spans = List<Span>()
-  for span in @matches(query) {
+  for span in matched {
     if spans.last() is some(previous) and span.end <= previous.end { continue }
     spans.push(span)
   }

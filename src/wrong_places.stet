@@ -2,6 +2,7 @@
 import ./collapses { Arrivals }
 import ./directory { Directory }
 import ./findings { Example, Findings }
+import ./phrase_index
 import ./pipeline { Run }
 import ./places { Place, Strangers }
 import ./queries { Query }
@@ -15,7 +16,7 @@ fn Mention.has_namesake_of(self, place: Place) -> Bool {
   @places.any(other => other.is_namesake_of(place))
 }
 
-// `is_indirect` means that the query ends as what the rules make of the other place's name.
+// `is_indirect` means that the query ends with what the rules make of the other place's name.
 data Detour { pair: Strangers, trace: read Trace, is_indirect: Bool }
 
 spec fn Detour.is_real(self, query: Query, arrivals: Arrivals) -> Bool {
@@ -33,10 +34,10 @@ spec fn leads_to(query: [Text], place: Place, arrivals: Arrivals) -> Bool {
 
 spec fn stands_for(phrase: [Text], place: Place, arrivals: Arrivals) -> Bool {
   place.names.has(phrase)
-    or any name in arrivals.at(phrase) { place.names.has(name.trace.original) }
+    or any name in arrivals.by_result.get(phrase) { place.names.has(name.trace.original) }
 }
 
-// For a sample, `arrivals` has to hold all the place names already.
+// `arrivals` has to hold all the place names already.
 pub fn find(query: Query, run: Run, atlas: Directory, arrivals: Arrivals, edit found: Findings) {
   proved require run.starts_from(query.words)
   claim found.keeps_halts_of(old found)
@@ -61,29 +62,88 @@ fn detours(query: Query, trace: Trace, atlas: Directory, arrivals: Arrivals) -> 
 
   if trace.query() == trace.original { return [] }
 
-  named = mentions(trace.query(), atlas)
-  prove every mention in named {
-    mention.places.all(place => leads_to(trace.query(), place, arrivals))
-  }
-
-  origins = followed(mentions(query.words, atlas), trace)
+  listed = as_listed(trace, atlas)
+  prove listed.is_true_of(trace, arrivals)
+  respelled = as_respelled(query.source, trace, atlas, arrivals)
   var taken = List<Detour>()
   for wish in followed(wishes(query, atlas), trace) {
     invariant every detour in taken { detour.trace == trace and detour.is_real(query, arrivals) }
 
-    var reached = named.filter(mention => mention.span.overlaps(wish.span))
-    is_indirect = reached.is_empty() and query.source is :samples
-    if is_indirect { reached = rewritten_names(wish.span, trace, atlas, arrivals) }
-
-    intruder = reached.first_where(mention => is_new(mention, origins)) else continue
-    for place in wish.places {
-      if reached.any(mention => mention.has_namesake_of(place)) { continue }
-      pair = Strangers.of(place, intruder.places[0]) else panic("they share no name")
-      taken.push(Detour { pair, trace, is_indirect })
-    }
+    var pairs = listed.wrong_turns(wish)
+    is_indirect = pairs.is_empty()
+    if is_indirect { pairs = respelled.wrong_turns(wish) }
+    for pair in pairs { taken.push(Detour { pair, trace, is_indirect }) }
   }
 
   taken
+}
+
+// One way to read a trace: the places that it ends with, and where the words of those that were
+// typed have got to.
+data Reading { named: List<Mention> = [], origins: List<Mention> = [] }
+
+spec fn Reading.is_true_of(self, trace: Trace, arrivals: Arrivals) -> Bool {
+  every mention in @named {
+    mention.places.all(place => leads_to(trace.query(), place, arrivals))
+  }
+}
+
+// Knows each place by just the names that the directory lists.
+fn as_listed(trace: Trace, atlas: Directory) -> Reading {
+  Reading {
+    named: mentions(trace.query(), atlas),
+    origins: followed(mentions(trace.original, atlas), trace),
+  }
+}
+
+// Also knows a place by what the rules make of its names, as they may turn The Hague into "hague".
+fn as_respelled(
+  source: queries.Source,
+  trace: Trace,
+  atlas: Directory,
+  arrivals: Arrivals,
+) -> Reading {
+  claim result.is_true_of(trace, arrivals)
+
+  // Whatever a name ends as would pass for its own place, so only the parts of that are read.
+  is_name = source is :destinations
+  if is_name and is_judged_whole(trace, atlas, arrivals) { return Reading {} }
+
+  Reading {
+    named: respelled_mentions(trace.query(), atlas, arrivals, parts_only: is_name),
+    origins: followed(
+      respelled_mentions(trace.original, atlas, arrivals, parts_only: is_name),
+      trace,
+    ),
+  }
+}
+
+// Whether a name ends as a listed name, or collapses with a stranger's.
+fn is_judged_whole(trace: Trace, atlas: Directory, arrivals: Arrivals) -> Bool {
+  if atlas.names.has(trace.query()) { return true }
+
+  owners = atlas.by_name.get(trace.original)
+  arrivals.by_result.get(trace.query()).any(name => {
+    atlas.by_name.get(name.query.words)
+      .any(other => not owners.any(owner => owner.is_namesake_of(other)))
+  })
+}
+
+// Pairs each place of the wish with another, if its words now name that one and not itself.
+fn Reading.wrong_turns(self, wish: Mention) -> List<Strangers> {
+  claim every pair in result {
+    wish.places.has(pair.first) and @named.any(mention => mention.places.has(pair.second))
+  }
+
+  reached = @named.filter(mention => mention.span.overlaps(wish.span))
+  intruder = reached.first_where(mention => is_new(mention, @origins)) else return []
+  var pairs = List<Strangers>()
+  for place in wish.places {
+    if reached.any(mention => mention.has_namesake_of(place)) { continue }
+    pairs.push(Strangers.of(place, intruder.places[0]) else panic("they share no name"))
+  }
+
+  pairs
 }
 
 // What the traveler is asking for.
@@ -121,19 +181,29 @@ fn is_new(mention: Mention, origins: [Mention]) -> Bool {
   })
 }
 
-// The places whose own names the rules turn into the words in `span`, as they may turn The Hague
-// into "hague". When a place name ends up there, it's reported as a collapse instead.
-fn rewritten_names(
-  span: Span,
-  trace: Trace,
+// Like `mentions`, with what the rules make of each name counting as a name too.
+fn respelled_mentions(
+  query: [Text],
   atlas: Directory,
   arrivals: Arrivals,
+  parts_only: Bool,
 ) -> List<Mention> {
   claim every mention in result {
-    mention.places.all(place => leads_to(trace.query(), place, arrivals))
+    mention.places.all(place => leads_to(query, place, arrivals))
   }
 
-  phrase = trace.query()[span.start..span.end]
-  if words.contains(trace.original, phrase) { return [] }
-  arrivals.at(phrase).map(name => Mention { span, places: atlas.by_name.get(name.query.words) })
+  matched = (atlas.by_name.matches(query) + arrivals.by_result.matches(query))
+    .filter(span => not parts_only or span.end - span.start < query.size)
+    .sorted_by(span => (span.start, -span.end))
+  phrase_index.outermost(matched).map(span => Mention {
+    span,
+    places: places_behind(query[span.start..span.end], atlas, arrivals),
+  })
+}
+
+fn places_behind(phrase: [Text], atlas: Directory, arrivals: Arrivals) -> List<Frozen<Place>> {
+  claim every place in result { stands_for(phrase, place, arrivals) }
+
+  atlas.by_name.get(phrase)
+    + arrivals.by_result.get(phrase).flat_map(name => atlas.by_name.get(name.query.words))
 }

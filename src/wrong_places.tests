@@ -177,6 +177,8 @@ test "however the rules spell a place, a sample is reported just if it's sent th
 test "however the rules spell a place, a name is reported just if it gains that one" {
   written = each("old the hague", "the hague zoo")
   rows = "hag,The Hague\nrtm,Rotterdam\nrth,The Hague Airport"
-  expect fixture.problems("[rewrite]\nrotterdam => {written}\n{each(respellings)}", rows)
-    == ["sent rtm to hag: Rotterdam"]
+  respelling = each(respellings)
+  var expected: List<Text> = ["sent rtm to hag: Rotterdam"]
+  if respelling.contains("rotterdam") { expected.push("dead 5 by 2: rotterdam") }
+  expect fixture.problems("[rewrite]\nrotterdam => {written}\n{respelling}", rows) == expected
 }
