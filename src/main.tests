@@ -231,3 +231,67 @@ test "a comment doesn't hide the rules of a file whose lines end in CR" with sce
     expect done.stdout.contains("line 3: st louis => mt isa")
   })
 }
+
+// Checks one sample, and returns the exit code.
+fn verdict(rules: Str, sample: Str, options: Str) -> Int {
+  write_file("rules", rules)
+  write_file("samples", sample)
+  run_command("check rules places samples {options}").exit_code
+}
+
+test "check allows just 16 more words, unless it's given another limit" with scenarios {
+  with_rules("", () => {
+    rules = "[rewrite]\na => b c"
+    expect verdict(rules, "a ".repeat(16), "") == 0
+    expect verdict(rules, "a ".repeat(17), "") == 1
+    expect verdict(rules, "a ".repeat(17), "--max-growth 17") == 0
+  })
+}
+
+// "w0" takes 25 steps to become "w25".
+fn chain() -> Text {
+  "[rewrite]\n" + List.filled_by(25, i => "w{i} => w{i + 1}").join("\n")
+}
+
+test "check allows just 1,000 rewrites, unless it's given another limit" with scenarios {
+  with_rules("", () => {
+    expect verdict(chain(), "w0 ".repeat(40), "") == 0
+    expect verdict(chain(), "w0 ".repeat(40) + "w24", "") == 1
+    expect verdict(chain(), "w0 ".repeat(40) + "w24", "--max-steps 1001") == 0
+  })
+}
+
+// Under these rules, "a0 b0 c0" has as many variants as the product of the sizes.
+fn synonym_lists(sizes: [Size; 3]) -> Text {
+  var rules = "[synonyms]"
+  for at, letter in ["a", "b", "c"] {
+    rules += "\n" + List.filled_by(sizes[at], i => "{letter}{i}").join(" <=> ")
+  }
+
+  rules
+}
+
+test "check allows just 1,000 variants, unless it's given another limit" with scenarios {
+  with_rules("", () => {
+    expect verdict(synonym_lists([10, 10, 10]), "a0 b0 c0", "") == 0
+    expect verdict(synonym_lists([7, 11, 13]), "a0 b0 c0", "") == 1
+    expect verdict(synonym_lists([7, 11, 13]), "a0 b0 c0", "--max-variants 1001") == 0
+  })
+}
+
+test "no step is left out of a long trace, even in a brief report" with scenarios {
+  with_rules(chain(), () => {
+    write_file("samples", "w0 ".repeat(41))
+    printed = run_command("check rules places samples --brief").stdout
+    expect printed.lines().filter_map(line => line.cut('.').0.trim().to_int())
+      == List.filled_by(1001, step => Int(step))
+  })
+}
+
+test "an escape in a place's name or id doesn't reach the terminal" with scenarios {
+  with_rules("[ignore]\nnice", () => {
+    write_file("places", "id,name\nn\u{1b}ce,Nice\u{1b}")
+    expect run_command("check rules places").stdout.lines()[0]
+      == "ERASED: nothing is left of a name of Nice\u{fffd} [n\u{fffd}ce]"
+  })
+}
