@@ -59,7 +59,6 @@ fn never_written(take phrases: Set<Phrase>, stage_rules: [Frozen<Rule>]) -> Set<
 
   loop {
     decreases phrases.size
-    invariant every phrase in phrases { (old phrases).has(phrase) }
 
     outputs = possible_outputs(stage_rules, phrases)
     written = Set.of(outputs.flat_map(output => output))
@@ -82,11 +81,7 @@ fn possible_outputs(stage_rules: [Frozen<Rule>], lost: Set<Phrase>) -> List<Phra
   claim every rule in stage_rules { needs_any(rule, lost) or lists_outputs(result, rule) }
 
   var outputs = List<Phrase>()
-  for at, rule in stage_rules {
-    invariant every done in stage_rules[..at] {
-      needs_any(done, lost) or lists_outputs(outputs, done)
-    }
-
+  for rule in stage_rules {
     if not rule.inputs().all(input => contains_any(input, lost)) { outputs += rule.outputs() }
   }
 

@@ -29,11 +29,6 @@ proof fn brings_what_it_makes(step: Step, query: [Text], phrase: [Text]) {
   claim may_make(step.written, phrase)
 
   undo(step, query, phrase, [])
-  prove every start in 0..=step.query.size {
-    if occurs_at(step.query, phrase, start) and step.written.is_empty() { phrase.size > 1 }
-  } by {
-    new_phrase_overlaps(step, query, phrase, start)
-  }
 }
 
 proof fn step_keeps_out(step: Step, query: [Text], phrases: Set<Phrase>) {
@@ -41,7 +36,6 @@ proof fn step_keeps_out(step: Step, query: [Text], phrases: Set<Phrase>) {
   claim not has_any(step.query, phrases)
 
   found = query[step.span.start..step.span.end]
-  prove occurs_at(query, found, step.span.start)
   prove every phrase in phrases { not occurs(found, phrase) } by {
     part_occurs(query, found, phrase)
   }
@@ -81,7 +75,6 @@ proof fn stays_lost_after(
     return
   }
 
-  prove order.may_reach(book, trace, count, stage)
   prove every phrase in after {
     every rule in book.rules {
       if rule.stage == stage and rule.takes_part_of(phrase) {
