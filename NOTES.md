@@ -11,6 +11,13 @@
   to rule 5. Where "the" is ignored first, `den <=> the <=> the hague` is said never to start from
   "the hague", though it turns "den hague" into that, and then into "den". Without the exception, no
   phrase of a synonym could be reported while another of its phrases works.
+- **Is it harm if a sample just loses its place, or two of its places trade positions?** Here neither is
+  reported. Ignoring "nice hotels" leaves only "france" of `nice hotels france => nce`, and rules may
+  turn "paris to rome" into "rome to paris". No place appears that the traveler didn't type. Reporting
+  the first would also flag harmless rules, such as one that drops "france" from "paris france".
+- **Does the site put its own place names through the rules?** Here it's taken to, so where "the" is
+  ignored, a query that gains "hague" is sent to The Hague, and one that gains "valley" to The Valley.
+  If the site only knows names as they're listed, those are false alarms.
 
 ## Rules that must always hold
 1. A rule matches whole words only: a rule about "york" never touches "yorkshire".
@@ -31,6 +38,7 @@
 - In the samples, only a whole line can be a comment. The directory's other columns are skipped.
 - The phrases of the rules are run too, to find loops, runaways and cancellations that no name or
   sample shows. They don't count toward `--fired`.
+- In `--fired`, a synonym only counts for a query if it makes a variant that no other has made yet.
 - A query that loops or runs away is checked for nothing else, so mending that may show more.
 - A query names a place wherever it has the place's name, except inside a longer name. It's also sent
   to a place if it gains what the rules make of that place's name, unless those words came from that
@@ -45,3 +53,4 @@
   wrong place whose name is shared is shown as the first place that has that name.
 - A rule isn't dead if others might bring its words back, even for an unlikely query. Where a short
   search can't settle that, it isn't reported. Words that a synonym wrote itself don't count.
+- A dead rule is never blamed on another dead one.

@@ -67,7 +67,8 @@ Proved of the steps:
   leftmost match, and a query leaves it only when none matches.
 - A query either gets through every stage, or is halted because it came back to an earlier form or
   reached a limit.
-- The check ends, and every name or sample that's halted is shown under a loop or a runaway.
+- The check ends, and every name or sample that's halted is shown under a loop or a runaway. That each
+  name in the directory is run is only tested.
 
 Proved of the findings:
 - Each has at least one query to show it, with steps that start from that query.
@@ -90,8 +91,19 @@ Only tested:
   replayed from the rules file.
 - Against a plain model, on generated rules: that synonyms make every variant that they should and no
   other, and that a query is halted at exactly the limit.
+- With planted faults: that a wrong place is found however the rules respell it, and that the rules
+  which need a removed phrase are all found to be dead, if no others can bring it back.
+- On generated rules: that a dead rule isn't blamed on another, and that within one stage it's blamed on
+  the rule that goes first.
 - Mostly by examples: reading the files, splitting text into words, which rules a runaway is blamed
-  on, that dead rules are found and which rule is named as the cause, the options and the exit codes.
+  on, that other dead rules are found, the options and the exit codes.
 
-test/large.py checks 200,000 places, as many samples and 50,000 rules, which takes about a second and
-400 MB.
+test/large.py checks 200,000 places, as many samples and 50,000 rules, which takes about 1.5 seconds and
+450 MB. A few unusual inputs cost much more than their size suggests:
+
+| Input | Takes | If it's doubled |
+|-|-|-|
+| 400 synonyms in one rule | 6 seconds | 8 times that |
+| 5,000 synonyms that each have the same ignored word on one side | 3 seconds | 4 times that |
+| 5,000 namesakes, whose other names all become the one they share | 2 seconds | 4 times that |
+| One sample of 8,000 words, of which half are ignored | 2 GB | 4 times that |
