@@ -182,3 +182,13 @@ test "however the rules spell a place, a name is reported just if it gains that 
   if respelling.contains("rotterdam") { expected.push("dead 5 by 2: rotterdam") }
   expect fixture.problems("[rewrite]\nrotterdam => {written}\n{respelling}", rows) == expected
 }
+
+test "a namesake's namesake is a stranger" {
+  rows = "fr,Paris\ntx,Paris\ntx,Lamar\nco,Lamar\nco,Prowers"
+  expect fixture.problems("[rewrite]\nparis inn => prowers inn", rows, "paris inn")
+    == ["sent fr to co: paris inn"]
+
+  // `stet test --for` found this one.
+  expect fixture.problems("[ignore]\nc\n[rewrite]\nab => c", "p0,a\np4,a\np4,c\np2,ab\np0,ab")
+    .has("sent p2 to p4: ab")
+}
