@@ -1,3 +1,4 @@
+import random
 import ./fixture
 import ./model
 import ./model_places
@@ -191,4 +192,17 @@ test "a namesake's namesake is a stranger" {
   // `stet test --for` found this one.
   expect fixture.problems("[ignore]\nc\n[rewrite]\nab => c", "p0,a\np4,a\np4,c\np2,ab\np0,ab")
     .has("sent p2 to p4: ab")
+}
+
+// Each place has two of a few names, so there are many chains of namesakes.
+test "only a place's own names excuse sending it to another" (seed: u64) {
+  var rng = random.new(seed), rows = ""
+  names = List.filled_by(4, _ => [rng.below(6), rng.below(6)])
+  for id, own in names { rows += "{id},n{own[0]}\n{id},n{own[1]}\n" }
+
+  (from, to) = (names[0][0], names[1][0])
+  sample = "n{from} inn" + each("", " => 0")
+  found = fixture.problems("[rewrite]\nn{from} inn => n{to} hotel", rows, sample)
+  is_excused = names.any(other => other.has(to) and other.any(name => names[0].has(name)))
+  expect found.any(line => line.starts_with("sent 0 ")) != is_excused
 }
