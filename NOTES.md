@@ -32,7 +32,8 @@
   inside a word are part of it. So `St. => st` rewrites a word to itself, and is a loop.
 - A mark that's typed for an apostrophe, such as ‘ or ´, counts as one. The dot of a Catalan "l·l" and
   a Hebrew gershayim are part of a word too.
-- Two places share a name if any name of one has the same words as any name of the other.
+- Two places share a name if any name of one has the same words as any name of the other. It
+  isn't enough that each shares one with a third.
 - A stray `,`, `<`, `=`, `>`, `[` or `]` in a rule is refused, and so is a phrase or a name with no
   words. Reading stops at the first mistake.
 - In the samples, only a whole line can be a comment. The directory's other columns are skipped.

@@ -89,11 +89,19 @@ pub fn detours(site: Site, query: Query) -> List<Detour> {
 fn judged(site: Site, route: Route, wish: Mention, before: [Sign], after: [Sign]) -> List<Detour> {
   origins = mentions(before, route.texts[0]).map(mention => followed(mention, route))
   ends = mentions(after, route.end()).filter(mention => mention.touches(followed(wish, route)))
-  to = ends.filter(end => not was_typed(site, end, origins)).flat_map(end => end.ids)
-  if to.is_empty() { return [] }
-  wish.ids
-    .filter(from => not ends.any(end => has_namesake(site, end, from)))
-    .map(from => Detour { from, to, ending: route.end().trim() })
+  var found = List<Detour>()
+  for from in wish.ids {
+    others = origins.map(origin => Mention {
+      ..origin,
+      ids: origin.ids.filter(id => not site.are_namesakes(id, from)),
+    })
+
+    to = ends.filter(end => not was_typed(site, end, others)).flat_map(end => end.ids)
+    if to.is_empty() or ends.any(end => has_namesake(site, end, from)) { continue }
+    found.push(Detour { from, to, ending: route.end().trim() })
+  }
+
+  found
 }
 
 fn has_namesake(site: Site, mention: Mention, id: Str) -> Bool {

@@ -136,10 +136,10 @@ fn Reading.wrong_turns(self, wish: Mention) -> List<Strangers> {
   }
 
   reached = @named.filter(mention => mention.span.overlaps(wish.span))
-  intruder = reached.first_where(mention => is_new(mention, @origins)) else return []
   var pairs = List<Strangers>()
   for place in wish.places {
     if reached.any(mention => mention.has_namesake_of(place)) { continue }
+    intruder = reached.first_where(mention => is_new(mention, place, @origins)) else continue
     pairs.push(Strangers.of(place, intruder.places[0]) else panic("they share no name"))
   }
 
@@ -173,11 +173,14 @@ fn followed(before: [Mention], trace: Trace) -> List<Mention> {
   before.filter_map(mention => Mention { ..mention, span: try trace.follow(mention.span) })
 }
 
-// A place that the traveler typed isn't new, as when "paris france" is shortened to "paris".
-fn is_new(mention: Mention, origins: [Mention]) -> Bool {
+// A place that the traveler typed isn't new, as when "paris france" is shortened to "paris". But
+// a namesake of the wished-for place excuses nothing, since its own namesakes may be strangers.
+fn is_new(mention: Mention, wished: Place, origins: [Mention]) -> Bool {
   not origins.any(origin => {
     origin.span.overlaps(mention.span)
-      and mention.places.any(place => origin.has_namesake_of(place))
+      and origin.places.any(
+        typed => not typed.is_namesake_of(wished) and mention.has_namesake_of(typed)
+      )
   })
 }
 

@@ -206,3 +206,9 @@ test "only a place's own names excuse sending it to another" (seed: u64) {
   is_excused = names.any(other => other.has(to) and other.any(name => names[0].has(name)))
   expect found.any(line => line.starts_with("sent 0 ")) != is_excused
 }
+
+test "a typed place is still excused if the place that's meant collapses with it" {
+  rules = "[ignore]\nnew\n[rewrite]\nyork inn => jorvik inn"
+  expect fixture.problems(rules, "nyc,New York\nyrk,York\nyrk,Jorvik", "york inn => nyc")
+    == ["sent nyc to yrk: New York", "collapse nyc yrk: New York, York"]
+}
