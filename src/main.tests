@@ -212,6 +212,28 @@ test "a dead rule is shown with what happens to its words" with scenarios {
   })
 }
 
+test "a synonym's dead phrase is only dead until that synonym has changed the query"
+    with scenarios {
+  expected = """
+    DEAD RULE: line 4 (den haag <=> the hague) never starts from "the hague" unless it has already changed the query, as line 2 always removes "the" in an earlier stage
+      the hague (rules, line 4)
+        0.  "the hague"
+        1.  "hague"      word 1, line 2: ignore the
+
+    Ran 1 place name and 1 sample query, which fired 2 of 3 rules.
+    Found 1 dead rule.
+
+    """
+  with_rules("[ignore]\nthe\n[synonyms]\nden haag <=> the hague\nhague zoo <=> hague park", () => {
+    write_file("places", "id,name\nhag,Den Haag")
+    write_file("samples", "den haag zoo")
+    expect run_command("trace rules 'den haag zoo'").stdout
+      .contains("line 4: the hague <=> den haag")
+    expect run_command("check rules places samples")
+      == CommandResult { exit_code: 1, stdout: expected }
+  })
+}
+
 const example_files: [(Str, [u8])] = embed "../example/"
 
 test "the example has each kind of problem" with scenarios {
