@@ -1,4 +1,6 @@
 // These tests read the printed report of a generated site, and judge it by the input files alone.
+import random
+import ./fixture
 import ./model
 import ./sites { Site, between }
 
@@ -110,4 +112,56 @@ test "the printed steps of a collapse meet, and those of an erased name leave no
       expect example.ending == "" and site.is_search_for(finding.ids[0], example)
     }
   }
+}
+
+// Takes each DEAD RULE headline at its word, and looks for steps that say otherwise.
+fn expect_true_headlines(rules_text: Str) {
+  headlines = of_findings(fixture.results_of(rules_text), is_brief: true)
+    .lines()
+    .filter(line => line.starts_with("DEAD RULE"))
+    .map(line => Text(line))
+  if headlines.is_empty() { return }
+
+  book = rulebook.parse(rules_text)
+  for query in model.every_query(max_words: 3) {
+    for part in of_run(pipeline.run(book, words.split(query), model.limits)).split_text("\n\n") {
+      printed = part.lines().filter(line => line.contains(".  \""))
+      for headline in headlines {
+        expect not does_the_impossible(printed, headline)
+        expect not keeps_what_is_removed(printed, headline)
+      }
+    }
+  }
+}
+
+fn does_the_impossible(printed: [Str], headline: Str) -> Bool {
+  citation = "line {between(headline, "line ", " ")}: "
+  var firings = printed.filter_map(step => step.cut_text(citation).1)
+  if headline.contains("never fires") { return firings.has(between(headline, "(", ")")) }
+
+  if headline.contains("unless it has already changed the query") { firings.truncate(1) }
+  firings.any(firing => firing.starts_with("{between(headline, "\"", "\"")} <=> "))
+}
+
+// Whether the query still has the words when the first rule below their remover fires.
+fn keeps_what_is_removed(printed: [Str], headline: Str) -> Bool {
+  remover = number_in(between(headline, "as line ", " "))
+  removed = between(headline, "always removes \"", "\"")
+  next = printed.find_where(
+    step => step.contains("line") and number_in(between(step, "line ", ":")) > remover
+  ) else return false
+  " {between(printed[next - 1], "\"", "\"")} ".contains(" {removed} ")
+}
+
+test "no query of up to three words contradicts a DEAD RULE headline" (seed: u64) {
+  var rng = random.new(seed)
+  expect_true_headlines(model.rules_text(model.draw_sections(edit rng)))
+}
+
+// Few of those rules are dead, and here many are.
+test "nor does one where the rules of a single stage need an ignored word" (seed: u64) {
+  var rng = random.new(seed)
+  lines = model.draw_sections(edit rng).flat_map(section => section.lines)
+  stage = model.Section { kind: each(model.Kind.all), lines: lines.first_items(3) }
+  expect_true_headlines("[ignore]\na\n{model.rules_text([stage])}")
 }
