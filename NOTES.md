@@ -7,10 +7,6 @@
 - **Are namesakes excused under their other names too?** The spec says "never", so they are. If two
   places are both listed as "Paris", even `paris texas => paris france` isn't reported. To have it
   reported, list them under their full names alone.
-- **Is a synonym's phrase dead if only that same rule can write it?** Here it is, which is an exception
-  to rule 5. Where "the" is ignored first, `den <=> the <=> the hague` is said never to start from
-  "the hague", though it turns "den hague" into that, and then into "den". Without the exception, no
-  phrase of a synonym could be reported while another of its phrases works.
 - **Is it harm if a sample just loses its place, or two of its places trade positions?** Here neither is
   reported. Ignoring "nice hotels" leaves only "france" of `nice hotels france => nce`, and rules may
   turn "paris to rome" into "rome to paris". No place appears that the traveler didn't type. Reporting
@@ -24,7 +20,9 @@
 2. A one-way rule is never followed backward.
 3. Places that already shared a name are never blamed on a rule.
 4. Every harmful rewrite is shown as the exact steps from the original query, with none left out.
-5. A rule, or one direction of a synonym, that some query can set off is never reported as dead.
+5. No DEAD RULE headline is contradicted by the steps of any query. A one-way rule that's reported
+   never fires. A synonym never starts from the reported phrase unless it has already changed the
+   query.
 6. The check ends whatever the rules do, and no query that it runs loops or runs away unreported.
 
 ## Other rules

@@ -52,7 +52,7 @@ unless it ends with an id, as in `big apple => nyc`.
 | LOOP | A stage brings a query back to what it was, and so never ends. |
 | RUNAWAY | A query gains over 16 words, is rewritten over 1,000 times in a stage, or gets over 1,000 variants. `--max-growth`, `--max-steps` and `--max-variants` change these. |
 | CANCELLATION | A later stage changes a query back to what it was before an earlier one. |
-| DEAD RULE | An earlier stage, or a rule above it, always removes the rule's words. For a synonym this is about one phrase, and the others may still work. |
+| DEAD RULE | An earlier stage, or a rule above it, always removes the rule's words. For a synonym this is about one phrase, which it never starts from unless it has already changed the query. |
 
 ## What's proved, and what's tested
 The proofs begin once the files have been read and split into words, and end before the findings are
@@ -81,8 +81,8 @@ Proved of the findings:
 - **Loop, cancellation:** the query comes back to what it was, and the blamed rules are just those
   that fired in between.
 - **Runaway:** every blamed rule fired in the steps shown.
-- **Dead rule:** no query, however long, sets the rule off with that phrase. For a synonym, that
-  leaves out a query which the same rule has already changed (see NOTES.md).
+- **Dead rule:** no query, however long, sets the rule off with that phrase, unless the rule is a
+  synonym that has already changed the query.
 
 Only tested:
 - Against plain models, on the printed reports of generated sites: that the wrong places, collapses,
@@ -93,8 +93,8 @@ Only tested:
   other, and that a query is halted at exactly the limit.
 - With planted faults: that a wrong place is found however the rules respell it, and that the rules
   which need a removed phrase are all found to be dead, if no others can bring it back.
-- On generated rules: that a dead rule isn't blamed on another, and that within one stage it's blamed on
-  the rule that goes first.
+- On generated rules: that the printed steps of short queries contradict no DEAD RULE headline, that a
+  dead rule isn't blamed on another, and that within one stage it's blamed on the rule that goes first.
 - Mostly by examples: reading the files, splitting text into words, which rules a runaway is blamed
   on, that other dead rules are found, the options and the exit codes.
 

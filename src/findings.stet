@@ -18,7 +18,8 @@ pub type Problem =
   | cancellation(Culprits)  // A later stage undoes an earlier one.
   | dead_rule(DeadRule)
 
-// Because of `blocker`, `phrase` never sets off `rule`. A synonym's other phrases still may.
+// Because of `blocker`, `phrase` never sets off `rule` unless that has already changed the query.
+// Only a synonym can have done so, by another of its phrases.
 pub data DeadRule { rule: Frozen<Rule>, phrase: Phrase, blocker: Frozen<Rule> }
 
 pub type Example {

@@ -198,7 +198,7 @@ test "a dead rule is shown with what happens to its words" with scenarios {
         0.  "the best"
         1.  "best"      word 1, line 2: ignore the
 
-    DEAD RULE: line 5 (the uk <=> gb) never starts from "the uk", as line 2 always removes "the" in an earlier stage
+    DEAD RULE: line 5 (the uk <=> gb) never starts from "the uk" unless it has already changed the query, as line 2 always removes "the" in an earlier stage
       the uk (rules, line 5)
         0.  "the uk"
         1.  "uk"      word 1, line 2: ignore the

@@ -64,7 +64,7 @@ fn headline(problem: Problem) -> Text {
 fn why_dead(dead: DeadRule) -> Text {
   var effect = "line {dead.rule.line} ({as_written(dead.rule)}) never "
   effect += if dead.rule.action is :synonyms(_) {
-    "starts from {quoted(dead.phrase)}"
+    "starts from {quoted(dead.phrase)} unless it has already changed the query"
   } else {
     "fires"
   }
