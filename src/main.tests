@@ -234,6 +234,22 @@ test "a synonym's dead phrase is only dead until that synonym has changed the qu
   })
 }
 
+test "of a phrase that one line ignores twice, only the repeat is called dead" with scenarios {
+  expected = """
+    DEAD RULE: a repeat on line 2 (ignore the) never fires, as line 2 always removes "the" first
+      the (rules, line 2)
+        0.  "the"
+        1.  ""     word 1, line 2: ignore the
+
+    Ran 2 place names and 0 sample queries, which fired 0 of 3 rules.
+    Found 1 dead rule.
+
+    """
+  with_rules("[ignore]\nthe, cheap, The", () => {
+    expect run_command("check rules places") == CommandResult { exit_code: 1, stdout: expected }
+  })
+}
+
 const example_files: [(Str, [u8])] = embed "../example/"
 
 test "the example has each kind of problem" with scenarios {
