@@ -127,17 +127,22 @@ fn expect_true_headlines(rules_text: Str) {
     for part in of_run(pipeline.run(book, words.split(query), model.limits)).split_text("\n\n") {
       printed = part.lines().filter(line => line.contains(".  \""))
       for headline in headlines {
-        expect not does_the_impossible(printed, headline)
+        expect not does_the_impossible(printed, headline, rules_text)
         expect not keeps_what_is_removed(printed, headline)
       }
     }
   }
 }
 
-fn does_the_impossible(printed: [Str], headline: Str) -> Bool {
-  citation = "line {between(headline, "line ", " ")}: "
-  var firings = printed.filter_map(step => step.cut_text(citation).1)
-  if headline.contains("never fires") { return firings.has(between(headline, "(", ")")) }
+fn does_the_impossible(printed: [Str], headline: Str, rules_text: Str) -> Bool {
+  line = number_in(between(headline, "line ", " "))
+  var firings = printed.filter_map(step => step.cut_text("line {line}: ").1)
+  if headline.contains("never fires") {
+    // The steps of a repeat would look like those of its first copy, if it really has one.
+    rule = between(headline, "(", ")")
+    copies = rules_text.lines()[line - 1].split(',').filter(part => "ignore {part.trim()}" == rule)
+    return if headline.contains("a repeat") { copies.size < 2 } else { firings.has(rule) }
+  }
 
   if headline.contains("unless it has already changed the query") { firings.truncate(1) }
   firings.any(firing => firing.starts_with("{between(headline, "\"", "\"")} <=> "))
@@ -164,4 +169,14 @@ test "nor does one where the rules of a single stage need an ignored word" (seed
   lines = model.draw_sections(edit rng).flat_map(section => section.lines)
   stage = model.Section { kind: each(model.Kind.all), lines: lines.first_items(3) }
   expect_true_headlines("[ignore]\na\n{model.rules_text([stage])}")
+}
+
+test "nor does one where several ignored phrases share a line" (seed: u64) {
+  var rng = random.new(seed), rules_text = ""
+  for _ in 0..=rng.below(2) {
+    phrases = List.filled_by(4, _ => model.spelled(model.draw_words(edit rng)))
+    rules_text += "[ignore]\n{phrases.join(", ")}\n"
+  }
+
+  expect_true_headlines(rules_text)
 }
