@@ -53,3 +53,4 @@
 - A rule isn't dead if others might bring its words back, even for an unlikely query. Where a short
   search can't settle that, it isn't reported. Words that a synonym wrote itself don't count.
 - A dead rule is never blamed on another dead one.
+- If one line ignores a phrase twice, the headline says that "a repeat on" that line never fires.

@@ -62,7 +62,10 @@ fn headline(problem: Problem) -> Text {
 }
 
 fn why_dead(dead: DeadRule) -> Text {
-  var effect = "line {dead.rule.line} ({as_written(dead.rule)}) never "
+  // One line may ignore a phrase twice, and then its first copy does fire.
+  is_repeat = dead.blocker.line == dead.rule.line and dead.blocker.action == dead.rule.action
+  var effect: Text = if is_repeat { "a repeat on " } else { "" }
+  effect += "line {dead.rule.line} ({as_written(dead.rule)}) never "
   effect += if dead.rule.action is :synonyms(_) {
     "starts from {quoted(dead.phrase)} unless it has already changed the query"
   } else {
