@@ -1,31 +1,37 @@
 # Notes
 
-## Open questions
-- **Does the site's search repeat a stage?** The spec speaks of loops and chains, so here every stage
-  runs until it has nothing more to do. `new york => new york city` therefore runs away. A search
-  that makes one pass over each stage would not suffer all that is reported.
-- **Are namesakes excused under their other names too?** The spec says "never", so they are. If two
-  places are both listed as "Paris", even `paris texas => paris france` isn't reported. To have it
-  reported, list them under their full names alone.
-- **Is it harm if a sample just loses its place, or two of its places trade positions?** Here neither is
-  reported. Ignoring "nice hotels" leaves only "france" of `nice hotels france => nce`, and rules may
-  turn "paris to rome" into "rome to paris". No place appears that the traveler didn't type. Reporting
-  the first would also flag harmless rules, such as one that drops "france" from "paris france".
-- **Does the site put its own place names through the rules?** Here it's taken to, so where "the" is
-  ignored, a query that gains "hague" is sent to The Hague, and one that gains "valley" to The Valley.
-  If the site only knows names as they're listed, those are false alarms.
-
 ## Rules that must always hold
 1. A rule matches whole words only: a rule about "york" never touches "yorkshire".
 2. A one-way rule is never followed backward.
-3. Places that already shared a name are never blamed on a rule.
+3. Places that already shared a name are never blamed on a rule, under any of their names.
 4. Every harmful rewrite is shown as the exact steps from the original query, with none left out.
 5. No DEAD RULE headline is contradicted by the steps of any query. A one-way rule that's reported
    never fires. A synonym never starts from the reported phrase unless it has already changed the
    query.
 6. The check ends whatever the rules do, and no query that it runs loops or runs away unreported.
+7. A sample that loses its place is always reported, with its exact steps. One whose search keeps the
+   place, or a namesake, is never reported as losing it.
+
+## Lost places
+- A search *keeps* a place if it contains, as whole words, a name of that place or of a namesake,
+  either as listed or as the rules make it. An erased name's empty result keeps nothing.
+- A sample with an id loses that place if it names it as typed, and none of its searches keeps it.
+- A sample without an id loses each place that it names, if none of its searches keeps any place at
+  all. So shortening "paris france" to "paris" passes.
+- A name inside a longer one is kept, though it isn't named: "new york" keeps York, and can't lose it.
+- A sample that's reported as a wrong place, a loop or a runaway isn't also reported as lost.
+- Each lost place is one finding. Its samples follow in order, once each, with the steps of the first
+  search that `trace` lists.
+- These findings follow ERASED, in the order of their first samples, then from left to right, then as
+  in the directory, where a place stands at its first row.
 
 ## Other rules
+- Stages repeat: each runs until it has nothing more to do, so `new york => new york city` runs away.
+- Namesakes are excused under all their names. If two places are both listed as "Paris", even
+  `paris texas => paris france` isn't reported.
+- The site puts its own place names through the rules. Where "the" is ignored, a query that gains
+  "hague" is sent to The Hague.
+- Two places that trade positions are no harm, as when "paris to rome" becomes "rome to paris".
 - Case, punctuation and invisible characters don't count, and accents do. "&" and an apostrophe
   inside a word are part of it. So `St. => st` rewrites a word to itself, and is a loop.
 - A mark that's typed for an apostrophe, such as ‘ or ´, counts as one. The dot of a Catalan "l·l" and
