@@ -49,6 +49,7 @@ unless it ends with an id, as in `big apple => nyc`.
 | WRONG PLACE | The words that asked for one place end up naming only others. If that's a false alarm, as when "nueva york" is taken for York, list the missing name in the directory. |
 | COLLAPSE | The names of two places become the same query. |
 | ERASED | No word is left of a place's name. |
+| LOST PLACE | A sample names a place, and none of its searches keeps a name of that place or of a namesake, as listed or as the rules make it. If the sample has no id, keeping any place is enough. |
 | LOOP | A stage brings a query back to what it was, and so never ends. |
 | RUNAWAY | A query gains over 16 words, is rewritten over 1,000 times in a stage, or gets over 1,000 variants. `--max-growth`, `--max-steps` and `--max-variants` change these. |
 | CANCELLATION | A later stage changes a query back to what it was before an earlier one. |

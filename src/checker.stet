@@ -4,6 +4,7 @@ import ./cycles
 import ./dead_rules
 import ./directory { Directory }
 import ./findings { Findings }
+import ./lost_places
 import ./pipeline { Limits, Run }
 import ./queries { Query }
 import ./rulebook { Rulebook }
@@ -44,7 +45,10 @@ pub fn check_all(book: Rulebook, atlas: Directory, samples: [Query], limits: Lim
     run = pipeline.run(book, query.words, limits)
     for number in fired_rules(run) { fired_on[number] += 1 }
     cycles.find(query, run, edit found)
-    wrong_places.find(query, run, atlas, arrivals, edit found)
+    is_sent_astray = wrong_places.find(query, run, atlas, arrivals, edit found)
+    if query.source is :samples and not is_sent_astray {
+      lost_places.find(query, run, atlas, arrivals, edit found)
+    }
   }
 
   collapses.find(arrivals, atlas, edit found)

@@ -13,6 +13,7 @@ pub type Problem =
   | wrong_place(Strangers)  // A traveler who asks for the first is sent to the second.
   | collapse(Strangers)     // Its examples come in pairs, with one for each place.
   | erased(Frozen<Place>)
+  | lost_place(Frozen<Place>)  // A sample names it, and is searched for without it.
   | endless_loop(Culprits)
   | runaway(Culprits)
   | cancellation(Culprits)  // A later stage undoes an earlier one.
@@ -47,6 +48,8 @@ pub spec fn Example.shows(self, problem: Problem) -> Bool {
     :wrong_place(pair) => @query.may_ask_for(pair.first) and @trace.query() != @trace.original
     :collapse(_) => false  // That takes two.
     :erased(place) => place.names.has(@trace.original) and @trace.query().is_empty()
+    // That no search keeps it depends on those runs too, so lost_places.find claims that.
+    :lost_place(place) => @query.may_ask_for(place)
     :endless_loop(culprits) =>
       @halted is some(:repeats(since)) and comes_back(@trace, since, @trace.steps.size, culprits)
     :runaway(culprits) => @halted is some(:too_long | :too_many_steps | :too_many_variants)

@@ -29,6 +29,7 @@ fn summary(problem: Problem) -> Text {
     :wrong_place(pair) => "sent {pair.first.id} to {pair.second.id}"
     :collapse(pair) => "collapse {pair.first.id} {pair.second.id}"
     :erased(place) => "erased {place.id}"
+    :lost_place(place) => "lost {place.id}"
     :endless_loop(culprits) => "loop {lines(culprits)}"
     :runaway(culprits) => "runaway {lines(culprits)}"
     :cancellation(culprits) => "cancel {lines(culprits)}"

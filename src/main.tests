@@ -333,3 +333,147 @@ test "an escape in a place's name or id doesn't reach the terminal" with scenari
       == "ERASED: nothing is left of a name of Nice\u{fffd} [n\u{fffd}ce]"
   })
 }
+
+fn check_with(places: Str, samples: Str, options: Str = "") -> CommandResult {
+  write_file("places", places)
+  write_file("samples", samples)
+  run_command("check rules places samples {options}")
+}
+
+test "a lost place is shown with each sample that loses it" with scenarios {
+  rules = "[ignore]\nnice hotels\n[rewrite]\nparis france => paris"
+  places = "id,name\nnce,Nice\npar,Paris\nfr,France\nrom,Rome"
+  samples = """
+    Nice hotels
+    nice hotels in Rome
+    Paris, France
+    nice hotels France => nce
+    """
+  expected = """
+    LOST PLACE: asking for Nice [nce] no longer finds it
+      Nice hotels (samples, line 1)
+        0.  "nice hotels"
+        1.  ""             word 1, line 2: ignore nice hotels
+      nice hotels France (samples, line 4)
+        0.  "nice hotels france"
+        1.  "france"              word 1, line 2: ignore nice hotels
+
+    Ran 4 place names and 4 sample queries, which fired 2 of 2 rules.
+    Found 1 lost place.
+
+    """
+  with_rules(rules, () => {
+    expect check_with(places, samples) == CommandResult { exit_code: 1, stdout: expected }
+  })
+}
+
+test "samples that keep their places pass" with scenarios {
+  rules = """
+    [ignore]
+    big apple
+    [rewrite]
+    bombay => mumbai
+    paris to rome => rome to paris
+    springfield inn => lincoln's home inn
+    [synonyms]
+    bath hotels <=> spa hotels
+    """
+  places = """
+    id,name
+    bom,Bombay
+    par,Paris
+    rom,Rome
+    il,Springfield
+    il,Lincoln's Home
+    mo,Springfield
+    bth,Bath
+    nyc,New York
+    """
+  samples = """
+    Bombay hotels
+    Paris to Rome
+    Springfield inn => mo
+    Bath hotels => bth
+    big apple tours => nyc
+    """
+  expected = """
+    Ran 7 place names and 5 sample queries, which fired 5 of 5 rules.
+    Found no problems.
+
+    """
+  with_rules(rules, () => {
+    expect check_with(places, samples) == CommandResult { stdout: expected }
+  })
+}
+
+test "lost places follow erased ones, and can be brief" with scenarios {
+  rules = """
+    [ignore]
+    nice
+    [rewrite]
+    springfield inn => motel
+    paris inn => rome inn
+    """
+  places = "id,name\nnce,Nice\npar,Paris\nrom,Rome\nmo,Springfield\nil,Springfield"
+  samples = """
+    Springfield inn
+    cheap Springfield inn => il
+    Paris inn => par
+    Nice bars
+    """
+  expected = """
+    WRONG PLACE: asking for Paris [par] leads to Rome [rom]
+      Paris inn (samples, line 3)
+        0.  "paris inn"
+        1.  "rome inn"   word 1, line 5: paris inn => rome inn
+
+    ERASED: nothing is left of a name of Nice [nce]
+      Nice (destinations, line 2)
+        0.  "nice"
+        1.  ""      word 1, line 2: ignore nice
+
+    LOST PLACE: asking for Springfield [mo] no longer finds it
+      Springfield inn (samples, line 1)
+        0.  "springfield inn"
+        1.  "motel"            word 1, line 4: springfield inn => motel
+
+    LOST PLACE: asking for Springfield [il] no longer finds it
+      Springfield inn (samples, line 1)
+        0.  "springfield inn"
+        1.  "motel"            word 1, line 4: springfield inn => motel
+      and 1 more
+
+    LOST PLACE: asking for Nice [nce] no longer finds it
+      Nice bars (samples, line 4)
+        0.  "nice bars"
+        1.  "bars"       word 1, line 2: ignore nice
+
+    Ran 4 place names and 4 sample queries, which fired 3 of 3 rules.
+    Found 1 wrong place, 1 erased place, 3 lost places.
+
+    """
+  with_rules(rules, () => {
+    expect check_with(places, samples, "--brief")
+      == CommandResult { exit_code: 1, stdout: expected }
+  })
+}
+
+test "a lost place is shown once for a sample, by its first search" with scenarios {
+  rules = "[rewrite]\nbath hotels => spa hotels\n[synonyms]\nhotels <=> inns"
+  places = "id,name\nbth,Bath"
+  samples = "Bath hotels or Bath hotels"
+  expected = """
+    LOST PLACE: asking for Bath [bth] no longer finds it
+      Bath hotels or Bath hotels (samples, line 1)
+        0.  "bath hotels or bath hotels"
+        1.  "spa hotels or bath hotels"   word 1, line 2: bath hotels => spa hotels
+        2.  "spa hotels or spa hotels"    word 4, line 2: bath hotels => spa hotels
+
+    Ran 1 place name and 1 sample query, which fired 2 of 2 rules.
+    Found 1 lost place.
+
+    """
+  with_rules(rules, () => {
+    expect check_with(places, samples) == CommandResult { exit_code: 1, stdout: expected }
+  })
+}

@@ -15,6 +15,7 @@ table Kind     | heading: Str   | one: Str       | many: Str {
   wrong_place  | "WRONG PLACE"  | "wrong place"  | "wrong places"
   collapse     | "COLLAPSE"     | "collapse"     | "collapses"
   erased       | "ERASED"       | "erased place" | "erased places"
+  lost_place   | "LOST PLACE"   | "lost place"   | "lost places"
   endless_loop | "LOOP"         | "loop"         | "loops"
   runaway      | "RUNAWAY"      | "runaway"      | "runaways"
   cancellation | "CANCELLATION" | "cancellation" | "cancellations"
@@ -25,6 +26,7 @@ table kind_of(problem: Problem) -> Kind {
   :wrong_place(_)  => :wrong_place
   :collapse(_)     => :collapse
   :erased(_)       => :erased
+  :lost_place(_)   => :lost_place
   :endless_loop(_) => :endless_loop
   :runaway(_)      => :runaway
   :cancellation(_) => :cancellation
@@ -54,6 +56,7 @@ fn headline(problem: Problem) -> Text {
     :wrong_place(pair) => "asking for {label(pair.first)} leads to {label(pair.second)}"
     :collapse(pair) => "{label(pair.first)} and {label(pair.second)} become the same query"
     :erased(place) => "nothing is left of a name of {label(place)}"
+    :lost_place(place) => "asking for {label(place)} no longer finds it"
     :endless_loop(culprits) => "a query goes around {lines_of(culprits)} forever"
     :runaway(culprits) => "a query is expanded past the limit by {lines_of(culprits)}"
     :cancellation(culprits) => "{lines_of(culprits)} change a query and then change it back"

@@ -10,7 +10,7 @@ import ./traces { Trace }
 import ./words { Span }
 
 // Some words of a query, and the places that they stand for.
-data Mention { span: Span, places: List<Frozen<Place>> }
+pub data Mention { span: Span, places: List<Frozen<Place>> }
 
 fn Mention.has_namesake_of(self, place: Place) -> Bool {
   @places.any(other => other.is_namesake_of(place))
@@ -37,8 +37,15 @@ spec fn stands_for(phrase: [Text], place: Place, arrivals: Arrivals) -> Bool {
     or any name in arrivals.by_result.get(phrase) { place.names.has(name.trace.original) }
 }
 
-// `arrivals` has to hold all the place names already.
-pub fn find(query: Query, run: Run, atlas: Directory, arrivals: Arrivals, edit found: Findings) {
+// Returns whether the query is sent to a wrong place. `arrivals` has to hold all the place names
+// already.
+pub fn find(
+  query: Query,
+  run: Run,
+  atlas: Directory,
+  arrivals: Arrivals,
+  edit found: Findings,
+) -> Bool {
   proved require run.starts_from(query.words)
   claim found.keeps_halts_of(old found)
   claim before Findings.add(_, problem, example) {
@@ -55,6 +62,8 @@ pub fn find(query: Query, run: Run, atlas: Directory, arrivals: Arrivals, edit f
     if not shown.add(detour.pair) { continue }
     found.add(:wrong_place(detour.pair), Example(query, detour.trace))
   }
+
+  not taken.is_empty()
 }
 
 fn detours(query: Query, trace: Trace, atlas: Directory, arrivals: Arrivals) -> List<Detour> {
@@ -155,7 +164,7 @@ fn wishes(query: Query, atlas: Directory) -> List<Mention> {
 }
 
 // "new york" mentions New York, and not York.
-fn mentions(query: [Text], atlas: Directory) -> List<Mention> {
+pub fn mentions(query: [Text], atlas: Directory) -> List<Mention> {
   claim every mention in result {
     span = mention.span
     span.end <= query.size
@@ -204,7 +213,7 @@ fn respelled_mentions(
   })
 }
 
-fn places_behind(phrase: [Text], atlas: Directory, arrivals: Arrivals) -> List<Frozen<Place>> {
+pub fn places_behind(phrase: [Text], atlas: Directory, arrivals: Arrivals) -> List<Frozen<Place>> {
   claim every place in result { stands_for(phrase, place, arrivals) }
 
   atlas.by_name.get(phrase)
