@@ -1,4 +1,7 @@
 import ./fixture
+import ./model
+import ./model_places
+import ./sites
 
 const atlas = """
   nce,Nice
@@ -87,4 +90,19 @@ test "lost places are in the order of their samples, their words and the directo
     "lost il: paris springfield nice paris",
     "lost nce: paris springfield nice paris",
   ]
+}
+
+test "the lost places are just those that the model finds, in its order" (seed: u64) {
+  site = sites.draw(seed)
+  var expected = Map<Text, List<sites.Example>>()
+  for sample in site.queries.filter(query => query.title.contains("(samples")) {
+    for id in model_places.lost(site, sample) {
+      first = model.journey(site.sections, sample.words).arrived[0]
+      expected.get_or_insert(id, [])
+        .push(sites.Example { title: sample.title, ending: first.end().trim() })
+    }
+  }
+
+  expect site.findings("LOST PLACE")
+    == expected.map((id, examples) => sites.Finding { ids: [id], lines: [], examples })
 }

@@ -1,5 +1,5 @@
-// A slow model of where a query is sent. The program follows a mention by moving its two ends, and
-// this marks each of its words instead.
+// A slow model of where a query is sent, and which places it loses. The program follows a mention
+// by moving its two ends, and this marks each of its words instead.
 import ./model { Route }
 import ./sites { Query, Site }
 
@@ -110,4 +110,28 @@ fn has_namesake(site: Site, mention: Mention, id: Str) -> Bool {
 
 fn was_typed(site: Site, end: Mention, origins: [Mention]) -> Bool {
   origins.any(origin => origin.touches(end) and end.ids.any(id => has_namesake(site, origin, id)))
+}
+
+// The places that the sample loses, from left to right and then as in the directory.
+pub fn lost(site: Site, sample: Query) -> List<Text> {
+  searches = model.searched_as(site.sections, sample.words) else return []
+  if not detours(site, sample).is_empty() { return [] }
+
+  ids = Set.of(site.rows.map(row => row.id)).keys()
+  listed = site.rows.map(row => Sign { text: model.spelled(row.name), id: row.id })
+  named = mentions(listed, model.spelled(sample.words))
+    .flat_map(mention => ids.filter(id => mention.ids.has(id)))
+  kept = ids.filter(id => searches.any(search => keeps(site, search, id)))
+  if sample.meant is some(id) {
+    return if named.has(id) and not kept.has(id) { [id] } else { [] }
+  }
+
+  if kept.is_empty() { Set.of(named).keys() } else { [] }
+}
+
+fn keeps(site: Site, search: Str, id: Str) -> Bool {
+  site.rows
+    .filter(row => site.are_namesakes(id, row.id))
+    .flat_map(row => site.searches(row.name) + [model.spelled(row.name)])
+    .any(name => name != "" and " {search} ".contains(" {name} "))
 }

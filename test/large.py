@@ -27,6 +27,7 @@ write("places", [
 write("samples", [
     *(f"hotels in code{n} => p{n}" for n in range(PLACES)),
     *(f"hotels in springfield {n}" for n in range(NAMESAKES)),
+    "nice hotels",
 ])
 
 done = subprocess.run(
@@ -35,6 +36,7 @@ done = subprocess.run(
 assert (done.returncode, done.stderr) == (1, ""), done.stderr
 summary = done.stdout.splitlines()[-2:]
 assert summary == [
-    "Ran 200,004 place names and 202,000 sample queries, which fired 50,003 of 50,010 rules.",
-    "Found 1 wrong place, 1 collapse, 1 erased place, 1 loop, 1 runaway, 1 cancellation, 1 dead rule.",
+    "Ran 200,004 place names and 202,001 sample queries, which fired 50,003 of 50,010 rules.",
+    "Found 1 wrong place, 1 collapse, 1 erased place, 1 lost place, 1 loop, "
+    "1 runaway, 1 cancellation, 1 dead rule.",
 ], summary
