@@ -79,6 +79,11 @@ Proved of the findings:
   became the second is only tested.
 - **Collapse:** in each pair, a name of each place ends as the same query, which isn't empty.
 - **Erased:** a name of the place ends with no words.
+- **Lost place:** the sample names or means the place, and is shown with the steps of its first
+  search. None of its searches keeps that place or a namesake, or without an id, any place at all.
+  And if none does, each place that it names (with an id, just that one) is added to the findings. That
+  every sample is put to this check, unless it's a wrong place, is only tested. So is collecting what
+  the rules make of each name, and that a name inside a longer one can't be lost.
 - **Loop, cancellation:** the query comes back to what it was, and the blamed rules are just those
   that fired in between.
 - **Runaway:** every blamed rule fired in the steps shown.
@@ -87,9 +92,9 @@ Proved of the findings:
 
 Only tested:
 - Against plain models, on the printed reports of generated sites: that the wrong places, collapses,
-  erased names, loops, runaways and cancellations of the names and samples are just those that the
-  models find, that the rules' own phrases are checked too, and that the printed steps can be
-  replayed from the rules file.
+  erased names, lost places, loops, runaways and cancellations of the names and samples are just those
+  that the models find, that lost places are in order, that the rules' own phrases are checked too, and
+  that the printed steps can be replayed from the rules file.
 - Against a plain model, on generated rules: that synonyms make every variant that they should and no
   other, and that a query is halted at exactly the limit.
 - With planted faults: that a wrong place is found however the rules respell it, and that the rules

@@ -21,6 +21,11 @@ pub type Directory {
     every place in @by_name.get(name) { place.names.has(name) and @by_id.get(place.id) == place }
   }
 
+  // And it leads to all of them.
+  claim every _, place in @by_id {
+    every name in place.names { @by_name.get(name).has(place) }
+  }
+
 data Row { id: Text, name: Phrase, spelling: Spelling }
 
 pub fn parse(text: Str) -> Directory {
@@ -59,8 +64,22 @@ fn of_rows(rows: [Row]) -> Directory {
     }
 
     place = Frozen.of(draft)
+    spec before = directory
     directory.by_id[id] = place
-    for name in place.names { directory.by_name.add(name, place) }
+    for at, name in place.names {
+      invariant every done in place.names[..at] { directory.by_name.get(done).has(place) }
+      invariant every other: Phrase {
+        every known in before.by_name.get(other) { directory.by_name.get(other).has(known) }
+      }
+
+      invariant every other: Phrase {
+        every known in directory.by_name.get(other) {
+          before.by_name.get(other).has(known) or (known == place and place.names.has(other))
+        }
+      }
+
+      directory.by_name.add(name, place)
+    }
   }
 
   directory

@@ -113,6 +113,10 @@ pub type Findings { pub readonly examples: Map<Problem, List<Example>> }
   // Those steps show the harm that it names.
   claim every problem, shown in @examples { all_show(shown, problem) }
 
+pub spec fn Findings.lists(self, problem: Problem, query: Query) -> Bool {
+  @examples.get(problem) is some(shown) and any example in shown { example.query == query }
+}
+
 // The query is shown under a loop or a runaway.
 pub spec fn Findings.has_halted(self, query: Query) -> Bool {
   any problem, shown in @examples {
@@ -134,6 +138,13 @@ pub fn Findings.add(edit self, problem: Problem, take example: Example) {
   claim @keeps_halts_of(old self)
   claim if problem is :endless_loop(_) | :runaway(_) and (old example).query.source is not :rules {
     @has_halted((old example).query)
+  }
+
+  claim (old example).query.source is :rules or @lists(problem, (old example).query)
+  claim every other: Problem {
+    every query: Query {
+      if (old self).lists(other, query) { @lists(other, query) }
+    }
   }
 
   if example.query.source is :rules and @examples.has(problem) { return }

@@ -42,12 +42,30 @@ pub spec fn PhraseIndex.is_match(self, query: [Text], span: Span) -> Bool {
   span.start < span.end <= query.size and not @get(query[span.start..span.end]).is_empty()
 }
 
+pub spec fn PhraseIndex.is_outermost(self, query: [Text], span: Span) -> Bool {
+  @is_match(query, span) and every other: Span {
+    if @is_match(query, other) { not is_inside(span, other) }
+  }
+}
+
+spec fn is_inside(inner: Span, outer: Span) -> Bool {
+  inner != outer and outer.start <= inner.start and inner.end <= outer.end
+}
+
+spec fn run_left_to_right(spans: [Span]) -> Bool {
+  every i, span in spans {
+    every earlier in spans[..i] { earlier.start <= span.start }
+  }
+}
+
 // Everywhere that the query has one of the phrases, from left to right and then longest first.
 pub fn PhraseIndex.matches(self, query: [Text]) -> List<Span> {
   claim every span in result { @is_match(query, span) }
   claim every span: Span {
     if @is_match(query, span) { result.has(span) }
   }
+
+  claim run_left_to_right(result)
 
   var spans = List<Span>()
   for start, word in query {
@@ -73,6 +91,9 @@ pub fn PhraseIndex.matches(self, query: [Text]) -> List<Span> {
 
 pub fn PhraseIndex.outermost_matches(self, query: [Text]) -> List<Span> {
   claim every span in result { @is_match(query, span) }
+  claim every span: Span {
+    if @is_outermost(query, span) { result.has(span) }
+  }
 
   outermost(@matches(query))
 }
@@ -81,6 +102,11 @@ pub fn PhraseIndex.outermost_matches(self, query: [Text]) -> List<Span> {
 // order that `matches` gives.
 pub fn outermost(matched: [Span]) -> List<Span> {
   claim every span in result { matched.has(span) }
+  claim if run_left_to_right(matched) {
+    every span in matched {
+      result.has(span) or matched.any(other => is_inside(span, other))
+    }
+  }
 
   var spans = List<Span>()
   for span in matched {

@@ -4,7 +4,7 @@ import ./words { Phrase }
 // `title` is the place's first name, as the directory spells it.
 pub data Place { id: Text, title: Text, names: List<Phrase> }
 
-spec fn share_a_name(a: Place, b: Place) -> Bool {
+pub spec fn share_a_name(a: Place, b: Place) -> Bool {
   any name in a.names {
     any other in b.names { name == other }
   }

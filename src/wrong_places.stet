@@ -26,7 +26,7 @@ spec fn Detour.is_real(self, query: Query, arrivals: Arrivals) -> Bool {
 }
 
 // The query has a name of the place, or what the rules make of one.
-spec fn leads_to(query: [Text], place: Place, arrivals: Arrivals) -> Bool {
+pub spec fn leads_to(query: [Text], place: Place, arrivals: Arrivals) -> Bool {
   any span: Span {
     span.end <= query.size and stands_for(query[span.start..span.end], place, arrivals)
   }
@@ -171,6 +171,16 @@ pub fn mentions(query: [Text], atlas: Directory) -> List<Mention> {
       and mention.places.all(place => place.names.has(query[span.start..span.end]))
   }
 
+  claim every mention in result {
+    every place in mention.places { place.names.any(name => words.occurs(query, name)) }
+  }
+
+  claim every span: Span {
+    if atlas.by_name.is_outermost(query, span) {
+      result.any(mention => mention.places == atlas.by_name.get(query[span.start..span.end]))
+    }
+  }
+
   atlas.by_name.outermost_matches(query)
     .map(span => Mention { span, places: atlas.by_name.get(query[span.start..span.end]) })
 }
@@ -214,7 +224,13 @@ fn respelled_mentions(
 }
 
 pub fn places_behind(phrase: [Text], atlas: Directory, arrivals: Arrivals) -> List<Frozen<Place>> {
-  claim every place in result { stands_for(phrase, place, arrivals) }
+  claim every place in result {
+    stands_for(phrase, place, arrivals) and atlas.by_id.get(place.id) == place
+  }
+
+  claim every _, place in atlas.by_id {
+    if stands_for(phrase, place, arrivals) { result.has(place) }
+  }
 
   atlas.by_name.get(phrase)
     + arrivals.by_result.get(phrase).flat_map(name => atlas.by_name.get(name.query.words))
