@@ -154,3 +154,10 @@ test "rules that need a removed phrase are all dead, if no others write it" (see
     expect reported.any(finding => finding.starts_with("dead {line} "))
   }
 }
+
+// Each misspelling costs the search three words, so 166 are the most that it can settle.
+test "a rule whose words never come back is dead, though many rules write some of them" {
+  var rules = "[ignore]\nthe\n[rewrite]\nden haag => the hague\nthe big apple => nyc"
+  for n in 0..each(1, 5, 50, 166) { rules += "\naple{n} => apple" }
+  expect dead(rules) == ["dead 5 by 2: the big apple"]
+}

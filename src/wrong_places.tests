@@ -212,3 +212,20 @@ test "a typed place is still excused if the place that's meant collapses with it
   expect fixture.problems(rules, "nyc,New York\nyrk,York\nyrk,Jorvik", "york inn => nyc")
     == ["sent nyc to yrk: New York", "collapse nyc yrk: New York, York"]
 }
+
+test "a name that ends as another of its own isn't sent to a place inside that one" {
+  expect fixture.problems("[rewrite]\nnyc => new york", "nyc,New York\nnyc,NYC\nyrk,York")
+    .is_empty()
+
+  rules = each("[rewrite]\nnyc => new york city", "[synonyms]\nnyc <=> new york city")
+  inner = each("New", "York", "City", "New York", "York City")
+  expect fixture.problems(rules, "nyc,New York City\nnyc,NYC\nother,{inner}").is_empty()
+}
+
+test "a wrong place whose name is shared is shown as the first place that has it" {
+  rules = "[rewrite]\nparis inn => springfield inn" + each("", "\n[rewrite]\nspringfield => spfld")
+  ids = each("il mo", "mo il", "mo or il").words().list()
+  rows = "par,Paris\n" + ids.map(id => "{id},Springfield").join("\n")
+  expect fixture.problems(rules, rows, "Paris inn" + each("", " => par"))
+    == ["sent par to {ids[0]}: Paris inn"]
+}
