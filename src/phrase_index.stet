@@ -69,6 +69,7 @@ pub fn PhraseIndex.matches(self, query: [Text]) -> List<Span> {
 
   var spans = List<Span>()
   for start, word in query {
+    // Every match that starts further left has been found.
     invariant every span: Span {
       if span.start < start and @is_match(query, span) { spans.has(span) }
     }

@@ -74,6 +74,8 @@ pub fn run_first_stages(book: Rulebook, stage_count: Size, query: [Text], limits
     // Every variant has finished the stages before this one.
     invariant all_at(book, variants, stage)
     invariant all_start_from(variants, query) and all_start_from(dropped, query)
+
+    // No stage loses them all, or lets them past a limit.
     invariant 1 <= variants.size <= max(limits.max_variants, 1) and all_fit(variants, limits)
 
     run_stage(book, stage, edit variants, limits) catch halt {
