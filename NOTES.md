@@ -1,5 +1,11 @@
 # Notes
 
+## Open questions
+- **Is "always removes" the right wording in every DEAD RULE headline?** Here it means that no query
+  gets past that line with those words. Another rule may take them sooner, and a line such as
+  `rio => rio grande` writes them again until it's reported as a runaway. The ticket gives these words,
+  so they're kept, and rule 5 reads them in that sense.
+
 ## Rules that must always hold
 1. A rule matches whole words only: a rule about "york" never touches "yorkshire".
 2. A one-way rule is never followed backward.

@@ -112,4 +112,5 @@ test/large.py checks 200,000 places, as many samples and 50,000 rules, which tak
 | 400 synonyms in one rule | 6 seconds | 8 times that |
 | 5,000 synonyms that each have the same ignored word on one side | 3 seconds | 4 times that |
 | 5,000 namesakes, whose other names all become the one they share | 2 seconds | 4 times that |
+| 2,000 samples that each lose the same 2,000 namesakes | 3 seconds and 2 GB, with `--brief` | 4 times that |
 | One sample of 8,000 words, of which half are ignored | 2 GB | 4 times that |
