@@ -1,10 +1,10 @@
 # Notes
 
 ## Open questions
-- **Is "always removes" the right wording in every DEAD RULE headline?** Here it means that no query
-  gets past that line with those words. Another rule may take them sooner, and a line such as
-  `rio => rio grande` writes them again until it's reported as a runaway. The ticket gives these words,
-  so they're kept, and rule 5 reads them in that sense.
+- **Is a cancellation fixed once `check` no longer finds it?** One that no name or sample shows may be
+  found through the phrase of some other rule. Delete that rule, and the new file doesn't *have* the
+  cancellation, though its query still goes there and back. The ticket also says that nothing is called
+  fixed while it's still there, so `compare` counts it as not fixed.
 
 ## Rules that must always hold
 1. A rule matches whole words only: a rule about "york" never touches "yorkshire".
@@ -17,6 +17,9 @@
 6. The check ends whatever the rules do, and no query that it runs loops or runs away unreported.
 7. A sample that loses its place is always reported, with its exact steps. One whose search keeps the
    place, or a namesake, is never reported as losing it.
+8. `compare` shows whatever `check` reports for the new rules, with its exact steps, unless the old
+   rules already did that harm. Changing only comments, spacing or case shows nothing.
+9. Nothing is called fixed while it's still there, or may only be hidden.
 
 ## Lost places
 - A search *keeps* a place if it contains, as whole words, a name of that place or of a namesake,
@@ -30,6 +33,23 @@
   search that `trace` lists.
 - These findings follow ERASED, in the order of their first samples, then from left to right, then as
   in the directory, where a place stands at its first row.
+
+## Comparing two versions
+- Rules are *alike* if they have the same kind and phrases, in whatever stage. A synonym's phrases may
+  be in any order.
+- Two findings of one kind are the same if they're about the same places in the same roles, or each
+  rule that either blames is like one that the other blames. Two dead rules are the same if they're
+  alike and have the same dead phrase, whatever blocks them.
+- A file *has* each finding that `check` reports, and the collapse of any two places whose names end as
+  the same nonempty query.
+- A finding is NEW if the old rules don't have it. Otherwise it's WORSE, with just the names and samples
+  that it didn't harm, or the pairs of names that didn't meet. A rule's own phrase makes nothing worse.
+- A finding may only be hidden if a query that `check` shows for it now loops or runs away (a dead
+  rule's aside), or if a sample of a lost place is now a wrong place.
+- A new rule "fires in" a finding if it's in the steps that are shown for the first query or pair. The
+  query's other variants don't count.
+- A query's searches have changed if their set has. One that loops or runs away has none.
+- As in `check`, the "and 2 more" of `--brief` counts queries, so a pair of names is two.
 
 ## Other rules
 - Stages repeat: each runs until it has nothing more to do, so `new york => new york city` runs away.
@@ -64,5 +84,7 @@
   wrong place whose name is shared is shown as the first place that has that name.
 - A rule isn't dead if others might bring its words back, even for an unlikely query. Where a short
   search can't settle that, it isn't reported. Words that a synonym wrote itself don't count.
+- A line "always removes" some words if no query gets past it with them. Another rule may take them
+  sooner, and a line such as `rio => rio grande` writes them again until it's reported as a runaway.
 - A dead rule is never blamed on another dead one.
 - If one line ignores a phrase twice, the headline says that "a repeat on" that line never fires.
