@@ -17,7 +17,14 @@ pub data Results {
   fired_on: List<Int>,  // For each rule, how many of the names and samples set it off.
 }
 
-pub fn check_all(book: Rulebook, atlas: Directory, samples: [Query], limits: Limits) -> Results {
+// Passes each name, sample and phrase of a rule to `observe`, with its run.
+pub fn check_all(
+  book: Rulebook,
+  atlas: Directory,
+  samples: [Query],
+  limits: Limits,
+  observe: fn(Query, Run),
+) -> Results {
   claim terminates
 
   // No name or sample loops or runs away unreported.
@@ -43,6 +50,7 @@ pub fn check_all(book: Rulebook, atlas: Directory, samples: [Query], limits: Lim
     }
 
     run = pipeline.run(book, query.words, limits)
+    observe(query, run)
     for number in fired_rules(run) { fired_on[number] += 1 }
     cycles.find(query, run, edit found)
     is_sent_astray = wrong_places.find(query, run, atlas, arrivals, edit found)
@@ -54,7 +62,9 @@ pub fn check_all(book: Rulebook, atlas: Directory, samples: [Query], limits: Lim
   collapses.find(arrivals, atlas, edit found)
   dead_rules.find(book, limits, edit found)
   for query in queries.of_rules(book) {
-    cycles.find(query, pipeline.run(book, query.words, limits), edit found)
+    run = pipeline.run(book, query.words, limits)
+    observe(query, run)
+    cycles.find(query, run, edit found)
   }
 
   Results { findings: found, name_count: atlas.names.size, sample_count: samples.size, fired_on }

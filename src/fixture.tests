@@ -5,16 +5,16 @@ import ./findings { Culprits, Problem }
 import ./model
 import ./queries
 import ./rulebook
+import ./versions { Version }
 
 // `rows` is the directory without its header.
-pub fn results_of(rules: Str, rows: Str = "", samples: Str = "") -> Results {
+pub fn version_of(rules: Str, rows: Str = "", samples: Str = "") -> Version {
   atlas = directory.parse("id,name\n{rows}")
-  checker.check_all(
-    rulebook.parse(rules),
-    atlas,
-    queries.parse_samples(samples, atlas),
-    model.limits,
-  )
+  Version(rulebook.parse(rules), atlas, queries.parse_samples(samples, atlas), model.limits)
+}
+
+pub fn results_of(rules: Str, rows: Str = "", samples: Str = "") -> Results {
+  version_of(rules, rows, samples).results
 }
 
 // Sums up each finding in a line, which ends with the queries that show it.

@@ -64,7 +64,7 @@ fn check_files(given: Check, limits: pipeline.Limits) -> Outcome {
     samples = load(file, text => queries.parse_samples(text, atlas))
   }
 
-  results = checker.check_all(book, atlas, samples, limits)
+  results = checker.check_all(book, atlas, samples, limits, (_, _) => {})
   var text = report.of_findings(results, given.brief)
   if given.fired { text += report.of_firings(book, results) }
   text += report.summary(results)
