@@ -1,7 +1,7 @@
 // Runs a whole check on inputs that a test writes out.
 import ./checker { Results }
 import ./directory
-import ./findings { Culprits, Problem }
+import ./findings { Culprits, Example, Problem }
 import ./model
 import ./queries
 import ./rulebook
@@ -17,14 +17,16 @@ pub fn results_of(rules: Str, rows: Str = "", samples: Str = "") -> Results {
   version_of(rules, rows, samples).results
 }
 
-// Sums up each finding in a line, which ends with the queries that show it.
 pub fn problems(rules: Str, rows: Str = "", samples: Str = "") -> List<Text> {
-  results_of(rules, rows, samples).findings.examples.map((problem, examples) => {
-    "{summary(problem)}: {examples.map(example => example.query.text).join(", ")}"
-  })
+  results_of(rules, rows, samples).findings.examples.map(summary)
 }
 
-fn summary(problem: Problem) -> Text {
+// Sums up a finding in a line, which ends with the queries that show it.
+pub fn summary(problem: Problem, examples: [Example]) -> Text {
+  "{label(problem)}: {examples.map(example => example.query.text).join(", ")}"
+}
+
+pub fn label(problem: Problem) -> Text {
   match problem {
     :wrong_place(pair) => "sent {pair.first.id} to {pair.second.id}"
     :collapse(pair) => "collapse {pair.first.id} {pair.second.id}"
