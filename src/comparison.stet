@@ -1,5 +1,8 @@
 // What a change to the rules does: which findings it brings, and which it takes away.
-import ./findings { Example, Problem }
+import ./cycles
+import ./findings { Example, Findings, Problem }
+import ./pipeline
+import ./queries { Query }
 import ./sameness { identity }
 import ./versions { Version }
 
@@ -41,4 +44,41 @@ fn newly_joined(earlier: Version, examples: [Example]) -> List<Example> {
   }
 
   pairs
+}
+
+// The findings of the old rules that are really gone.
+pub fn fixed(earlier: Version, later: Version) -> List<Problem> {
+  astray = sent_astray(later.results.findings)
+  earlier.results.findings.examples.filter_map((problem, examples) => {
+    if later.has(problem) { return none }
+    if examples.any(example => may_remain(problem, example.query, later, astray)) { return none }
+    problem
+  })
+}
+
+fn sent_astray(found: Findings) -> Set<Query> {
+  var astray = Set<Query>()
+  for problem, examples in found.examples {
+    if problem is :wrong_place(_) { astray.extend(examples.map(example => example.query)) }
+  }
+
+  astray
+}
+
+// Whether a query of an old finding may still suffer from it, though `check` wouldn't say so.
+fn may_remain(problem: Problem, query: Query, later: Version, astray: Set<Query>) -> Bool {
+  is_halted = later.fate(query.words).halted is not none
+  match problem {
+    :wrong_place(_) | :collapse(_) | :erased(_) | :endless_loop(_) | :runaway(_) => is_halted
+    :lost_place(_) => is_halted or astray.has(query)
+    :cancellation(_) => is_halted or (query.source is :rules and still_shows(problem, query, later))
+    :dead_rule(_) => false
+  }
+}
+
+// A cancellation may have been found by the phrase of another rule, which has since been deleted.
+fn still_shows(problem: Problem, phrase: Query, later: Version) -> Bool {
+  var found = Findings.new()
+  cycles.find(phrase, pipeline.run(later.book, phrase.words, later.limits), edit found)
+  found.examples.any((other, _) => identity(other) == identity(problem))
 }

@@ -37,3 +37,49 @@ test "a collapse is worse if two names meet that each met another before" {
   expect harms_of("[ignore]\nn, s, e, w", "[ignore]\nn, s, e, w\n[rewrite]\ncove => bay", rows)
     == ["worse collapse a b: E Cove, S Bay, N Bay, W Cove"]
 }
+
+fn fixed_by(earlier: Str, later: Str, rows: Str = "", samples: Str = "") -> List<Text> {
+  fixed(version_of(earlier, rows, samples), version_of(later, rows, samples)).map(fixture.label)
+}
+
+test "a finding is fixed once the new rules don't have it" {
+  expect fixed_by(st_loop, "[rewrite]\nst => saint", "stl,St Louis") == ["loop 2 3"]
+  expect fixed_by(st_loop, "# Moved\n{st_loop}", "stl,St Louis").is_empty()
+}
+
+test "a collapse isn't fixed by listing its places with another partner" {
+  rows = "a,Port Royal\nb,Fort Royal\nc,Mount Royal"
+  expect fixed_by("[ignore]\nfort, mount", "[ignore]\nport, fort, mount", rows).is_empty()
+}
+
+test "a finding isn't fixed if any of its queries now loops or runs away" {
+  halt = each("[rewrite]\nb => b", "[rewrite]\nb => b b")
+  expect fixed_by("[ignore]\na, b", halt, "x,A\nx,B").is_empty()
+  expect fixed_by("[ignore]\na, b", halt, "x,A\ny,B") == ["erased x"]
+  expect fixed_by("[rewrite]\nb => a", halt, "x,A\ny,B").is_empty()
+  expect fixed_by("[ignore]\na b", halt, "x,A", "a b").is_empty()
+  expect fixed_by("[rewrite]\nb => c\n[rewrite]\nc => b", halt).is_empty()
+  expect fixed_by("[rewrite]\nb => c\nc => b", halt).is_empty()
+  expect fixed_by("[rewrite]\nb => b c", halt).is_empty()
+}
+
+test "a dead rule is fixed even if its phrase now loops" {
+  expect fixed_by("[ignore]\nb\n[rewrite]\nb => b", "[rewrite]\nb => b") == ["dead 4 by 2"]
+}
+
+test "only a lost place is hidden by a wrong place" {
+  rows = "bth,Bath\nyrk,York\nely,Ely"
+  to_york = "[rewrite]\nbath inn => york inn"
+  expect fixed_by("[ignore]\nbath inn, bath spa", to_york, rows, "bath spa\nbath inn").is_empty()
+  expect fixed_by("[ignore]\nbath spa", to_york, rows, "bath spa\nbath inn") == ["lost bth"]
+  expect fixed_by("[rewrite]\nbath inn => ely inn", to_york, rows, "bath inn")
+    == ["sent bth to ely"]
+}
+
+test "a cancellation isn't fixed by deleting the rule whose phrase showed it" {
+  rules = "[rewrite]\na => b\n[rewrite]\nb x => c x\n[rewrite]\ny c => y a"
+  shown = "{rules}\n[rewrite]\nz => y a x"
+  expect fixture.problems(rules).is_empty()
+  expect fixed_by(shown, rules).is_empty()
+  expect fixed_by(shown, "[rewrite]\na => b") == ["cancel 2 4 6"]
+}
