@@ -9,7 +9,28 @@ import ./versions { Version }
 // A finding of the new rules. Unless it's new, it only has the examples that make it worse.
 pub data Harm { problem: Problem, is_new: Bool, examples: List<Example> }
 
-pub fn harms(earlier: Version, later: Version) -> List<Harm> {
+// The findings are in the order that they were found.
+pub data Comparison {
+  harms: List<Harm>,
+  fixed: List<Problem>,
+  not_fixed: List<Problem>,  // The rest of the old rules' findings.
+  changed_count: Int,        // How many names and samples have other searches than before.
+}
+
+// `asked` is the names and samples that both versions were checked with.
+pub fn compare(earlier: Version, later: Version, asked: [Query]) -> Comparison {
+  gone = fixed(earlier, later)
+  Comparison {
+    harms: harms(earlier, later),
+    fixed: gone,
+    not_fixed: Set.of(earlier.results.findings.examples.keys()).difference(Set.of(gone)).keys(),
+    changed_count: asked.count(
+      query => earlier.fate(query.words).searches != later.fate(query.words).searches
+    ),
+  }
+}
+
+fn harms(earlier: Version, later: Version) -> List<Harm> {
   later.results.findings.examples.filter_map(
     (problem, examples) => harm(earlier, problem, examples)
   )
@@ -47,7 +68,7 @@ fn newly_joined(earlier: Version, examples: [Example]) -> List<Example> {
 }
 
 // The findings of the old rules that are really gone.
-pub fn fixed(earlier: Version, later: Version) -> List<Problem> {
+fn fixed(earlier: Version, later: Version) -> List<Problem> {
   astray = sent_astray(later.results.findings)
   earlier.results.findings.examples.filter_map((problem, examples) => {
     if later.has(problem) { return none }

@@ -105,6 +105,11 @@ spec fn all_show(examples: [Example], problem: Problem) -> Bool {
     and every i in 0..examples.size by 2 { show_collapse(examples[i], examples[i + 1], pair) }
 }
 
+// The first example of a finding, or the first pair of a collapse.
+pub fn first_shown(problem: Problem, examples: [Example]) -> [Example] {
+  examples[..if problem is :collapse(_) { 2 } else { 1 }]
+}
+
 // Many queries may suffer from one problem.
 pub type Findings { pub readonly examples: Map<Problem, List<Example>> }
   // No problem is reported without its steps.

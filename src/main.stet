@@ -3,12 +3,14 @@ import cli
 import io
 import system
 import ./checker
+import ./comparison
 import ./directory
 import ./input
 import ./pipeline
 import ./queries
 import ./report
 import ./rulebook
+import ./versions { Version }
 import ./words
 
 // Finds search rules that loop, cancel each other or send a traveler to the wrong place.
@@ -21,6 +23,7 @@ data Options {
 
 type Command =
   | check(Check)                         // report the problems with a set of rules
+  | compare(Compare)                     // report what a change to the rules breaks and fixes
   | trace(rules: cli.File, query: Text)  // show each step that the rules take on one query
 
 data Check {
@@ -31,12 +34,27 @@ data Check {
   fired: Bool,             // list each rule with the number of queries that fired it
 }
 
+data Compare {
+  old_rules: cli.File,     // the rules before the change
+  new_rules: cli.File,     // the rules after it
+  destinations: cli.File,  // a CSV file with the columns id and name
+  samples: cli.File?,      // sample queries, one on each line
+  brief: Bool,             // show only the first query that each problem newly affects
+}
+
 type Limit = Int where it >= 1
 
 Options is cli.Cli { command as "COMMAND" }
 
 Check is cli.Cli {
   rules as "RULES", destinations as "DESTINATIONS", samples as "SAMPLES"
+}
+
+Compare is cli.Cli {
+  old_rules as "OLD_RULES",
+  new_rules as "NEW_RULES",
+  destinations as "DESTINATIONS",
+  samples as "SAMPLES"
 }
 
 table Exit    | code: u8 {
@@ -56,19 +74,32 @@ fn load<T: Owned>(file: cli.File, parse: fn(Str) -> T fails input.BadLine) -> T 
   }
 }
 
+fn load_samples(given: cli.File?, atlas: directory.Directory) -> List<queries.Query> {
+  file = given else return []
+  load(file, text => queries.parse_samples(text, atlas))
+}
+
 fn check_files(given: Check, limits: pipeline.Limits) -> Outcome {
   book = load(given.rules, rulebook.parse)
   atlas = load(given.destinations, directory.parse)
-  var samples = List<queries.Query>()
-  if given.samples is some(file) {
-    samples = load(file, text => queries.parse_samples(text, atlas))
-  }
-
+  samples = load_samples(given.samples, atlas)
   results = checker.check_all(book, atlas, samples, limits, (_, _) => {})
   var text = report.of_findings(results, given.brief)
   if given.fired { text += report.of_firings(book, results) }
   text += report.summary(results)
   Outcome { text, exit: if results.findings.examples.is_empty() { :clean } else { :problems } }
+}
+
+fn compare_files(given: Compare, limits: pipeline.Limits) -> Outcome {
+  old_book = load(given.old_rules, rulebook.parse)
+  new_book = load(given.new_rules, rulebook.parse)
+  atlas = load(given.destinations, directory.parse)
+  samples = load_samples(given.samples, atlas)
+  earlier = Version(old_book, atlas, samples, limits)
+  later = Version(new_book, atlas, samples, limits)
+  change = comparison.compare(earlier, later, queries.of_names(atlas) + samples)
+  text = report.of_comparison(change, earlier, given.brief)
+  Outcome { text, exit: if change.harms.is_empty() { :clean } else { :problems } }
 }
 
 fn trace(rules: cli.File, query: Str, limits: pipeline.Limits) -> Outcome {
@@ -85,6 +116,7 @@ fn perform(options: Options) -> Outcome {
 
   match options.command {
     :check(given) => check_files(given, limits)
+    :compare(given) => compare_files(given, limits)
     :trace(rules, query) => trace(rules, query, limits)
   }
 }

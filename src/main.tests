@@ -477,3 +477,134 @@ test "a lost place is shown once for a sample, by its first search" with scenari
     expect check_with(places, samples) == CommandResult { exit_code: 1, stdout: expected }
   })
 }
+
+fn compare_with(
+  earlier: Str,
+  later: Str,
+  places: Str,
+  samples: Str? = none,
+  options: Str = "",
+) -> CommandResult {
+  write_file("old.txt", earlier)
+  write_file("new.txt", later)
+  write_file("places.csv", places)
+  lines = samples else return run_command("{options} compare old.txt new.txt places.csv")
+  write_file("samples.txt", lines)
+  run_command("compare old.txt new.txt places.csv samples.txt {options}")
+}
+
+test "compare names the file that has a mistake" with scenarios {
+  (sound, faulty) = ("[rewrite]\nnyc => new york", "[rewrite]\nnyc -> new york")
+  places = "id,name\nnyc,New York"
+  hint = "a rule under [rewrite] looks like: nyc => new york"
+  with_rules("", () => {
+    expect compare_with(sound, faulty, places) == refused("new.txt:2: {hint}")
+    expect compare_with(faulty, faulty, places) == refused("old.txt:2: {hint}")
+    expect compare_with(sound, sound, places, "paris => par")
+      == refused(`samples.txt:1: no destination has the id "par"`)
+  })
+}
+
+test "tidying the rules shows nothing" with scenarios {
+  earlier = """
+    [ignore]
+    the, nice
+    [rewrite]
+    mt => mount
+    st => saint
+    saint => st
+    [rewrite]
+    mount => mt
+    [synonyms]
+    den haag <=> the hague
+    """
+  later = """
+    # Tidied
+    [ignore]
+    Nice
+    hague
+    The
+    [rewrite]
+    St. => Saint
+    Saint => St.
+    [rewrite]
+    Mt => Mount
+    [rewrite]
+    Mount => Mt
+    [synonyms]
+    The Hague <=> Den Haag
+    """
+  places = "id,name\nnce,Nice\nisa,Mt Isa\nstl,St. Louis"
+  expected = """
+    Ran 3 place names and 0 sample queries, and the searches changed for 0.
+    New or worse: nothing.
+    Fixed: nothing.
+    Not fixed: 1 erased place, 1 loop, 1 cancellation, 1 dead rule.
+
+    """
+  with_rules("", () => {
+    expect compare_with(earlier, later, places) == CommandResult { stdout: expected }
+  })
+}
+
+test "mending a loop shows what it hid" with scenarios {
+  earlier = """
+    [ignore]
+    the
+    [rewrite]
+    st => saint
+    saint => st
+    the big apple => new york
+    """
+  later = "[ignore]\nthe\n[rewrite]\nst => saint\nbig apple => new york"
+  places = "id,name\nyyt,St John\nysj,Saint John\nstl,St Louis"
+  expected = """
+    NEW WRONG PLACE: asking for St John [yyt] leads to Saint John [ysj]
+      St John (destinations, line 2)
+        0.  "st john"
+        1.  "saint john"  word 1, line 4: st => saint
+        Before: looped.
+
+    NEW COLLAPSE: Saint John [ysj] and St John [yyt] become the same query
+      Saint John (destinations, line 3)
+        0.  "saint john"
+        Before: looped.
+      St John (destinations, line 2)
+        0.  "st john"
+        1.  "saint john"  word 1, line 4: st => saint
+        Before: looped.
+
+    Fixed, with the old line numbers:
+      LOOP: a query goes around lines 4 and 5 forever
+      DEAD RULE: line 6 (the big apple => new york) never fires, as line 2 always removes "the" in an earlier stage
+
+    Ran 3 place names and 0 sample queries, and the searches changed for 3.
+    New or worse: 1 wrong place, 1 collapse.
+    Fixed: 1 loop, 1 dead rule.
+    Not fixed: nothing.
+
+    """
+  with_rules("", () => {
+    expect compare_with(earlier, later, places) == CommandResult { exit_code: 1, stdout: expected }
+  })
+}
+
+test "a collapse that was listed with another partner isn't new" with scenarios {
+  earlier = "[ignore]\nport, fort, mount"
+  later = "[ignore]\nfort, mount"
+  places = "id,name\na,Port Royal\nb,Fort Royal\nc,Mount Royal"
+  expected = """
+    Fixed, with the old line numbers:
+      COLLAPSE: Port Royal [a] and Fort Royal [b] become the same query
+      COLLAPSE: Port Royal [a] and Mount Royal [c] become the same query
+
+    Ran 3 place names and 0 sample queries, and the searches changed for 1.
+    New or worse: nothing.
+    Fixed: 2 collapses.
+    Not fixed: nothing.
+
+    """
+  with_rules("", () => {
+    expect compare_with(earlier, later, places) == CommandResult { stdout: expected }
+  })
+}

@@ -2,12 +2,14 @@
 import printf
 import unicode
 import ./checker { Results }
+import ./comparison { Comparison }
 import ./findings { Culprits, DeadRule, Example, Problem }
 import ./pipeline { Reason, Run }
 import ./places { Place }
 import ./rulebook { Rulebook }
 import ./rules { Rule }
 import ./traces { Trace }
+import ./versions { Fate, Version }
 import ./words { quoted }
 
 // The report lists its findings in this order.
@@ -33,22 +35,32 @@ table kind_of(problem: Problem) -> Kind {
   :dead_rule(_)    => :dead_rule
 }
 
-// A brief report shows only the first example of each finding, or the first pair of a collapse.
 pub fn of_findings(results: Results, is_brief: Bool) -> Text {
   var text = ""
   for kind in Kind.all {
     for problem, examples in results.findings.examples {
-      if kind_of(problem) != kind { continue }
-      text += "{kind.heading}: {printf.replace_control_chars(headline(problem))}\n"
-      fewest = if problem is :collapse(_) { 2 } else { 1 }
-      shown = if is_brief { examples[..fewest] } else { examples[..] }
-      for example in shown { text += of_example(example) }
-      if shown.size < examples.size { text += "  and {examples.size - shown.size} more\n" }
-      text += "\n"
+      if kind_of(problem) == kind { text += of_finding(problem, examples, is_brief, of_example) }
     }
   }
 
   text
+}
+
+fn of_finding(
+  problem: Problem,
+  examples: [Example],
+  is_brief: Bool,
+  show: fn(Example) -> Text,
+) -> Text {
+  var text = title(problem)
+  shown = if is_brief { findings.first_shown(problem, examples) } else { examples }
+  for example in shown { text += show(example) }
+  if shown.size < examples.size { text += "  and {examples.size - shown.size} more\n" }
+  text + "\n"
+}
+
+fn title(problem: Problem) -> Text {
+  "{kind_of(problem).heading}: {printf.replace_control_chars(headline(problem))}\n"
 }
 
 fn headline(problem: Problem) -> Text {
@@ -107,18 +119,60 @@ pub fn of_firings(book: Rulebook, results: Results) -> Text {
 }
 
 pub fn summary(results: Results) -> Text {
-  names = results.name_count.with_noun("place name", "place names")
-  samples = results.sample_count.with_noun("sample query", "sample queries")
   fired = results.fired_on.count(count => count > 0).with_commas()
   all_rules = results.fired_on.size.with_noun("rule", "rules")
-  var totals = List<Text>()
+  found = totals(results.findings.examples.map((problem, _) => kind_of(problem))) else "no problems"
+  "Ran {queries_run(results)}, which fired {fired} of {all_rules}.\nFound {found}.\n"
+}
+
+fn queries_run(results: Results) -> Text {
+  names = results.name_count.with_noun("place name", "place names")
+  "{names} and {results.sample_count.with_noun("sample query", "sample queries")}"
+}
+
+// Says how many there are of each kind, unless there are none at all.
+fn totals(kinds: [Kind]) -> Text? {
+  var parts = List<Text>()
   for kind in Kind.all {
-    count = results.findings.examples.count((problem, _) => kind_of(problem) == kind)
-    if count > 0 { totals.push(count.with_noun(kind.one, kind.many)) }
+    count = kinds.count(other => other == kind)
+    if count > 0 { parts.push(count.with_noun(kind.one, kind.many)) }
   }
 
-  if totals.is_empty() { totals.push("no problems") }
-  "Ran {names} and {samples}, which fired {fired} of {all_rules}.\nFound {totals.join(", ")}.\n"
+  if parts.is_empty() { none } else { parts.join(", ") }
+}
+
+// `earlier` is the old version of the rules.
+pub fn of_comparison(change: Comparison, earlier: Version, is_brief: Bool) -> Text {
+  var text = ""
+  for harm in change.harms.sorted_by(harm => Int(kind_of(harm.problem))) {
+    text += if harm.is_new { "NEW " } else { "WORSE " }
+    text += of_finding(harm.problem, harm.examples, is_brief, example => {
+      "{of_example(example)}    Before: {of_fate(earlier.fate(example.query.words))}.\n"
+    })
+  }
+
+  if not change.fixed.is_empty() {
+    text += "Fixed, with the old line numbers:\n"
+    for problem in change.fixed.sorted_by(problem => Int(kind_of(problem))) {
+      text += "  {title(problem)}"
+    }
+
+    text += "\n"
+  }
+
+  changed = change.changed_count.with_commas()
+  text += "Ran {queries_run(earlier.results)}, and the searches changed for {changed}.\n"
+  text += "New or worse: {totals(change.harms.map(harm => kind_of(harm.problem))) else "nothing"}.\n"
+  text += "Fixed: {totals(change.fixed.map(kind_of)) else "nothing"}.\n"
+  text + "Not fixed: {totals(change.not_fixed.map(kind_of)) else "nothing"}.\n"
+}
+
+fn of_fate(fate: Fate) -> Text {
+  match fate.halted {
+    none => "searched as {fate.searches.map(search => quoted(search)).join(" or ")}"
+    some(:repeats(_)) => "looped"
+    some(:too_long | :too_many_steps | :too_many_variants) => "ran away"
+  }
 }
 
 // Shows every variant of one query, and what is searched for in the end.
