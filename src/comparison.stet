@@ -3,15 +3,21 @@ import ./cycles
 import ./findings { Example, Findings, Problem }
 import ./pipeline
 import ./queries { Query }
-import ./sameness { identity }
+import ./rulebook { Rulebook }
+import ./rules { Rule }
+import ./sameness { identity, likeness }
 import ./versions { Version }
 
 // A finding of the new rules. Unless it's new, it only has the examples that make it worse.
 pub data Harm { problem: Problem, is_new: Bool, examples: List<Example> }
 
+// A rule that's like no old one, and how many of the harms first show it firing.
+pub data Suspect { rule: Frozen<Rule>, count: Int }
+
 // The findings are in the order that they were found.
 pub data Comparison {
   harms: List<Harm>,
+  suspects: List<Suspect>,
   fixed: List<Problem>,
   not_fixed: List<Problem>,  // The rest of the old rules' findings.
   changed_count: Int,        // How many names and samples have other searches than before.
@@ -19,9 +25,11 @@ pub data Comparison {
 
 // `asked` is the names and samples that both versions were checked with.
 pub fn compare(earlier: Version, later: Version, asked: [Query]) -> Comparison {
+  brought = harms(earlier, later)
   gone = fixed(earlier, later)
   Comparison {
-    harms: harms(earlier, later),
+    harms: brought,
+    suspects: suspects(earlier.book, brought),
     fixed: gone,
     not_fixed: Set.of(earlier.results.findings.examples.keys()).difference(Set.of(gone)).keys(),
     changed_count: asked.count(
@@ -65,6 +73,22 @@ fn newly_joined(earlier: Version, examples: [Example]) -> List<Example> {
   }
 
   pairs
+}
+
+// The highest counts come first, and then the rules are as written.
+fn suspects(old_book: Rulebook, brought: [Harm]) -> List<Suspect> {
+  var counts = Map<Frozen<Rule>, Int>()
+  for found in brought {
+    steps =
+      findings.first_shown(found.problem, found.examples).flat_map(example => example.trace.steps)
+    for rule in Set.of(steps.map(step => step.rule)) { counts.increment(rule) }
+  }
+
+  known = Set.of(old_book.rules.map(rule => likeness(rule)))
+  counts
+    .map((rule, count) => Suspect { rule, count })
+    .filter(suspect => not known.has(likeness(suspect.rule)))
+    .sorted_by(suspect => (-suspect.count, suspect.rule.number))
 }
 
 // The findings of the old rules that are really gone.

@@ -608,3 +608,199 @@ test "a collapse that was listed with another partner isn't new" with scenarios 
     expect compare_with(earlier, later, places) == CommandResult { stdout: expected }
   })
 }
+
+test "compare shows new findings, what the old rules did, and where to look first" with scenarios {
+  earlier = """
+    [ignore]
+    hotels in
+    [rewrite]
+    st => saint
+    saint => st
+    the big apple => new york
+    """
+  later = """
+    [ignore]
+    hotels in, the
+    [rewrite]
+    la => los angeles
+    st => saint
+    saint => st
+    the big apple => new york
+    """
+  places = """
+    id,name
+    lax,Los Angeles
+    lpb,La Paz
+    lro,La Rochelle
+    stl,St. Louis
+    nyc,New York
+    """
+  samples = "hotels in La Paz\nhotels in LA => lax"
+  expected = """
+    NEW WRONG PLACE: asking for La Paz [lpb] leads to Los Angeles [lax]
+      La Paz (destinations, line 3)
+        0.  "la paz"
+        1.  "los angeles paz"  word 1, line 4: la => los angeles
+        Before: searched as "la paz".
+      hotels in La Paz (samples, line 1)
+        0.  "hotels in la paz"
+        1.  "la paz"            word 1, line 2: ignore hotels in
+        2.  "los angeles paz"   word 1, line 4: la => los angeles
+        Before: searched as "la paz".
+
+    NEW WRONG PLACE: asking for La Rochelle [lro] leads to Los Angeles [lax]
+      La Rochelle (destinations, line 4)
+        0.  "la rochelle"
+        1.  "los angeles rochelle"  word 1, line 4: la => los angeles
+        Before: searched as "la rochelle".
+
+    NEW DEAD RULE: line 7 (the big apple => new york) never fires, as line 2 always removes "the" in an earlier stage
+      the big apple (rules, line 7)
+        0.  "the big apple"
+        1.  "big apple"      word 1, line 2: ignore the
+        Before: searched as "new york".
+
+    Line 4 (la => los angeles) is new, and fires in 2 findings above.
+    Line 2 (ignore the) is new, and fires in 1 finding above.
+
+    Ran 5 place names and 2 sample queries, and the searches changed for 4.
+    New or worse: 2 wrong places, 1 dead rule.
+    Fixed: nothing.
+    Not fixed: 1 loop.
+
+    """
+  with_rules("", () => {
+    expect compare_with(earlier, later, places, samples)
+      == CommandResult { exit_code: 1, stdout: expected }
+  })
+}
+
+test "findings that a runaway or a wrong place may hide aren't fixed" with scenarios {
+  earlier = "[ignore]\nbath hotels\n[rewrite]\nla => los angeles"
+  later = """
+    [rewrite]
+    bath hotels => york hotels
+    paz => paz bolivia
+    la => los angeles
+    """
+  places = "id,name\nlax,Los Angeles\nlpb,La Paz\nbth,Bath\nyrk,York"
+  samples = "Bath hotels"
+  expected = """
+    NEW WRONG PLACE: asking for Bath [bth] leads to York [yrk]
+      Bath hotels (samples, line 1)
+        0.  "bath hotels"
+        1.  "york hotels"  word 1, line 2: bath hotels => york hotels
+        Before: searched as "".
+
+    NEW RUNAWAY: a query is expanded past the limit by line 3
+      La Paz (destinations, line 3)
+        0.  "la paz"
+        1.  "la paz bolivia"          word 2, line 3: paz => paz bolivia
+        2.  "la paz bolivia bolivia"  word 2, line 3: paz => paz bolivia
+        Stopped: the query has gained more words than --max-growth allows.
+        Before: searched as "los angeles paz".
+
+    Line 2 (bath hotels => york hotels) is new, and fires in 1 finding above.
+    Line 3 (paz => paz bolivia) is new, and fires in 1 finding above.
+
+    Ran 4 place names and 1 sample query, and the searches changed for 2.
+    New or worse: 1 wrong place, 1 runaway.
+    Fixed: nothing.
+    Not fixed: 1 wrong place, 1 lost place.
+
+    """
+  with_rules("", () => {
+    expect compare_with(earlier, later, places, samples, "--max-growth=1")
+      == CommandResult { exit_code: 1, stdout: expected }
+  })
+}
+
+test "a brief comparison shows the first sample that's newly harmed" with scenarios {
+  earlier = "[rewrite]\nparis inn => rome inn\n[synonyms]\nhotel <=> motel"
+  later = """
+    [ignore]
+    cheap
+    bath spa
+    [rewrite]
+    paris hotel => paris inn
+    paris inn => rome inn
+    [synonyms]
+    hotel <=> motel
+    """
+  places = "id,name\npar,Paris\nrom,Rome\nbth,Bath"
+  samples = """
+    Paris inn
+    Paris hotel
+    cheap Paris hotel
+    Bath spa
+    cheap Bath spa
+    Rome hotel
+    """
+  expected = """
+    WORSE WRONG PLACE: asking for Paris [par] leads to Rome [rom]
+      Paris hotel (samples, line 2)
+        0.  "paris hotel"
+        1.  "paris inn"    word 1, line 5: paris hotel => paris inn
+        2.  "rome inn"     word 1, line 6: paris inn => rome inn
+        Before: searched as "paris hotel" or "paris motel".
+      and 1 more
+
+    NEW LOST PLACE: asking for Bath [bth] no longer finds it
+      Bath spa (samples, line 4)
+        0.  "bath spa"
+        1.  ""          word 1, line 3: ignore bath spa
+        Before: searched as "bath spa".
+      and 1 more
+
+    Line 3 (ignore bath spa) is new, and fires in 1 finding above.
+    Line 5 (paris hotel => paris inn) is new, and fires in 1 finding above.
+
+    Ran 3 place names and 6 sample queries, and the searches changed for 4.
+    New or worse: 1 wrong place, 1 lost place.
+    Fixed: nothing.
+    Not fixed: 1 wrong place.
+
+    """
+  with_rules("", () => {
+    expect compare_with(earlier, later, places, samples, "--brief")
+      == CommandResult { exit_code: 1, stdout: expected }
+  })
+}
+
+test "a collapse that's listed with another partner isn't fixed" with scenarios {
+  earlier = "[ignore]\nfort, mount"
+  later = "[ignore]\nport, fort, mount"
+  places = "id,name\na,Port Royal\nb,Fort Royal\nc,Mount Royal"
+  expected = """
+    NEW COLLAPSE: Port Royal [a] and Fort Royal [b] become the same query
+      Port Royal (destinations, line 2)
+        0.  "port royal"
+        1.  "royal"       word 1, line 2: ignore port
+        Before: searched as "port royal".
+      Fort Royal (destinations, line 3)
+        0.  "fort royal"
+        1.  "royal"       word 1, line 2: ignore fort
+        Before: searched as "royal".
+
+    NEW COLLAPSE: Port Royal [a] and Mount Royal [c] become the same query
+      Port Royal (destinations, line 2)
+        0.  "port royal"
+        1.  "royal"       word 1, line 2: ignore port
+        Before: searched as "port royal".
+      Mount Royal (destinations, line 4)
+        0.  "mount royal"
+        1.  "royal"        word 1, line 2: ignore mount
+        Before: searched as "royal".
+
+    Line 2 (ignore port) is new, and fires in 2 findings above.
+
+    Ran 3 place names and 0 sample queries, and the searches changed for 1.
+    New or worse: 2 collapses.
+    Fixed: nothing.
+    Not fixed: 1 collapse.
+
+    """
+  with_rules("", () => {
+    expect compare_with(earlier, later, places) == CommandResult { exit_code: 1, stdout: expected }
+  })
+}

@@ -151,6 +151,12 @@ pub fn of_comparison(change: Comparison, earlier: Version, is_brief: Bool) -> Te
     })
   }
 
+  for suspect in change.suspects {
+    text += "Line {suspect.rule.line} ({as_written(suspect.rule)}) is new, "
+    text += "and fires in {suspect.count.with_noun("finding", "findings")} above.\n"
+  }
+
+  if not change.suspects.is_empty() { text += "\n" }
   if not change.fixed.is_empty() {
     text += "Fixed, with the old line numbers:\n"
     for problem in change.fixed.sorted_by(problem => Int(kind_of(problem))) {
