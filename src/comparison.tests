@@ -1,4 +1,8 @@
+import random
 import ./fixture { version_of }
+import ./model
+import ./model_comparison
+import ./sites
 
 fn harms_of(earlier: Str, later: Str, rows: Str = "", samples: Str = "") -> List<Text> {
   harms(version_of(earlier, rows, samples), version_of(later, rows, samples)).map(found => {
@@ -82,4 +86,25 @@ test "a cancellation isn't fixed by deleting the rule whose phrase showed it" {
   expect fixture.problems(rules).is_empty()
   expect fixed_by(shown, rules).is_empty()
   expect fixed_by(shown, "[rewrite]\na => b") == ["cancel 2 4 6"]
+}
+
+test "the whole report is the model's, for an edit and for undoing it" (seed: u64, is_brief: Bool) {
+  var rng = random.new(~seed)
+  site = sites.draw(seed)
+  edited = site.edited(edit rng)
+  for (earlier, later) in [(site, edited), (edited, site)] {
+    (old_rules, new_rules) = (model.rules_text(earlier.sections), model.rules_text(later.sections))
+    expect fixture.compared(old_rules, new_rules, site.listed(), site.samples, is_brief)
+      == model_comparison.report(earlier, later, is_brief)
+  }
+}
+
+test "changing only comments, spacing or case shows nothing" (seed: u64) {
+  site = sites.draw(seed)
+  rules = model.rules_text(site.sections)
+  restyled = rules.replace("ab", "AB").replace(" ", " \t ").replace("\n", "  # Why\n\n# Note\n ")
+  lines =
+    fixture.compared(rules, restyled, site.listed(), site.samples).lines().map(line => Text(line))
+  expect lines.size == 4 and lines[0].ends_with("changed for 0.")
+  expect lines[1] == "New or worse: nothing." and lines[2] == "Fixed: nothing."
 }

@@ -1,9 +1,11 @@
 // Runs a whole check on inputs that a test writes out.
 import ./checker { Results }
+import ./comparison
 import ./directory
 import ./findings { Culprits, Example, Problem }
 import ./model
 import ./queries
+import ./report
 import ./rulebook
 import ./versions { Version }
 
@@ -15,6 +17,21 @@ pub fn version_of(rules: Str, rows: Str = "", samples: Str = "") -> Version {
 
 pub fn results_of(rules: Str, rows: Str = "", samples: Str = "") -> Results {
   version_of(rules, rows, samples).results
+}
+
+// What `compare` prints.
+pub fn compared(
+  old_rules: Str,
+  new_rules: Str,
+  rows: Str,
+  samples: Str,
+  is_brief: Bool = false,
+) -> Text {
+  atlas = directory.parse("id,name\n{rows}")
+  asked = queries.of_names(atlas) + queries.parse_samples(samples, atlas)
+  earlier = version_of(old_rules, rows, samples)
+  change = comparison.compare(earlier, version_of(new_rules, rows, samples), asked)
+  report.of_comparison(change, earlier, is_brief)
 }
 
 pub fn problems(rules: Str, rows: Str = "", samples: Str = "") -> List<Text> {

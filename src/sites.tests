@@ -9,7 +9,14 @@ pub data Row { id: Text, name: model.Words }
 // A place name or a sample. `title` is the line that its steps are printed under.
 pub data Query { title: Text, words: List<model.Word>, meant: Text? = none }
 
-pub data Site { sections: List<model.Section>, rows: List<Row>, queries: List<Query>, report: Text }
+// `samples` is the text of that file.
+pub data Site {
+  sections: List<model.Section>,
+  rows: List<Row>,
+  samples: Text,
+  queries: List<Query>,
+  report: Text = "",
+}
 
 pub fn draw(seed: u64) -> Site {
   var rng = random.new(seed), rows = List<Row>(), queries = List<Query>(), samples = ""
@@ -35,9 +42,47 @@ pub fn draw(seed: u64) -> Site {
     samples += if meant is some(id) { " => {id}\n" } else { "\n" }
   }
 
-  listed = rows.map(row => "{row.id},{model.spelled(row.name)}").join("\n")
-  results = fixture.results_of(model.rules_text(sections), listed, samples)
-  Site { sections, rows, queries, report: report.of_findings(results, is_brief: false) }
+  Site { sections, rows, samples, queries }.checked()
+}
+
+// The directory without its header.
+pub fn Site.listed(self) -> Text {
+  @rows.map(row => "{row.id},{model.spelled(row.name)}").join("\n")
+}
+
+fn Site.checked(self) -> Site {
+  results = fixture.results_of(model.rules_text(@sections), @listed(), @samples)
+  Site { ..self, report: report.of_findings(results, is_brief: false) }
+}
+
+// The same site after a few edits to its rules.
+pub fn Site.edited(self, edit rng: random.Rng) -> Site {
+  var sections = @sections
+  for _ in 0..=rng.below(3) { edit_once(edit sections, edit rng) }
+  var number = 0
+  for edit section in sections {
+    number += 1
+    for edit line in section.lines {
+      number += 1
+      line.number = number
+    }
+  }
+
+  Site { ..self, sections }.checked()
+}
+
+fn edit_once(edit sections: List<model.Section>, edit rng: random.Rng) {
+  (at, other) = (rng.below(sections.size), rng.below(sections.size))
+  drawn = model.draw_sections(edit rng)[0]
+  match rng.below(7) {
+    0 => sections.insert(at, drawn)
+    1 => sections.push(copy sections[at])
+    2 => sections.swap(at, other)
+    3 => sections[at].lines.reverse()
+    4 => _ = sections[at].lines.pop()
+    5 => for edit line in sections[at].lines { swap(edit line.left, edit line.right) }
+    else => sections[at].lines.insert(0, drawn.lines[0])
+  }
 }
 
 pub fn Site.are_namesakes(self, id: Str, other_id: Str) -> Bool {

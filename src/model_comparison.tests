@@ -1,0 +1,207 @@
+// A slow model of `compare`. It works from the two printed reports of `check` and the model of the
+// stages, and calls none of the program's code.
+import ./model
+import ./sites { Site, between }
+
+// A finding as it's printed. Each example is a query's title and the lines under it.
+data Printed { headline: Text, examples: List<Text> }
+
+fn Printed.heading(self) -> Str { @headline.cut(':').0 }
+
+fn Printed.ids(self) -> List<Text> {
+  @headline.words().filter(word => word.starts_with("[")).map(word => between(word, "[", "]"))
+}
+
+// Its queries, or for a collapse its pairs.
+fn Printed.cases(self) -> List<List<Text>> {
+  @examples.chunks(if @heading() == "COLLAPSE" { 2 } else { 1 }).map(case => copy case)
+}
+
+fn Printed.lists(self, example: Str) -> Bool {
+  @examples.any(own => own.lines()[0] == example.lines()[0])
+}
+
+fn printed(site: Site) -> List<Printed> {
+  var found = List<Printed>()
+  for line in site.report.lines().filter(line => line != "") {
+    if not line.starts_with(" ") {
+      found.push(Printed { headline: line, examples: [] })
+      continue
+    }
+
+    edit examples = found[found.size - 1].examples
+    if line.ends_with(")") { examples.push("") }
+    examples[examples.size - 1] += "{line}\n"
+  }
+
+  found
+}
+
+fn typed(example: Str) -> List<model.Word> {
+  between(example, "  ", " (")
+    .words()
+    .map(word => model.Word.from_name(word) else panic("it's a word"))
+}
+
+data Rule { line: Int, kind: model.Kind, left: Text, right: Text }
+
+fn rules_of(site: Site) -> List<Rule> {
+  site.sections.flat_map(section => section.lines.map(line => Rule {
+    line: line.number,
+    kind: section.kind,
+    left: model.spelled(line.left),
+    right: model.spelled(line.right),
+  }))
+}
+
+fn Rule.is_like(self, other: Rule) -> Bool {
+  @kind == other.kind and match @kind {
+    :ignore => @left == other.left
+    :rewrite => @left == other.left and @right == other.right
+    :synonyms => Set.of([@left, @right]) == Set.of([other.left, other.right])
+  }
+}
+
+fn Rule.written(self) -> Text {
+  match @kind {
+    :ignore => "ignore {@left}"
+    :rewrite => "{@left} => {@right}"
+    :synonyms => "{@left} <=> {@right}"
+  }
+}
+
+// A dead rule's headline goes on to name its blocker, which doesn't count.
+fn blamed(site: Site, finding: Printed) -> List<Rule> {
+  lines = finding.headline.cut('(').0.words().filter_map(word => word.trim_suffix(",").to_int())
+  rules_of(site).filter(rule => lines.has(rule.line))
+}
+
+fn match_up(these: [Rule], those: [Rule]) -> Bool {
+  these.all(rule => those.any(other => rule.is_like(other)))
+    and those.all(rule => these.any(other => rule.is_like(other)))
+}
+
+// The findings of `site` that are the same as one of `home`.
+fn counterparts(site: Site, finding: Printed, home: Site) -> List<Printed> {
+  printed(site).filter(other => {
+    other.heading() == finding.heading()
+      and other.ids() == finding.ids()
+      and match_up(blamed(site, other), blamed(home, finding))
+      and (finding.heading() != "DEAD RULE"
+        or typed(other.examples[0]) == typed(finding.examples[0]))
+  })
+}
+
+fn meet(site: Site, name: [model.Word], other: [model.Word]) -> Bool {
+  site.searches(name).any(search => search != "" and site.searches(other).has(search))
+}
+
+fn has(site: Site, finding: Printed, home: Site) -> Bool {
+  if finding.heading() != "COLLAPSE" { return not counterparts(site, finding, home).is_empty() }
+  site.rows.any(row => {
+    site.rows.any(other => finding.ids() == [row.id, other.id] and meet(site, row.name, other.name))
+  })
+}
+
+// The queries or pairs of a new finding that are shown.
+fn shown(earlier: Site, later: Site, finding: Printed) -> List<List<Text>> {
+  if not has(earlier, finding, later) { return finding.cases() }
+  same = counterparts(earlier, finding, later)
+  finding.cases().filter(case => {
+    if case is [first, second] { return not meet(earlier, typed(first), typed(second)) }
+    not case[0].contains("(rules") and not same.any(other => other.lists(case[0]))
+  })
+}
+
+fn with_past(earlier: Site, example: Str) -> Text {
+  journey = model.journey(earlier.sections, typed(example))
+  past: Text = match journey.trouble {
+    some(:loops(_)) => "looped"
+    some(:runs_away) => "ran away"
+    none => "searched as " + journey.arrived.map(route => "\"{route.end().trim()}\"").join(" or ")
+  }
+
+  "{example}    Before: {past}.\n"
+}
+
+fn is_fixed(earlier: Site, later: Site, finding: Printed) -> Bool {
+  if has(later, finding, earlier) { return false }
+  if finding.heading() == "DEAD RULE" { return true }
+
+  wrong = printed(later).filter(other => other.heading() == "WRONG PLACE")
+  not finding.examples.any(example => {
+    journey = model.journey(later.sections, typed(example))
+    journey.trouble is not none
+      or (finding.heading() == "LOST PLACE" and wrong.any(other => other.lists(example)))
+      or (finding.heading() == "CANCELLATION" and cancels(later, journey, blamed(earlier, finding)))
+  })
+}
+
+fn cancels(site: Site, journey: model.Journey, culprits: [Rule]) -> Bool {
+  any route in journey.arrived + journey.merged {
+    any count in 0..route.texts.size {
+      route.round_trip(count) is some(lines)
+        and match_up(rules_of(site).filter(rule => lines.has(rule.line)), culprits)
+    }
+  }
+}
+
+fn totals(listed: [Printed]) -> Text {
+  if listed.is_empty() { return "nothing" }
+  listed
+    .chunks_by(finding => finding.heading())
+    .map(group => {
+      noun = group[0].heading().lower_ascii().replace("erased", "erased place")
+      group.size.with_noun(noun, "{noun}s")
+    })
+    .join(", ")
+}
+
+// `firsts` has the first query or pair of each finding that's shown.
+fn where_to_look(earlier: Site, later: Site, firsts: [Text]) -> Text {
+  var text = ""
+  for count in reverse 1..=firsts.size {
+    for rule in rules_of(later) {
+      if rules_of(earlier).any(other => other.is_like(rule)) { continue }
+      if firsts.count(steps => steps.contains(", line {rule.line}: ")) != count { continue }
+      findings = count.with_noun("finding", "findings")
+      text += "Line {rule.line} ({rule.written()}) is new, and fires in {findings} above.\n"
+    }
+  }
+
+  if text.is_empty() { text } else { text + "\n" }
+}
+
+pub fn report(earlier: Site, later: Site, is_brief: Bool) -> Text {
+  var text = "", harms = List<Printed>(), firsts = List<Text>()
+  for finding in printed(later) {
+    cases = shown(earlier, later, finding)
+    if cases.is_empty() { continue }
+    harms.push(finding)
+    firsts.push(cases[0].join(""))
+    text += "{if has(earlier, finding, later) { "WORSE" } else { "NEW" }} {finding.headline}\n"
+    for at, case in cases {
+      if at == 0 or not is_brief {
+        text += case.map(example => with_past(earlier, example)).join("")
+      }
+    }
+
+    if is_brief and cases.size > 1 { text += "  and {cases[1..].sum(case => case.size)} more\n" }
+    text += "\n"
+  }
+
+  text += where_to_look(earlier, later, firsts)
+  fixed = printed(earlier).filter(finding => is_fixed(earlier, later, finding))
+  if not fixed.is_empty() {
+    headlines = fixed.map(finding => "  {finding.headline}\n").join("")
+    text += "Fixed, with the old line numbers:\n{headlines}\n"
+  }
+
+  names = later.queries.count(query => query.title.contains("(destinations"))
+  changed =
+    later.queries.count(query => earlier.searches(query.words) != later.searches(query.words))
+  text += "Ran {names.with_noun("place name", "place names")} and 12 sample queries, "
+  text += "and the searches changed for {changed}.\n"
+  text += "New or worse: {totals(harms)}.\nFixed: {totals(fixed)}.\n"
+  text + "Not fixed: {totals(printed(earlier).filter(finding => not fixed.has(finding)))}.\n"
+}
