@@ -40,3 +40,22 @@ assert summary == [
     "Found 1 wrong place, 1 collapse, 1 erased place, 1 lost place, 1 loop, "
     "1 runaway, 1 cancellation, 1 dead rule.",
 ], summary
+
+# A week's edit: a comment moves every line, a loop is mended, and 25,000 samples go astray.
+write("edited", ["# This week's rules", *(
+    line.replace("san place", "san place1", 1) if line.startswith("code") else line
+    for line in Path("rules").read_text().splitlines() if line != "saint => st"
+)])
+done = subprocess.run(
+    [os.environ["PROGRAM"], "compare", "rules", "edited", "places", "samples"],
+    capture_output=True, text=True,
+)
+assert (done.returncode, done.stderr) == (1, ""), done.stderr
+summary = done.stdout.splitlines()[-4:]
+assert summary == [
+    "Ran 200,004 place names and 202,001 sample queries, and the searches changed for 25,000.",
+    "New or worse: 25,000 wrong places.",
+    "Fixed: 1 loop.",
+    "Not fixed: 1 wrong place, 1 collapse, 1 erased place, 1 lost place, "
+    "1 runaway, 1 cancellation, 1 dead rule.",
+], summary
