@@ -38,13 +38,67 @@ pub fn compare(earlier: Version, later: Version, asked: [Query]) -> Comparison {
   }
 }
 
+spec fn leaves_out_nothing_new(
+  earlier: Version,
+  problem: Problem,
+  examples: [Example],
+  shown: [Example],
+) -> Bool {
+  if not earlier.has(problem) { return shown == examples }
+  if problem is :collapse(_) {
+    return has_new_pairs(earlier, examples, examples.size, shown)
+  }
+
+  every example in examples {
+    shown.has(example)
+      or example.query.source is :rules
+      or versions.shows(earlier.results.findings, identity(problem), example.query)
+  }
+}
+
+// Each pair that starts before `end` is shown, unless its names met before.
+spec fn has_new_pairs(earlier: Version, examples: [Example], end: Int, shown: [Example]) -> Bool {
+  every at in 0..examples.size - 1 {
+    if at < end and at % 2 == 0 {
+      earlier.meets(examples[at].query.words, examples[at + 1].query.words)
+        or (shown.has(examples[at]) and shown.has(examples[at + 1]))
+    }
+  }
+}
+
 fn harms(earlier: Version, later: Version) -> List<Harm> {
+  // Whatever `check` reports for the new rules is shown, unless the old rules did that harm.
+  claim every problem, examples in later.results.findings.examples {
+    leaves_out_nothing_new(earlier, problem, examples, []) or any found in result {
+      found.problem == problem
+        and leaves_out_nothing_new(earlier, problem, examples, found.examples)
+    }
+  }
+
+  // And only that is shown, with the same steps.
+  claim every found in result {
+    later.results.findings.examples.get(found.problem) is some(examples)
+      and not found.examples.is_empty()
+      and found.is_new == not earlier.has(found.problem)
+      and every example in found.examples { examples.has(example) }
+  }
+
   later.results.findings.examples.filter_map(
     (problem, examples) => harm(earlier, problem, examples)
   )
 }
 
 fn harm(earlier: Version, problem: Problem, examples: [Example]) -> Harm? {
+  claim if result is some(found) {
+    found.problem == problem
+      and found.is_new == not earlier.has(problem)
+      and (examples.is_empty() or not found.examples.is_empty())
+      and (every example in found.examples { examples.has(example) })
+      and leaves_out_nothing_new(earlier, problem, examples, found.examples)
+  } else {
+    leaves_out_nothing_new(earlier, problem, examples, [])
+  }
+
   if not earlier.has(problem) { return Harm { problem, is_new: true, examples } }
 
   worse = if problem is :collapse(_) {
@@ -66,8 +120,14 @@ fn newly_harmed(earlier: Version, problem: Problem, examples: [Example]) -> List
 
 // The pairs of names that didn't meet before.
 fn newly_joined(earlier: Version, examples: [Example]) -> List<Example> {
+  claim has_new_pairs(earlier, examples, examples.size, result)
+  claim every example in result { examples.has(example) }
+
   var pairs = List<Example>()
-  for at in 0..examples.size by 2 {
+  for pair in 0..examples.size / 2 {
+    invariant has_new_pairs(earlier, examples, 2 * pair, pairs)
+
+    at = 2 * pair
     if earlier.joins(examples[at].query.words, examples[at + 1].query.words) { continue }
     pairs.extend(examples[at..at + 2])
   }
@@ -91,8 +151,26 @@ fn suspects(old_book: Rulebook, brought: [Harm]) -> List<Suspect> {
     .sorted_by(suspect => (-suspect.count, suspect.rule.number))
 }
 
+spec fn is_hidden(problem: Problem, query: Query, later: Version) -> Bool {
+  (problem is not :dead_rule(_) and later.fate(query.words).halted is not none)
+    or (problem is :lost_place(_) and is_sent_astray(later.results.findings, query))
+}
+
+spec fn is_sent_astray(found: Findings, query: Query) -> Bool {
+  any problem, examples in found.examples {
+    problem is :wrong_place(_) and any example in examples { example.query == query }
+  }
+}
+
 // The findings of the old rules that are really gone.
 fn fixed(earlier: Version, later: Version) -> List<Problem> {
+  // Nothing is called fixed while it's still there, or may only be hidden.
+  claim every problem in result {
+    earlier.results.findings.examples.get(problem) is some(examples)
+      and not later.has(problem)
+      and every example in examples { not is_hidden(problem, example.query, later) }
+  }
+
   astray = sent_astray(later.results.findings)
   earlier.results.findings.examples.filter_map((problem, examples) => {
     if later.has(problem) { return none }
@@ -102,6 +180,8 @@ fn fixed(earlier: Version, later: Version) -> List<Problem> {
 }
 
 fn sent_astray(found: Findings) -> Set<Query> {
+  claim every query: Query { result.has(query) == is_sent_astray(found, query) }
+
   var astray = Set<Query>()
   for problem, examples in found.examples {
     if problem is :wrong_place(_) { astray.extend(examples.map(example => example.query)) }

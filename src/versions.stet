@@ -1,8 +1,9 @@
 // One version of the rules, checked, and ready to be asked about another version's findings.
 import ./checker { Results }
 import ./directory { Directory }
-import ./findings { Problem }
+import ./findings { Findings, Problem }
 import ./pipeline { Limits, Reason, Run }
+import ./places { Strangers }
 import ./queries { Query }
 import ./rulebook { Rulebook }
 import ./sameness { Identity, identity }
@@ -12,6 +13,12 @@ import ./words { Phrase }
 pub data Fate { searches: Set<Phrase>, halted: Reason? }
 
 fn Fate.of(run: Run) -> Fate {
+  claim every search: Phrase {
+    result.searches.has(search) == any trace in run.results { trace.query() == search }
+  }
+
+  claim (result.halted is none) == (run.halt is none)
+
   Fate { searches: Set.of(run.results.map(trace => copy trace.query())), halted: run.halt?.reason }
 }
 
@@ -22,6 +29,25 @@ pub type Version {
   // Kept from the check, since running queries is most of its work.
   fates: Map<Phrase, Frozen<Fate>>,
   victims: Map<Identity, Set<Query>>,  // The queries that are shown for each finding.
+}
+  // What's kept of a query is what running it would give.
+  claim every query, fate in @fates { fate.value == Fate.of(pipeline.run(@book, query, @limits)) }
+
+  // The index has every finding, and nothing that `check` doesn't report.
+  claim every problem, _ in @results.findings.examples { @victims.has(identity(problem)) }
+  claim every finding, shown in @victims {
+    reports(@results.findings, finding)
+      and every query in shown { shows(@results.findings, finding, query) }
+  }
+
+pub spec fn reports(found: Findings, finding: Identity) -> Bool {
+  any problem, _ in found.examples { identity(problem) == finding }
+}
+
+pub spec fn shows(found: Findings, finding: Identity, query: Query) -> Bool {
+  any problem, examples in found.examples {
+    identity(problem) == finding and any example in examples { example.query == query }
+  }
 }
 
 pub fn Version.new(
@@ -45,23 +71,43 @@ pub fn Version.new(
 
 // The check hasn't run a phrase that only the other version's rules have.
 pub fn Version.fate(self, query: [Text]) -> Frozen<Fate> {
+  claim result.value == Fate.of(pipeline.run(@book, query, @limits))
+
   @fates.get(query) else Frozen.of(Fate.of(pipeline.run(@book, query, @limits)))
+}
+
+// Whether the two names end as the same query, which still has words.
+pub spec fn Version.meets(self, name: [Text], other: [Text]) -> Bool {
+  any search in @fate(name).searches { not search.is_empty() and @fate(other).searches.has(search) }
+}
+
+pub spec fn Version.collapses(self, pair: Strangers) -> Bool {
+  any name in pair.first.names {
+    any other in pair.second.names { @meets(name, other) }
+  }
 }
 
 // `check` lists each place of a collapse with only one partner, but the rules have all the pairs.
 pub fn Version.has(self, problem: Problem) -> Bool {
+  claim result
+    == (reports(@results.findings, identity(problem))
+      or (problem is :collapse(pair) and @collapses(pair)))
+
   if @victims.has(identity(problem)) { return true }
 
   :collapse(pair) = problem else return false
   pair.first.names.any(name => pair.second.names.any(other => @joins(name, other)))
 }
 
-// Whether the two names end as the same query, which still has words.
 pub fn Version.joins(self, name: [Text], other: [Text]) -> Bool {
+  claim result == @meets(name, other)
+
   @fate(name).searches.intersection(@fate(other).searches).any(search => not search.is_empty())
 }
 
 // Whether `check` shows the query under such a finding.
 pub fn Version.harms(self, query: Query, finding: Identity) -> Bool {
+  claim if result { shows(@results.findings, finding, query) }
+
   @victims.get(finding) is some(shown) and shown.has(query)
 }
