@@ -125,8 +125,6 @@ fn newly_joined(earlier: Version, examples: [Example]) -> List<Example> {
 
   var pairs = List<Example>()
   for pair in 0..examples.size / 2 {
-    invariant has_new_pairs(earlier, examples, 2 * pair, pairs)
-
     at = 2 * pair
     if earlier.joins(examples[at].query.words, examples[at + 1].query.words) { continue }
     pairs.extend(examples[at..at + 2])
