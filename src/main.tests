@@ -804,3 +804,25 @@ test "a collapse that's listed with another partner isn't fixed" with scenarios 
     expect compare_with(earlier, later, places) == CommandResult { exit_code: 1, stdout: expected }
   })
 }
+
+test "a new rule counts if it only fires for the second name of a pair" with scenarios {
+  with_rules("", () => {
+    done = compare_with("[ignore]\nn", "[ignore]\nn, s", "id,name\na,N Bay\nb,S Bay")
+    expect done.stdout.contains("\nLine 2 (ignore s) is new, and fires in 1 finding above.\n")
+  })
+}
+
+test "searches that are only listed in another order haven't changed" with scenarios {
+  with_rules("", () => {
+    done = compare_with("[synonyms]\na <=> b <=> c", "[synonyms]\na <=> c <=> b", "id,name\nx,A")
+    expect done.stdout.lines()[0]
+      == "Ran 1 place name and 0 sample queries, and the searches changed for 0."
+  })
+}
+
+test "the limits apply to the old rules too" with scenarios {
+  with_rules("", () => {
+    done = compare_with("[rewrite]\na => b c d", "", "id,name\nx,A", options: "--max-growth 1")
+    expect done.exit_code == 0 and done.stdout.contains("\nFixed: 1 runaway.\n")
+  })
+}
