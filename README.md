@@ -16,8 +16,38 @@ queries set off each rule. `trace` shows the steps of one query.
         0.  "la paz"
         1.  "los angeles paz"  word 1, line 8: la => los angeles
 
-It exits with 0 if all is well, 1 if it found problems (for `trace`, a loop or a runaway), 2 for bad
-input and 3 if its output was lost.
+It exits with 0 if all is well, 1 if it found problems (for `trace`, a loop or a runaway, and for
+`compare`, a new or worse finding), 2 for bad input and 3 if its output was lost.
+
+## Comparing two versions
+`compare` checks the old rules and the new ones, and shows just what the change does. Here it mends a
+loop, and ignores one phrase too many:
+
+    sed '/saint => st/d; s/cheap, nice/&, new york/' example/rules.txt > tmp/new.txt
+    tmp/synonyms compare example/rules.txt tmp/new.txt example/destinations.csv example/samples.txt
+
+    NEW ERASED: nothing is left of a name of New York [nyc]
+      New York (destinations, line 4)
+        0.  "new york"
+        1.  ""          word 1, line 5: ignore new york
+        Before: searched as "new york".
+
+    Line 5 (ignore new york) is new, and fires in 1 finding above.
+
+    Fixed, with the old line numbers:
+      LOOP: a query goes around lines 9 and 13 forever
+
+    Ran 12 place names and 4 sample queries, and the searches changed for 2.
+    New or worse: 1 erased place.
+    Fixed: 1 loop.
+    Not fixed: 4 wrong places, 2 collapses, 1 erased place, 1 runaway, 1 cancellation, 1 dead rule.
+
+- A finding is `NEW` if the old rules don't have it. It's `WORSE` if it harms more names or samples, and
+  then only those are shown. Lines, stages and steps don't count, so a comment changes nothing.
+- `Before:` says what the old rules did with the query.
+- A finding isn't fixed if it may only be hidden, because one of its queries now loops or runs away, or
+  a sample that lost its place is now sent to a wrong one.
+- `--brief` and the limits work as in `check`. NOTES.md says just when two findings are the same.
 
 ## The files
 **Rules** are in stages, which run from top to bottom. There may be any number of each kind, in any
@@ -90,11 +120,21 @@ Proved of the findings:
 - **Dead rule:** no query, however long, sets the rule off with that phrase, unless the rule is a
   synonym that has already changed the query.
 
+Proved of `compare`, given which findings are the same, which is only tested:
+- Each finding of the new rules that the old ones don't have is kept as new, with all its queries and
+  their steps. Of any other, a name or sample is only left out if the old rules did it that harm, and a
+  pair of names only if they met before.
+- No finding is called fixed if the new rules have it, if one of its queries now loops or runs away (a
+  dead rule's aside), or if it's a lost place and one of its samples is now a wrong place.
+
 Only tested:
 - Against plain models, on the printed reports of generated sites: that the wrong places, collapses,
   erased names, lost places, loops, runaways and cancellations of the names and samples are just those
   that the models find, that lost places are in order, that the rules' own phrases are checked too, and
   that the printed steps can be replayed from the rules file.
+- Against a plain model, on generated edits: the whole report of `compare`. That covers leaving out old
+  harms, listing all that's fixed, the `Before:` lines, where to look first and the totals. Changing the
+  comments, spacing and case of generated rules shows nothing.
 - Against a plain model, on generated rules: that synonyms make every variant that they should and no
   other, and that a query is halted at exactly the limit.
 - With planted faults: that a wrong place is found however the rules respell it, and that the rules
@@ -105,7 +145,10 @@ Only tested:
   on, that other dead rules are found, the options and the exit codes.
 
 test/large.py checks 200,000 places, as many samples and 50,000 rules, which takes about 1.5 seconds and
-450 MB. A few unusual inputs cost much more than their size suggests:
+450 MB. Comparing two versions of those rules takes about 3.5 seconds and 800 MB. `compare` keeps every
+query's searches, so it needs about 250 MB for each million of them.
+
+A few unusual inputs cost `check` much more than their size suggests:
 
 | Input | Takes | If it's doubled |
 |-|-|-|
