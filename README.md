@@ -120,7 +120,8 @@ Proved of the findings:
 - **Dead rule:** no query, however long, sets the rule off with that phrase, unless the rule is a
   synonym that has already changed the query.
 
-Proved of `compare`, given which findings are the same, which is only tested:
+Proved of the two functions that pick the findings for `compare`. Deciding when two findings are the
+same is only tested, and so is passing the two versions to them:
 - Each finding of the new rules that the old ones don't have is kept as new, with all its queries and
   their steps. Of any other, a name or sample is only left out if the old rules did it that harm, and a
   pair of names only if they met before.
