@@ -1,10 +1,10 @@
 # Notes
 
 ## Open questions
-- **Is a cancellation fixed once `check` no longer finds it?** One that no name or sample shows may be
-  found through the phrase of some other rule. Delete that rule, and the new file doesn't *have* the
-  cancellation, though its query still goes there and back. The ticket also says that nothing is called
-  fixed while it's still there, so `compare` counts it as not fixed.
+- **What should a DEAD RULE headline quote, if the line that it blames has exceptions?** Below
+  `la => los angeles [except la paz]`, the rule `la jolla => san diego` still never fires. Findings are
+  to be worded as before, but `always removes "la"` would break rule 5, since "la paz" gets past. So it
+  quotes the dead rule's whole phrase: `always removes "la jolla"`.
 
 ## Rules that must always hold
 1. A rule matches whole words only: a rule about "york" never touches "yorkshire".
@@ -20,6 +20,21 @@
 8. `compare` shows whatever `check` reports for the new rules, with its exact steps, unless the old
    rules already did that harm. Changing only comments, spacing or case shows nothing.
 9. Nothing is called fixed while it's still there, or may only be hidden.
+10. A rule never fires inside one of its exceptions.
+11. A rules file with no exceptions gets the same answers as before there were any, and as fast.
+
+## Exceptions
+- A rewrite doesn't match where all the words of its left side stand inside one of its own exceptions,
+  in the query as it is at that step. It fires at its leftmost other match, and other rules may still
+  take those words.
+- A match that's passed over is no step, and doesn't count for `--fired` or the limits. An exception
+  isn't run as a query, and a rule is always printed without its list.
+- Each exception has to contain the left side, as whole words, and be longer. A list that's empty,
+  unclosed or followed by anything but a comment is refused. `except` is in lower case and has a space
+  after it. Other spacing doesn't count, and an exception may be listed twice.
+- A line with exceptions only makes a rule dead if it matches that rule's phrase whatever words stand
+  around it. That's judged without asking whether other rules take the exception's words, or whether the
+  later rule has the same exception. So a second `la => … [except la paz]` isn't reported.
 
 ## Lost places
 - A search *keeps* a place if it contains, as whole words, a name of that place or of a namesake,
@@ -36,7 +51,7 @@
 
 ## Comparing two versions
 - Rules are *alike* if they have the same kind and phrases, in whatever stage. A synonym's phrases may
-  be in any order.
+  be in any order, and a rewrite's exceptions don't count.
 - Two findings of one kind are the same if they're about the same places in the same roles, or each
   rule that either blames is like one that the other blames. Two dead rules are the same if they're
   alike and have the same dead phrase, whatever blocks them.
@@ -46,6 +61,7 @@
   that it didn't harm, or the pairs of names that didn't meet. A rule's own phrase makes nothing worse.
 - A finding may only be hidden if a query that `check` shows for it now loops or runs away (a dead
   rule's aside), or if a sample of a lost place is now a wrong place.
+- A cancellation whose query still goes there and back isn't fixed, even if `check` no longer finds it.
 - A new rule "fires in" a finding if it's in the steps that are shown for the first query or pair. The
   query's other variants don't count.
 - A query's searches have changed if their set has. One that loops or runs away has none.
