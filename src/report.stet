@@ -207,7 +207,7 @@ fn steps(trace: Trace, indent: Str) -> Text {
 fn as_written(rule: Rule) -> Text {
   match rule.action {
     :ignore(phrase) => "ignore {phrase.join(" ")}"
-    :rewrite(from, to) => "{from.join(" ")} => {to.join(" ")}"
+    :rewrite(from, to, _) => "{from.join(" ")} => {to.join(" ")}"
     :synonyms(phrases) => phrases.map(phrase => phrase.join(" ")).join(" <=> ")
   }
 }

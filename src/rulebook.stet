@@ -1,8 +1,9 @@
 // The rules file: a list of stages, each of which has rules of one kind.
+import unicode
 import ./input { BadLine }
 import ./phrase_index { PhraseIndex }
 import ./rules { Action, Rule }
-import ./words { Phrase }
+import ./words { Phrase, quoted }
 
 pub type StageKind = ignore | rewrite | synonyms
 
@@ -38,7 +39,7 @@ pub type Rulebook { pub readonly stages: List<Stage>, pub readonly rules: List<F
 spec fn kind_of(action: Action) -> StageKind {
   match action {
     :ignore(_) => :ignore
-    :rewrite(_, _) => :rewrite
+    :rewrite(_, _, _) => :rewrite
     :synonyms(_) => :synonyms
   }
 }
@@ -93,8 +94,7 @@ fn parse_actions(kind: StageKind, content: Str, line: Size) -> List<Action> {
         fail BadLine { line, message: "a rule under [rewrite] looks like: nyc => new york" }
       }
 
-      sides = parse_phrases(content, "=>", line)
-      [:rewrite(sides[0], sides[1])]
+      [parse_rewrite(content, line)]
     }
     :synonyms => {
       if not content.contains("<=>") {
@@ -104,6 +104,40 @@ fn parse_actions(kind: StageKind, content: Str, line: Size) -> List<Action> {
       [:synonyms(Set.of(parse_phrases(content, "<=>", line)).keys())]
     }
   }
+}
+
+fn parse_rewrite(content: Str, line: Size) -> Action {
+  claim if succeeds { kind_of(result) == :rewrite }
+
+  (rule, exceptions) = cut_exceptions(content, line)
+  sides = parse_phrases(rule, "=>", line)
+  for exception in exceptions {
+    if exception.size <= sides[0].size or not words.contains(exception, sides[0]) {
+      message = "the exception {quoted(exception)} has to contain {quoted(sides[0])} and be longer"
+      fail BadLine { line, message }
+    }
+  }
+
+  :rewrite(sides[0], sides[1], exceptions)
+}
+
+const expected_list = "exceptions end the line, and look like: [except la paz, la rochelle]"
+
+// Returns the rule without its list, and the phrases of that list. Any other bracket is left in the
+// rule, as a stray mark.
+fn cut_exceptions(content: Str, line: Size) -> (Str, List<Phrase>) {
+  (rule, some(opened)) = content.cut('[') else return (content, [])
+  (list, rest) = unicode.trim(opened).cut(']')
+  if not list.lower_ascii().starts_with("except") { return (content, []) }
+
+  if rest == ""
+      and list.strip_prefix("except") is some(listed)
+      and listed.char_list() is [gap, ..]
+      and gap.is_space() {
+    return (rule, parse_phrases(listed, ",", line))
+  }
+
+  fail BadLine { line, message: expected_list }
 }
 
 const syntax_marks = ascii_set(",<=>[]")

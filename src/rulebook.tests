@@ -13,7 +13,7 @@ test "stages and rules keep their order and their lines" {
   expect book.rules.map(rule => rule.value) == [
     Rule { number: 0, stage: 0, line: 3, action: :ignore(["the"]) },
     Rule { number: 1, stage: 0, line: 3, action: :ignore(["hotels", "in"]) },
-    Rule { number: 2, stage: 1, line: 6, action: :rewrite(["st"], ["saint"]) },
+    Rule { number: 2, stage: 1, line: 6, action: :rewrite(["st"], ["saint"], []) },
     Rule { number: 3, stage: 2, line: 8, action: :synonyms([["rome"], ["roma"], ["rom"]]) },
   ]
 }
@@ -46,8 +46,57 @@ test "a rule of one kind isn't read as another" {
   expect refusal("[ignore]\na => b") == `2: unexpected "=" in "a => b"`
 }
 
+test "a rewrite may end with exceptions, which are split like any phrase" {
+  list = each(
+    " [except la paz, de la rue]",
+    "[except\tLa-Paz,de LA rue]  # Bolivia [and France]",
+    " [ except\u{a0}la paz , de la rue ]\u{a0}# Pasted",
+  )
+  expect parse("[rewrite]\nla => los angeles{list}").rules[0].action
+    == :rewrite(["la"], ["los", "angeles"], [["la", "paz"], ["de", "la", "rue"]])
+}
+
+test "an exception has to contain the left side, as whole words, and be longer" {
+  exception = each("new york", "york", "new yorker hotel", "york new city", "new old york")
+  expect refusal("[rewrite]\nNew York => nyc [except new york city, {exception}!]")
+    == "2: the exception \"{exception}\" has to contain \"new york\" and be longer"
+}
+
+test "a list that's empty, unclosed, misspelled or not last is refused" {
+  rule = each(
+    "a => b [except]",
+    "a => b [except a c",
+    "a => b [except a c # d]",
+    "a => b [except a c] d",
+    "a => b [except a c].",
+    "a => b [except a c]]",
+    "a => b [except a c] [except a d]",
+    "a => b [Except a c]",
+    "a => b [excepta c]",
+    "a => b [exceptions a c]",
+    "a [except a c] => b",
+  )
+  expect refusal("[rewrite]\n{rule}")
+    == "2: exceptions end the line, and look like: [except la paz, la rochelle]"
+}
+
+test "a missing phrase or a stray mark is refused in a rule with a list too" {
+  for rule in ["a => b [except ]", "a => b [except a c,]", "a => [except a c]"] {
+    expect refusal("[rewrite]\n{rule}") == `2: there are no words in ""`
+  }
+
+  expect refusal("[rewrite]\na => b [except [a c]") == `2: unexpected "[" in "[a c"`
+  expect refusal("[rewrite]\na [except a c => b]") == `2: unexpected "=" in "a c => b"`
+}
+
+test "no other brackets are allowed in a rule" {
+  expect refusal("[rewrite]\na => b [a c]") == `2: unexpected "[" in "b [a c]"`
+  expect refusal("[ignore]\na [except a c]") == `2: unexpected "[" in "a [except a c]"`
+  expect refusal("[synonyms]\nb <=> a [except a c]") == `2: unexpected "[" in "a [except a c]"`
+}
+
 test "a damaged file is read or refused" (position: u8, new_byte: u8) {
-  var text = copy "[ignore]\na, b # c\n[rewrite]\nd e => f\n[synonyms]\ng <=> h\n".bytes
+  var text = copy "[ignore]\na, b # c\n[rewrite]\nd e => f\ni => j [except i k, l i]\n[synonyms]\ng <=> h\n".bytes
   text[Int(position) % text.size] = new_byte
   _ = refusal(text.utf8_lossy())
 }

@@ -1,7 +1,10 @@
 // The three kinds of rule, and what each one may do to the words that it matches.
 import ./words { Phrase }
 
-pub type Action = ignore(Phrase) | rewrite(from: Phrase, to: Phrase) | synonyms(List<Phrase>)
+pub type Action =
+  | ignore(Phrase)
+  | rewrite(from: Phrase, to: Phrase, exceptions: List<Phrase>)
+  | synonyms(List<Phrase>)
 
 // `number` counts the rules in the order that they're written, and `stage` counts the stages, both
 // from 0. One line may hold several ignored phrases, each of which is a rule.
@@ -11,7 +14,7 @@ pub data Rule { number: Size, stage: Size, line: Size, action: Action }
 pub spec fn Rule.allows(self, found: [Text], written: [Text]) -> Bool {
   match @action {
     :ignore(phrase) => found == phrase and written.is_empty()
-    :rewrite(from, to) => found == from and written == to
+    :rewrite(from, to, _) => found == from and written == to
     :synonyms(phrases) => found != written
       and (any phrase in phrases { phrase == found })
       and (any phrase in phrases { phrase == written })
@@ -26,11 +29,11 @@ pub fn Rule.replacements(self, found: [Text]) -> List<Phrase> {
   }
 
   // A one-way rule does nothing to its right side, nor to anything else but its left.
-  claim if @action is :rewrite(from, _) and found != from { result.is_empty() }
+  claim if @action is :rewrite(from, _, _) and found != from { result.is_empty() }
 
   match @action {
     :ignore(phrase) if found == phrase => [Phrase()]
-    :rewrite(from, to) if found == from => [to]
+    :rewrite(from, to, _) if found == from => [to]
     :synonyms(phrases) if phrases.any(phrase => phrase == found) =>
       phrases.filter(phrase => phrase != found)
     else => []
@@ -39,14 +42,14 @@ pub fn Rule.replacements(self, found: [Text]) -> List<Phrase> {
 
 pub spec fn Rule.has_input(self, found: [Text]) -> Bool {
   match @action {
-    :ignore(phrase) | :rewrite(phrase, _) => phrase == found
+    :ignore(phrase) | :rewrite(phrase, _, _) => phrase == found
     :synonyms(phrases) => any phrase in phrases { phrase == found }
   }
 }
 
 pub spec fn Rule.takes_part_of(self, phrase: [Text]) -> Bool {
   match @action {
-    :ignore(part) | :rewrite(part, _) => words.occurs(phrase, part)
+    :ignore(part) | :rewrite(part, _, _) => words.occurs(phrase, part)
     :synonyms(_) => false
   }
 }
@@ -56,7 +59,7 @@ pub fn Rule.inputs(self) -> List<Phrase> {
   claim every phrase: Phrase { result.has(phrase) == @has_input(phrase) }
 
   match @action {
-    :ignore(phrase) | :rewrite(phrase, _) => [phrase]
+    :ignore(phrase) | :rewrite(phrase, _, _) => [phrase]
     :synonyms(phrases) => phrases
   }
 }
@@ -65,7 +68,7 @@ pub fn Rule.inputs(self) -> List<Phrase> {
 pub fn Rule.outputs(self) -> List<Phrase> {
   match @action {
     :ignore(_) => [Phrase()]
-    :rewrite(_, to) => [to]
+    :rewrite(_, to, _) => [to]
     :synonyms(phrases) => phrases
   }
 }

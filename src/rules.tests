@@ -1,7 +1,7 @@
 fn rule_with(take action: Action) -> Rule { Rule { number: 0, stage: 0, line: 1, action } }
 
 test "a rewrite goes one way" {
-  rule = rule_with(:rewrite(["nyc"], ["new", "york"]))
+  rule = rule_with(:rewrite(["nyc"], ["new", "york"], []))
   expect rule.replacements(words.split("nyc")) == [words.split("new york")]
   expect rule.replacements(words.split("new york")).is_empty()
 }

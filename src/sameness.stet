@@ -11,7 +11,7 @@ Likeness is Ordered
 pub fn likeness(rule: Rule) -> Likeness {
   match rule.action {
     :ignore(phrase) => Likeness { is_two_way: false, phrases: [phrase] }
-    :rewrite(from, to) => Likeness { is_two_way: false, phrases: [from, to] }
+    :rewrite(from, to, _) => Likeness { is_two_way: false, phrases: [from, to] }
     :synonyms(phrases) => Likeness { is_two_way: true, phrases: phrases.sorted() }
   }
 }

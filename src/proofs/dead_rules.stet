@@ -109,7 +109,7 @@ proof fn undo_any(found: [Phrase], phrase: [Text], rule: Rule) {
 spec fn has_output(rule: Rule, output: [Text]) -> Bool {
   match rule.action {
     :ignore(_) => output.is_empty()
-    :rewrite(_, to) => to == output
+    :rewrite(_, to, _) => to == output
     :synonyms(phrases) => any phrase in phrases { phrase == output }
   }
 }
@@ -234,7 +234,7 @@ proof fn due_in_the_whole(rule: Rule, query: Phrase, phrase: [Text]) {
   require rule.takes_part_of(phrase) and query.size <= 1 << 48
   claim if occurs(query, phrase) { order.is_due_in(rule, query) }
 
-  if rule.action is :ignore(part) | :rewrite(part, _) {
+  if rule.action is :ignore(part) | :rewrite(part, _, _) {
     part_occurs(query, phrase, part)
     prove every start in 0..=query.size {
       if occurs_at(query, part, start) {
@@ -344,8 +344,8 @@ proof fn blame_passes_on(blocker: Rule, suspect: Rule, rule: Rule, phrase: [Text
   require findings.blocks(suspect, rule, phrase)
   claim if blocks_all(blocker, suspect) { findings.blocks(blocker, rule, phrase) }
 
-  if suspect.action is :ignore(part) | :rewrite(part, _)
-      and blocker.action is :ignore(inner) | :rewrite(inner, _) {
+  if suspect.action is :ignore(part) | :rewrite(part, _, _)
+      and blocker.action is :ignore(inner) | :rewrite(inner, _, _) {
     part_occurs(phrase, part, inner)
   }
 }
