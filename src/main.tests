@@ -826,3 +826,150 @@ test "the limits apply to the old rules too" with scenarios {
     expect done.exit_code == 0 and done.stdout.contains("\nFixed: 1 runaway.\n")
   })
 }
+
+const la_places = "id,name\nlax,Los Angeles\nlpb,La Paz\nlro,La Rochelle\n"
+
+test "trace passes over a rule's exceptions" with scenarios {
+  expected = """
+    0.  "la paz to la via la rochelle"
+    1.  "la paz to los angeles via la rochelle"  word 4, line 2: la => los angeles
+
+    Searched as "la paz to los angeles via la rochelle".
+
+    """
+  with_rules("", () => {
+    write_file("rules.txt", "[rewrite]\nla => los angeles [except la paz, la rochelle]\n")
+    expect run_command("trace rules.txt 'La Paz to LA via La Rochelle'")
+      == CommandResult { stdout: expected }
+  })
+}
+
+test "an earlier step may make an exception" with scenarios {
+  expected = """
+    0.  "la pas or la pazza"
+    1.  "la paz or la pazza"           word 2, line 2: pas => paz
+    2.  "la paz or los angeles pazza"  word 4, line 3: la => los angeles
+
+    Searched as "la paz or los angeles pazza".
+
+    """
+  with_rules("", () => {
+    write_file(
+      "rules.txt",
+      "[rewrite]\npas => paz\nla => los angeles  [except La-Paz]  # Bolivia\n",
+    )
+    expect run_command("trace rules.txt 'la pas or la pazza'") == CommandResult { stdout: expected }
+  })
+}
+
+test "a match that's passed over is no step, for --fired or the limits" with scenarios {
+  expected = """
+    Line  Queries  Rule
+       2        2  new york => new york city
+
+    Ran 1 place name and 3 sample queries, which fired 1 of 1 rule.
+    Found no problems.
+
+    """
+  with_rules("", () => {
+    write_file(
+      "rules.txt",
+      "[rewrite]\nnew york => new york city [except new york city, upstate new york]\n",
+    )
+    write_file("places.csv", "id,name\nnyc,New York\n")
+    write_file(
+      "samples.txt",
+      "hotels in New York\nNew York City hotels\ncabins in upstate New York\n",
+    )
+    expect run_command("--max-steps=1 check rules.txt places.csv samples.txt --fired")
+      == CommandResult { stdout: expected }
+  })
+}
+
+test "a wrong place is found if a later step breaks up the exception" with scenarios {
+  expected = """
+    WRONG PLACE: asking for La Paz [lpb] leads to Los Angeles [lax]
+      La Paz (destinations, line 3)
+        0.  "la paz"
+        1.  "la peace"           word 2, line 3: paz => peace
+        2.  "los angeles peace"  word 1, line 2: la => los angeles
+
+    Ran 3 place names and 0 sample queries, which fired 2 of 2 rules.
+    Found 1 wrong place.
+
+    """
+  with_rules("", () => {
+    write_file(
+      "rules.txt",
+      "[rewrite]\nla => los angeles [except la paz, la rochelle]\npaz => peace\n",
+    )
+    write_file("places.csv", la_places)
+    expect run_command("check rules.txt places.csv")
+      == CommandResult { exit_code: 1, stdout: expected }
+  })
+}
+
+test "adding an exception fixes a wrong place" with scenarios {
+  expected = """
+    Fixed, with the old line numbers:
+      WRONG PLACE: asking for La Paz [lpb] leads to Los Angeles [lax]
+
+    Ran 3 place names and 2 sample queries, and the searches changed for 2.
+    New or worse: nothing.
+    Fixed: 1 wrong place.
+    Not fixed: 1 wrong place.
+
+    """
+  with_rules("", () => {
+    write_file("old.txt", "[rewrite]\nla => los angeles\n")
+    write_file("new.txt", "[rewrite]\nla => los angeles [except la paz]\n")
+    write_file("places.csv", la_places)
+    write_file("samples.txt", "hotels in La Paz\nhotels in LA => lax\n")
+    expect run_command("compare old.txt new.txt places.csv samples.txt")
+      == CommandResult { stdout: expected }
+  })
+}
+
+test "removing an exception makes a wrong place worse, and the rule isn't new" with scenarios {
+  expected = """
+    WORSE WRONG PLACE: asking for La Paz [lpb] leads to Los Angeles [lax]
+      hotels in La Paz (samples, line 1)
+        0.  "hotels in la paz"
+        1.  "hotels in los angeles paz"  word 3, line 2: la => los angeles
+        Before: searched as "hotels in la paz".
+
+    Ran 3 place names and 2 sample queries, and the searches changed for 1.
+    New or worse: 1 wrong place.
+    Fixed: nothing.
+    Not fixed: 2 wrong places.
+
+    """
+  with_rules("", () => {
+    write_file("old.txt", "[rewrite]\nla => los angeles [except in la paz]\n")
+    write_file("new.txt", "[rewrite]\nla => los angeles\n")
+    write_file("places.csv", la_places)
+    write_file("samples.txt", "hotels in La Paz\nhotels in LA => lax\n")
+    expect run_command("compare old.txt new.txt places.csv samples.txt")
+      == CommandResult { exit_code: 1, stdout: expected }
+  })
+}
+
+test "an exception without the left side is refused with its line" with scenarios {
+  with_rules("", () => {
+    write_file(
+      "rules.txt",
+      "[rewrite]\nst => saint\nla => los angeles [except la paz, las vegas]\n",
+    )
+    write_file("places.csv", la_places)
+    expect run_command("check rules.txt places.csv")
+      == refused(`rules.txt:3: the exception "las vegas" has to contain "la" and be longer`)
+  })
+}
+
+test "an exception that's just the left side is refused with its line" with scenarios {
+  with_rules("", () => {
+    write_file("rules.txt", "[rewrite]\nla => los angeles [except LA]\n")
+    expect run_command("trace rules.txt la")
+      == refused(`rules.txt:2: the exception "la" has to contain "la" and be longer`)
+  })
+}

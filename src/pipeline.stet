@@ -201,7 +201,7 @@ fn rewrite(book: Rulebook, stage: Size, edit trace: Trace, limits: Limits) {
   }
 }
 
-// The earliest rule in the stage that matches, and its leftmost match.
+// The earliest rule in the stage that matches, and its leftmost match outside its exceptions.
 fn first_match(book: Rulebook, stage: Size, query: [Text]) -> (Frozen<Rule>, Span)? {
   claim if result is some((rule, span)) {
     book.rules.has(rule)
@@ -214,8 +214,11 @@ fn first_match(book: Rulebook, stage: Size, query: [Text]) -> (Frozen<Rule>, Spa
   }
 
   by_input = book.stages[stage].by_input
-  candidates =
-    by_input.matches(query).map(span => (by_input.get(query[span.start..span.end])[0], span))
+  candidates = by_input.matches(query).filter_map(span => {
+    listed = by_input.get(query[span.start..span.end])
+    (listed[try listed.find_where(rule => not rule.passes_over(query, span))], span)
+  })
+
   candidates.min_by(((rule, span)) => (rule.number, span.start))
 }
 

@@ -64,6 +64,34 @@ test "a query may reach each limit, and is halted past it" {
   expect outcome("[synonyms]\na <=> b <=> c", "a a") == "too_many_variants at c c"
 }
 
+test "an exception holds back just the matches that stand inside it" {
+  rules_text = "[rewrite]\na => x [except a b, c a, d a e]"
+  expect outcome(rules_text, "a b a c a") == "a b x c a"
+  expect outcome(rules_text, "d a e d a") == "d a e d x"
+  expect outcome(rules_text, "a e a bb") == "x e x bb"
+  expect outcome("[rewrite]\na => x [except a b a]", "a b a a") == "a b a x"
+
+  // The second match only overlaps the exception.
+  expect outcome("[rewrite]\na a => x [except b a a]", "b a a a") == "b a x"
+}
+
+test "an exception holds back only its own rule" {
+  expect outcome("[rewrite]\na => x [except a b]\na => y", "a b a") == "y b x"
+  expect outcome("[rewrite]\na => x [except a b]\na b => z\na => y", "a b") == "z"
+}
+
+test "an exception is looked for in the query as it is at each step" {
+  expect outcome("[rewrite]\nc => b\na => x [except a b]", "a c") == "a b"
+  expect outcome("[rewrite]\na => x [except a b]\nb => c", "a b") == "x c"
+  expect outcome("[rewrite]\na => a b [except a b]", "a a") == "a b a b"
+}
+
+test "a match that's passed over doesn't count toward the limit" {
+  rules_text = "[rewrite]\na => x [except a b]"
+  expect outcome(rules_text, "a b a a a a a") == "a b x x x x x"
+  expect outcome(rules_text, "a b a a a a a a") == "too_many_steps at a b x x x x x a"
+}
+
 test "the stages agree with a model that works on plain text" (seed: u64) {
   var rng = random.new(seed)
   sections = model.draw_sections(edit rng)

@@ -1,5 +1,5 @@
 // The three kinds of rule, and what each one may do to the words that it matches.
-import ./words { Phrase }
+import ./words { Phrase, Span }
 
 pub type Action =
   | ignore(Phrase)
@@ -45,6 +45,16 @@ pub spec fn Rule.has_input(self, found: [Text]) -> Bool {
     :ignore(phrase) | :rewrite(phrase, _, _) => phrase == found
     :synonyms(phrases) => any phrase in phrases { phrase == found }
   }
+}
+
+pub fn Rule.exceptions(self) -> [Phrase] {
+  :rewrite(_, _, exceptions) = @action else return []
+  exceptions
+}
+
+// Whether these words of the query stand inside one of the rule's exceptions.
+pub fn Rule.passes_over(self, query: [Text], span: Span) -> Bool {
+  @exceptions().any(exception => words.has_around(query, exception, span))
 }
 
 pub spec fn Rule.takes_part_of(self, phrase: [Text]) -> Bool {

@@ -25,6 +25,15 @@ pub fn contains(query: [Text], phrase: [Text]) -> Bool {
   false
 }
 
+// Whether the query has the phrase in a place that takes in all of the span.
+pub fn has_around(query: [Text], phrase: [Text], span: Span) -> Bool {
+  for start in max(span.end - phrase.size, 0)..min(span.start, query.size - phrase.size) + 1 {
+    if query[start..start + phrase.size] == phrase { return true }
+  }
+
+  false
+}
+
 // Splits text into words in lower case. Accents count, and punctuation separates words, except for
 // "&", an apostrophe inside a word, and the marks that Catalan and Hebrew spell words with.
 pub fn split(text: Str) -> Phrase {
