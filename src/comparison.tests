@@ -71,6 +71,12 @@ test "a dead rule is fixed even if its phrase now loops" {
   expect fixed_by("[ignore]\nb\n[rewrite]\nb => b", "[rewrite]\nb => b") == ["dead 4 by 2"]
 }
 
+test "an exception only fixes the dead rules that it lets words through to" {
+  below = "la paz => lpb\nla jolla => san"
+  expect fixed_by("[rewrite]\nla => lax\n{below}", "[rewrite]\nla => lax [except la paz]\n{below}")
+    == ["dead 3 by 2"]
+}
+
 test "only a lost place is hidden by a wrong place" {
   rows = "bth,Bath\nyrk,York\nely,Ely"
   to_york = "[rewrite]\nbath inn => york inn"

@@ -1,9 +1,10 @@
 // Finds rules whose words never reach them, whatever a traveler types.
 //
 // An ignore or rewrite stage only ends when none of its rules match, so it removes all of their
-// phrases. But a later rule may write a phrase again, or close a gap between its words. So before a
-// rule is called dead, a search goes back from it, through all that could have become its words.
-// That's only needed if lost_phrases hasn't already shown that they can't be back.
+// phrases, other than inside their exceptions. But a later rule may write a phrase again, or close
+// a gap between its words. So before a rule is called dead, a search goes back from it, through all
+// that could have become its words. That's only needed if lost_phrases hasn't already shown that
+// they can't be back.
 part lost_phrases, proofs/dead_rules, proofs/lost_phrases
 
 import ./findings { DeadRule, Example, Findings }
@@ -74,7 +75,7 @@ fn example_of(dead: DeadRule, book: Rulebook, limits: Limits) -> Example {
 
 data Removal { rule: Frozen<Rule>, part: [Text] }
 
-// The parts of the phrase that no query still has after this stage, earliest rule first.
+// The parts that this stage takes from the phrase in any query, earliest rule first.
 fn removals(stage: Stage, phrase: [Text]) -> List<Removal> {
   claim every removal in result {
     stage.kind is not :synonyms
@@ -84,11 +85,22 @@ fn removals(stage: Stage, phrase: [Text]) -> List<Removal> {
 
   if stage.kind is :synonyms { return [] }
   stage.by_input.matches(phrase)
-    .map(span => {
+    .filter_map(span => {
       part = phrase[span.start..span.end]
-      Removal { rule: stage.by_input.get(part)[0], part }
+      listed = stage.by_input.get(part)
+      Removal {
+        rule: listed[try listed.find_where(rule => not may_spare(rule, phrase, span))],
+        part,
+      }
     })
     .sorted_by(removal => removal.rule.number)
+}
+
+// Whether some query has words around the phrase that put this part of it inside an exception.
+fn may_spare(rule: Rule, phrase: [Text], span: Span) -> Bool {
+  rule.exceptions().any(exception => {
+    overlaps(phrase, exception).any(shared => shared.start <= span.start and span.end <= shared.end)
+  })
 }
 
 // An earlier rule that matches whenever this one does, and so always goes first.

@@ -161,3 +161,29 @@ test "a rule whose words never come back is dead, though many rules write some o
   for n in 0..each(1, 5, 50, 166) { rules += "\naple{n} => apple" }
   expect dead(rules) == ["dead 5 by 2: the big apple"]
 }
+
+test "a rule lives if an exception may let its words through" {
+  above = "[rewrite]\nla => lax [except la paz, playa de la cruz]{each("", "\n[rewrite]")}"
+  phrase = each("la", "la paz", "to la", "to la paz now", "de la", "la cruz bay", "de la cruz")
+  expect dead("{above}\n{phrase} => x").is_empty()
+}
+
+test "a rule is dead if no exception fits its words, whatever stands around them" {
+  above = "[rewrite]\nla => lax [except la paz, playa de la cruz]\n{each("", "[rewrite]")}"
+  phrase = each("la jolla", "villa de la cruz", "la paz la jolla")
+  expect dead("{above}\n{phrase} => x") == ["dead 4 by 2: {phrase}"]
+}
+
+test "the rule that takes what an exception leaves is blamed" {
+  above = "[rewrite]\nla => lax [except la paz]\nla => the\n{each("", "[rewrite]")}"
+  expect dead("{above}\nla paz => x") == ["dead 5 by 3: la paz"]
+}
+
+test "a rule with exceptions can be dead, and then passes the blame on" {
+  expect dead("[ignore]\nla\n[rewrite]\nla => lax [except la paz]\nla jolla => x")
+    == ["dead 4 by 2: la", "dead 5 by 2: la jolla"]
+}
+
+test "a word that an exception lets through may bring another back" {
+  expect dead("[ignore]\nb\n[rewrite]\na => x [except a c]\n[rewrite]\na => b\nb => y").is_empty()
+}

@@ -973,3 +973,20 @@ test "an exception that's just the left side is refused with its line" with scen
       == refused(`rules.txt:2: the exception "la" has to contain "la" and be longer`)
   })
 }
+
+test "a line with exceptions is only said to remove a phrase that never gets past it"
+    with scenarios {
+  expected = """
+    DEAD RULE: line 4 (la jolla => san diego) never fires, as line 2 always removes "la jolla" first
+      la jolla (rules, line 4)
+        0.  "la jolla"
+        1.  "lax jolla"  word 1, line 2: la => lax
+
+    Ran 2 place names and 0 sample queries, which fired 0 of 3 rules.
+    Found 1 dead rule.
+
+    """
+  with_rules("[rewrite]\nla => lax [except la paz]\nla paz => lpb\nla jolla => san diego", () => {
+    expect run_command("check rules places") == CommandResult { exit_code: 1, stdout: expected }
+  })
+}

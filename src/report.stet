@@ -87,8 +87,15 @@ fn why_dead(dead: DeadRule) -> Text {
     "fires"
   }
 
+  // A blocker with exceptions lets its own words past, though never in this phrase.
+  removed = if dead.blocker.exceptions().is_empty() {
+    dead.blocker.inputs()[0]
+  } else {
+    dead.phrase
+  }
+
   when = if dead.blocker.stage < dead.rule.stage { "in an earlier stage" } else { "first" }
-  "{effect}, as line {dead.blocker.line} always removes {quoted(dead.blocker.inputs()[0])} {when}"
+  "{effect}, as line {dead.blocker.line} always removes {quoted(removed)} {when}"
 }
 
 fn label(place: Place) -> Text { "{place.title} [{place.id}]" }
