@@ -105,13 +105,46 @@ test "no rule is both called dead and said to remove words" (seed: u64) {
   }
 }
 
+// Whether this rule leaves some query alone that has the phrase. The only words that can help are
+// the start of an exception ahead of it, and the end of one behind it.
+fn may_get_past(rule: Rule, phrase: [Text], rules_text: Str) -> Bool {
+  alone = rulebook.parse("{rules_text.lines()[0]}\n{rules_text.lines()[rule.line - 1]}")
+  cuts = rule.exceptions()
+    .flat_map(whole => List.filled_by(whole.size + 1, at => (copy whole[..at], copy whole[at..])))
+  not words.contains(phrase, rule.inputs()[0])
+    or cuts.any(((ahead, _)) => cuts.any(((_, behind)) => {
+      pipeline.run(alone, ahead + phrase + behind, model.limits).traces()[0].steps.is_empty()
+    }))
+}
+
 test "in a single stage, the rule that's blamed is the first to fire" (seed: u64) {
   var rng = random.new(seed)
   lines = model.draw_sections(edit rng).flat_map(section => section.lines)
   stage = model.Section { kind: each(model.Kind.all), lines }
-  for problem, examples in fixture.results_of(model.rules_text([stage])).findings.examples {
-    if problem is :dead_rule(one) { expect examples[0].trace.steps[0].rule == one.blocker }
+  rules_text = model.rules_text([stage])
+  for problem, examples in fixture.results_of(rules_text).findings.examples {
+    :dead_rule(one) = problem else continue
+    first = examples[0].trace.steps[0].rule
+
+    // A rule that sometimes spares the words can't be said to always remove them.
+    expect (first == one.blocker) != may_get_past(first, one.phrase, rules_text)
   }
+}
+
+test "a rewrite is blamed on the first above it that its words never get past, if any" (seed: u64) {
+  var rng = random.new(seed)
+  lines = model.draw_sections(edit rng).flat_map(section => section.lines)
+  rules_text = model.rules_text([model.Section { kind: :rewrite, lines }])
+  listed = rulebook.parse(rules_text).rules
+  var expected = List<Text>()
+  for at, rule in listed {
+    phrase = copy rule.inputs()[0]
+    blocker =
+      listed[..at].first_where(above => not may_get_past(above, phrase, rules_text)) else continue
+    expected.push("dead {rule.line} by {blocker.line}: {phrase.join(" ")}")
+  }
+
+  expect dead(rules_text) == expected
 }
 
 test "rules that need a removed word don't save each other by writing it" {

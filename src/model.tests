@@ -7,12 +7,25 @@ import ./pipeline
 pub type Word = a | b | c | ab
 pub type Words = List<Word> where 1 <= it.size <= 3
 pub type Kind = ignore | rewrite | synonyms
-pub data Line { number: Int, left: Words, right: Words }  // An ignore stage only uses `left`.
+
+// The words around a rule's left side, so that an exception still fits if that side is edited.
+pub data Exception { ahead: List<Word>, behind: List<Word> }
+
+// An ignore stage only uses `left`, and only a rewrite stage uses `exceptions`.
+pub data Line { number: Int, left: Words, right: Words, exceptions: List<Exception> }
 pub data Section { kind: Kind, lines: List<Line> }
 
 pub fn draw_words(edit rng: random.Rng) -> Words {
   size = [1, 1, 1, 2, 2, 3][rng.below(6)]
   List.filled_by(size, _ => Word.all[rng.below(4)])
+}
+
+pub fn draw_exceptions(edit rng: random.Rng) -> List<Exception> {
+  List.filled_by([0, 0, 0, 0, 1, 2, 3][rng.below(7)], _ => {
+    around = draw_words(edit rng)
+    at = rng.below(around.size + 1)
+    Exception { ahead: around[..at], behind: around[at..] }
+  })
 }
 
 pub fn draw_sections(edit rng: random.Rng) -> List<Section> {
@@ -23,7 +36,12 @@ pub fn draw_sections(edit rng: random.Rng) -> List<Section> {
     for _ in 0..=rng.below(3) {
       left = draw_words(edit rng)
       number += 1
-      lines.push(Line { number, left, right: draw_words(edit rng) })
+      lines.push(Line {
+        number,
+        left,
+        right: draw_words(edit rng),
+        exceptions: draw_exceptions(edit rng),
+      })
     }
 
     sections.push(Section { kind: Kind.all[rng.below(3)], lines })
@@ -41,6 +59,15 @@ pub fn every_query(max_words: Int) -> List<Text> {
 
 pub fn spelled(phrase: [Word]) -> Text { phrase.map(word => word.name).join(" ") }
 
+fn Line.excepted(self) -> List<List<Word>> {
+  @exceptions.map(exception => exception.ahead + @left + exception.behind)
+}
+
+fn Line.list_text(self) -> Text {
+  if @exceptions.is_empty() { return "" }
+  " [except {@excepted().map(phrase => spelled(phrase)).join(", ")}]"
+}
+
 pub fn rules_text(sections: [Section]) -> Text {
   var text = ""
   for section in sections {
@@ -48,7 +75,7 @@ pub fn rules_text(sections: [Section]) -> Text {
     for line in section.lines {
       text += match section.kind {
         :ignore => "{spelled(line.left)}\n"
-        :rewrite => "{spelled(line.left)} => {spelled(line.right)}\n"
+        :rewrite => "{spelled(line.left)} => {spelled(line.right)}{line.list_text()}\n"
         :synonyms => "{spelled(line.left)} <=> {spelled(line.right)}\n"
       }
     }
@@ -117,12 +144,32 @@ pub fn padded(phrase: [Word]) -> Text { " {spelled(phrase)} " }
 
 fn is_new(route: Route, known: [Route]) -> Bool { known.all(other => other.end() != route.end()) }
 
+fn positions(text: Str, part: Str) -> List<Int> {
+  List.filled_by(text.size, at => Int(at)).filter(at => text[at..].starts_with(part))
+}
+
+// Where the text first has the line's left side, other than inside an exception.
+fn Line.leftmost(self, kind: Kind, text: Str) -> Int? {
+  left = padded(@left)
+  var starts = positions(text, left)
+  if kind is :rewrite {
+    for exception in @excepted().map(phrase => padded(phrase)) {
+      for at in positions(text, exception) {
+        starts.retain(start => start < at or start + left.size > at + exception.size)
+      }
+    }
+  }
+
+  starts.min()
+}
+
 fn rewritten(section: Section, take route: Route, max_words: Int) -> Route {
   var seen = List<Text>()
-  while section.lines.first_where(line => route.end().contains(padded(line.left))) is some(line) {
+  while section.lines.first_where(line => line.leftmost(section.kind, route.end()) is not none)
+      is some(line) {
     if section.kind is :rewrite and seen.size == limits.max_steps { fail Trouble.runs_away }
     seen.push(route.end())
-    start = route.end().cut_text(padded(line.left)).0.size
+    start = line.leftmost(section.kind, route.end()) else panic("it matches")
     to: Text = if section.kind is :ignore { " " } else { padded(line.right) }
     route = route.then(Swap { line: line.number, start, end: start + padded(line.left).size, to })
     if seen.has(route.end()) {

@@ -25,7 +25,8 @@ test "every printed step can be replayed by hand, from the original query" (seed
 
 // Does what a printed step says, having checked that the line which it cites allows that.
 fn replayed(query: Str, step: Str, rules_text: Str) -> Text {
-  cited = rules_text.lines()[number_in(between(step, "line ", ":")) - 1]
+  (cited, list) =
+    rules_text.lines()[number_in(between(step, "line ", ":")) - 1].cut_text(" [except ")
   action = between(step, ": ", "\n").trim_prefix("ignore ")
   (from, after_arrow) = action.cut_text(if cited.contains("<=>") { " <=> " } else { " => " })
   to = after_arrow else ""
@@ -35,6 +36,14 @@ fn replayed(query: Str, step: Str, rules_text: Str) -> Text {
   start = number_in(between(step, "word ", ",")) - 1
   end = start + from.words().count()
   expect before[start..end].join(" ") == from
+  if list is some(exceptions) {
+    for first in 0..=start {
+      for last in end..=before.size {
+        expect not exceptions.trim_suffix("]").split_text(", ").has(before[first..last].join(" "))
+      }
+    }
+  }
+
   (before[..start] + to.words().list() + before[end..]).join(" ")
 }
 
@@ -169,6 +178,20 @@ test "nor does one where the rules of a single stage need an ignored word" (seed
   lines = model.draw_sections(edit rng).flat_map(section => section.lines)
   stage = model.Section { kind: each(model.Kind.all), lines: lines.first_items(3) }
   expect_true_headlines("[ignore]\na\n{model.rules_text([stage])}")
+}
+
+test "nor does one where they need a word that's rewritten, with exceptions" (seed: u64) {
+  var rng = random.new(seed)
+  above = model.Line {
+    number: 2,
+    left: [:a],
+    right: [:c],
+    exceptions: model.draw_exceptions(edit rng),
+  }
+
+  lines = model.draw_sections(edit rng).flat_map(section => section.lines)
+  stage = model.Section { kind: each(model.Kind.all), lines: lines.first_items(3) }
+  expect_true_headlines(model.rules_text([model.Section { kind: :rewrite, lines: [above] }, stage]))
 }
 
 test "nor does one where several ignored phrases share a line" (seed: u64) {

@@ -74,13 +74,14 @@ pub fn Site.edited(self, edit rng: random.Rng) -> Site {
 fn edit_once(edit sections: List<model.Section>, edit rng: random.Rng) {
   (at, other) = (rng.below(sections.size), rng.below(sections.size))
   drawn = model.draw_sections(edit rng)[0]
-  match rng.below(7) {
+  match rng.below(8) {
     0 => sections.insert(at, drawn)
     1 => sections.push(copy sections[at])
     2 => sections.swap(at, other)
     3 => sections[at].lines.reverse()
     4 => _ = sections[at].lines.pop()
     5 => for edit line in sections[at].lines { swap(edit line.left, edit line.right) }
+    6 => for edit line in sections[at].lines { line.exceptions = model.draw_exceptions(edit rng) }
     else => sections[at].lines.insert(0, drawn.lines[0])
   }
 }
