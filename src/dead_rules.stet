@@ -75,29 +75,41 @@ fn example_of(dead: DeadRule, book: Rulebook, limits: Limits) -> Example {
 
 data Removal { rule: Frozen<Rule>, part: [Text] }
 
+spec fn Removal.is_true_of(self, stage: Stage, phrase: [Text]) -> Bool {
+  occurs(phrase, @part)
+    and stage.by_input.get(@part).has(@rule)
+    and if takes(@rule, @part) { @rule.takes_part_of(phrase) }
+}
+
 // The parts that this stage takes from the phrase in any query, earliest rule first.
 fn removals(stage: Stage, phrase: [Text]) -> List<Removal> {
   claim every removal in result {
-    stage.kind is not :synonyms
-      and occurs(phrase, removal.part)
-      and stage.by_input.get(removal.part).has(removal.rule)
+    stage.kind is not :synonyms and removal.is_true_of(stage, phrase)
   }
 
   if stage.kind is :synonyms { return [] }
   stage.by_input.matches(phrase)
-    .filter_map(span => {
-      part = phrase[span.start..span.end]
-      listed = stage.by_input.get(part)
-      Removal {
-        rule: listed[try listed.find_where(rule => not may_spare(rule, phrase, span))],
-        part,
-      }
-    })
+    .filter_map(span => removal_at(stage, phrase, span))
     .sorted_by(removal => removal.rule.number)
+}
+
+fn removal_at(stage: Stage, phrase: [Text], span: Span) -> Removal? {
+  proved require span.start < span.end <= phrase.size
+  claim if result is some(removal) { removal.is_true_of(stage, phrase) }
+
+  part = phrase[span.start..span.end]
+  for rule in stage.by_input.get(part) {
+    proof always_due(rule, phrase, span)
+    if not may_spare(rule, phrase, span) { return Removal { rule, part } }
+  }
+
+  none
 }
 
 // Whether some query has words around the phrase that put this part of it inside an exception.
 fn may_spare(rule: Rule, phrase: [Text], span: Span) -> Bool {
+  claim result or never_spares(rule, phrase, span)
+
   rule.exceptions().any(exception => {
     overlaps(phrase, exception).any(shared => shared.start <= span.start and span.end <= shared.end)
   })

@@ -3,17 +3,24 @@
 import ./rulebook { Rulebook }
 import ./rules { Rule }
 import ./traces { Step, Trace }
-import ./words { Span }
+import ./words { Phrase, Span }
 
 // Whether an ignore or rewrite rule matches these words of the query.
 pub spec fn is_due(rule: Rule, query: [Text], span: Span) -> Bool {
   rule.action is not :synonyms(_)
     and span.end <= query.size
     and rule.has_input(query[span.start..span.end])
+    and not rule.spares(query, span)
 }
 
 pub spec fn is_due_in(rule: Rule, query: [Text]) -> Bool {
   any span: Span { is_due(rule, query, span) }
+}
+
+pub spec fn is_always_due(rule: Rule, phrase: [Text]) -> Bool {
+  every query: Phrase {
+    if words.occurs(query, phrase) { is_due_in(rule, query) }
+  }
 }
 
 // A query only gets from one stage to a later one unchanged if no ignore or rewrite rule on the way

@@ -209,6 +209,7 @@ fn first_match(book: Rulebook, stage: Size, query: [Text]) -> (Frozen<Rule>, Spa
       and order.goes_first(book, rule, span, query)
       and span.start < span.end <= query.size
       and rule.has_input(query[span.start..span.end])
+      and not rule.spares(query, span)
   } else {
     order.may_pass(book, query, stage, stage + 1)
   }
@@ -233,6 +234,7 @@ fn expand(book: Rulebook, stage: Size, edit variants: List<Trace>, limits: Limit
 
   claim old variants.size <= variants.size <= max(limits.max_variants, old variants.size)
   claim if fails Halt(halt) { halt.meets(book, limits, variants.size) }
+  claim if succeeds and all_fit(old variants, limits) { all_fit(variants, limits) }
   claim all_at(book, variants, stage + 1)
   claim if fails Halt(halt) { order.is_at(book, halt.trace, stage) }
 

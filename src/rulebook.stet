@@ -16,16 +16,16 @@ pub type Rulebook { pub readonly stages: List<Stage>, pub readonly rules: List<F
       and @stages[rule.stage].kind == kind_of(rule.action)
   }
 
-  // Under each phrase, a stage lists just those of its own rules that the phrase sets off, and
-  // begins with the earliest.
+  // Under each phrase, a stage lists just those of its own rules that the phrase sets off, in the
+  // order that they're written.
   claim every number, stage in @stages {
     every phrase: Phrase {
       listed = stage.by_input.get(phrase)
-      every rule in listed {
+      every at, rule in listed {
         @rules.has(rule)
           and rule.stage == number
           and rule.has_input(phrase)
-          and listed[0].number <= rule.number
+          and every above in 0..at { listed[above].number <= rule.number }
       }
     }
   }

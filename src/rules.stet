@@ -1,4 +1,5 @@
 // The three kinds of rule, and what each one may do to the words that it matches.
+import ./order
 import ./words { Phrase, Span }
 
 pub type Action =
@@ -53,13 +54,22 @@ pub fn Rule.exceptions(self) -> [Phrase] {
 }
 
 // Whether these words of the query stand inside one of the rule's exceptions.
+pub spec fn Rule.spares(self, query: [Text], span: Span) -> Bool {
+  @action is :rewrite(_, _, exceptions)
+    and any exception in exceptions { words.occurs_around(query, exception, span) }
+}
+
 pub fn Rule.passes_over(self, query: [Text], span: Span) -> Bool {
+  claim result == @spares(query, span)
+
   @exceptions().any(exception => words.has_around(query, exception, span))
 }
 
+// Whether the rule matches some words of every query that has the phrase.
 pub spec fn Rule.takes_part_of(self, phrase: [Text]) -> Bool {
   match @action {
-    :ignore(part) | :rewrite(part, _, _) => words.occurs(phrase, part)
+    :ignore(part) | :rewrite(part, _, []) => words.occurs(phrase, part)
+    :rewrite(part, _, _) => words.occurs(phrase, part) and order.is_always_due(self, phrase)
     :synonyms(_) => false
   }
 }

@@ -230,11 +230,75 @@ proof fn part_occurs(query: [Text], phrase: [Text], part: [Text]) {
   }
 }
 
+spec fn takes(rule: Rule, part: [Text]) -> Bool {
+  rule.action is not :synonyms(_) and rule.has_input(part)
+}
+
+// However an exception is laid over this part of the phrase, it disagrees with some word.
+spec fn never_spares(rule: Rule, phrase: [Text], span: Span) -> Bool {
+  every exception in rule.exceptions() {
+    every offset: Int {
+      every shared: Span {
+        not (supplies(exception, phrase, offset, shared)
+          and shared.start <= span.start
+          and span.end <= shared.end)
+      }
+    }
+  }
+}
+
+proof fn not_spared_at(
+  rule: Rule,
+  phrase: [Text],
+  span: Span,
+  query: Phrase,
+  start: Int,
+  moved: Span,
+) {
+  require span.start < span.end <= phrase.size and never_spares(rule, phrase, span)
+  require occurs_at(query, phrase, start)
+  require moved.start == start + span.start and moved.end == start + span.end
+  claim not rule.spares(query, moved)
+  claim query[moved.start..moved.end] == phrase[span.start..span.end]
+
+  prove every exception in rule.exceptions() {
+    every at in 0..=moved.start {
+      if occurs_at(query, exception, at) and moved.end <= at + exception.size {
+        supplies(exception, phrase, at - start, Span {
+          start: max(at - start, 0),
+          end: min(at - start + exception.size, phrase.size),
+        })
+      }
+    }
+  }
+}
+
+proof fn always_due(rule: Rule, phrase: [Text], span: Span) {
+  require span.start < span.end <= phrase.size
+  claim if never_spares(rule, phrase, span) and takes(rule, phrase[span.start..span.end]) {
+    rule.takes_part_of(phrase)
+  }
+
+  prove occurs_at(phrase, phrase[span.start..span.end], span.start)
+  prove every query: Phrase {
+    every start in 0..=query.size {
+      if never_spares(rule, phrase, span)
+          and takes(rule, phrase[span.start..span.end])
+          and occurs_at(query, phrase, start) {
+        order.is_due(rule, query, Span { start: start + span.start, end: start + span.end })
+      }
+    }
+  } by {
+    moved = Span { start: start + span.start, end: start + span.end }
+    not_spared_at(rule, phrase, span, query, start, moved)
+  }
+}
+
 proof fn due_in_the_whole(rule: Rule, query: Phrase, phrase: [Text]) {
   require rule.takes_part_of(phrase) and query.size <= 1 << 48
   claim if occurs(query, phrase) { order.is_due_in(rule, query) }
 
-  if rule.action is :ignore(part) | :rewrite(part, _, _) {
+  if rule.action is :ignore(part) | :rewrite(part, _, []) {
     part_occurs(query, phrase, part)
     prove every start in 0..=query.size {
       if occurs_at(query, part, start) {
