@@ -41,7 +41,6 @@ fn Lost.enter_next_stage(edit self) {
     invariant every phrase in phrases { @phrases.has(phrase) or removes(@book, @stage, phrase) }
 
     if rule.stage == @stage and rule.action is :ignore(input) | :rewrite(input, _, []) {
-      prove occurs_at(input, input, 0)
       phrases.add(input)
     }
   }

@@ -279,7 +279,6 @@ proof fn always_due(rule: Rule, phrase: [Text], span: Span) {
     rule.takes_part_of(phrase)
   }
 
-  prove occurs_at(phrase, phrase[span.start..span.end], span.start)
   prove every query: Phrase {
     every start in 0..=query.size {
       if never_spares(rule, phrase, span)
