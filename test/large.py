@@ -59,3 +59,23 @@ assert summary == [
     "Not fixed: 1 wrong place, 1 collapse, 1 erased place, 1 lost place, "
     "1 runaway, 1 cancellation, 1 dead rule.",
 ], summary
+
+# Exceptions mend the runaway, and hold back each of 25,000 rules in half of its samples.
+write("excepted", [
+    f"{line} [except {line.split()[0]} grande, old {line.split()[0]}]"
+    if line.startswith(("code", "rio")) else line
+    for line in Path("rules").read_text().splitlines()
+])
+write("trips", [f"{word} code{n}" for n in range(RULES) for word in ("old", "to")])
+done = subprocess.run(
+    [os.environ["PROGRAM"], "compare", "rules", "excepted", "places", "trips"],
+    capture_output=True, text=True,
+)
+assert (done.returncode, done.stderr) == (0, ""), done.stderr
+summary = done.stdout.splitlines()[-4:]
+assert summary == [
+    "Ran 200,004 place names and 50,000 sample queries, and the searches changed for 25,000.",
+    "New or worse: nothing.",
+    "Fixed: 1 runaway.",
+    "Not fixed: 1 wrong place, 1 collapse, 1 erased place, 1 loop, 1 cancellation, 1 dead rule.",
+], summary
