@@ -5,6 +5,10 @@
   `la => los angeles [except la paz]`, the rule `la jolla => san diego` still never fires. Findings are
   to be worded as before, but `always removes "la"` would break rule 5, since "la paz" gets past. So it
   quotes the dead rule's whole phrase: `always removes "la jolla"`.
+- **Should a rule be dead if the exception that would save it is of no use?** With "de" ignored earlier,
+  `rio => rio grande [except rio de janeiro]` spares nothing, so a later `rio => …` never fires. It gets
+  the benefit of the doubt, as when the search for a dead rule gives up. So `check` doesn't report it,
+  and `compare` lists it as fixed when the exception is added.
 
 ## Rules that must always hold
 1. A rule matches whole words only: a rule about "york" never touches "yorkshire".

@@ -58,12 +58,16 @@ order, and `#` starts a comment.
 
     [rewrite]
     nyc => new york
+    la => los angeles [except la paz, la rochelle]
 
     [synonyms]
     rome <=> roma <=> rom
 
 - An `[ignore]` or `[rewrite]` stage fires its first rule that matches, at the leftmost match, and
   starts over until none matches.
+- A rewrite may end with exceptions, each a longer phrase that contains its left side. That rule doesn't
+  match inside one of them, in the query as it is at that step, so "la paz to la" becomes
+  "la paz to los angeles". Reports print the rule without its list.
 - A `[synonyms]` stage keeps the query, and adds every variant that swaps lead to, so synonyms chain.
   A phrase isn't swapped where it's inside a longer phrase of the same stage.
 
@@ -83,7 +87,7 @@ unless it ends with an id, as in `big apple => nyc`.
 | LOOP | A stage brings a query back to what it was, and so never ends. |
 | RUNAWAY | A query gains over 16 words, is rewritten over 1,000 times in a stage, or gets over 1,000 variants. `--max-growth`, `--max-steps` and `--max-variants` change these. |
 | CANCELLATION | A later stage changes a query back to what it was before an earlier one. |
-| DEAD RULE | An earlier stage, or a rule above it, always removes the rule's words. For a synonym this is about one phrase, which it never starts from unless it has already changed the query. |
+| DEAD RULE | An earlier stage, or a rule above it, always removes the rule's words. For a synonym this is about one phrase, which it never starts from unless it has already changed the query. A line with exceptions only counts if none of them could spare the words. |
 
 ## What's proved, and what's tested
 The proofs begin once the files have been read and split into words, and end before the findings are
@@ -93,6 +97,7 @@ out.
 Proved of the steps:
 - A step replaces a run of whole words, in a way that its rule allows, and changes nothing else. A
   one-way rule only ever replaces its left side with its right.
+- A rule never fires inside one of its exceptions. Anywhere else, its left side counts as a match.
 - The recorded steps start from the original query, and each starts from just what the last one left.
 - They take the stages in order. An ignore or rewrite stage fires its first rule that matches, at the
   leftmost match, and a query leaves it only when none matches.
@@ -118,7 +123,8 @@ Proved of the findings:
   that fired in between.
 - **Runaway:** every blamed rule fired in the steps shown.
 - **Dead rule:** no query, however long, sets the rule off with that phrase, unless the rule is a
-  synonym that has already changed the query.
+  synonym that has already changed the query. The rule that's blamed comes earlier, and matches every
+  query that has the phrase, despite any exceptions.
 
 Proved of the two functions that pick the findings for `compare`. Deciding when two findings are the
 same is only tested, and so is passing the two versions to them:
@@ -141,7 +147,8 @@ Only tested:
 - With planted faults: that a wrong place is found however the rules respell it, and that the rules
   which need a removed phrase are all found to be dead, if no others can bring it back.
 - On generated rules: that the printed steps of short queries contradict no DEAD RULE headline, that a
-  dead rule isn't blamed on another, and that within one stage it's blamed on the rule that goes first.
+  dead rule isn't blamed on another, and that within one stage it's blamed on the rule that goes first,
+  of those whose exceptions can't spare its words.
 - Mostly by examples: reading the files, splitting text into words, which rules a runaway is blamed
   on, that other dead rules are found, the options and the exit codes.
 
@@ -157,4 +164,5 @@ A few unusual inputs cost `check` much more than their size suggests:
 | 5,000 synonyms that each have the same ignored word on one side | 3 seconds | 4 times that |
 | 5,000 namesakes, whose other names all become the one they share | 2 seconds | 4 times that |
 | 2,000 samples that each lose the same 2,000 namesakes | 3 seconds and 2 GB, with `--brief` | 4 times that |
+| 1,000 exceptions to a rule that matches in 200,000 names | 4 seconds | up to 4 times that |
 | One sample of 8,000 words, of which half are ignored | 2 GB | 4 times that |
