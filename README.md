@@ -104,9 +104,10 @@ Proved of the steps:
 - A query either gets through every stage, or is halted because it came back to an earlier form or
   reached a limit.
 - The check ends, and every name or sample that's halted is shown under a loop or a runaway. That each
-  name in the directory is run is only tested.
+  name in the directory is run is only tested. A query that isn't run may still loop.
 
-Proved of the findings:
+Proved of each finding that's reported. That no wrong place, collapse, erased name, cancellation or dead
+rule is missed is only tested. So is collecting what the rules make of each name.
 - Each has at least one query to show it, with steps that start from that query.
 - No wrong place or collapse is about two places that the directory lists under a common name.
 - **Wrong place:** the query names or means the first place. It ends as a different query, which has a
@@ -115,10 +116,10 @@ Proved of the findings:
 - **Collapse:** in each pair, a name of each place ends as the same query, which isn't empty.
 - **Erased:** a name of the place ends with no words.
 - **Lost place:** the sample names or means the place, and is shown with the steps of its first
-  search. None of its searches keeps that place or a namesake, or without an id, any place at all.
-  And if none does, each place that it names (with an id, just that one) is added to the findings. That
-  every sample is put to this check, unless it's a wrong place, is only tested. So is collecting what
-  the rules make of each name, and that a name inside a longer one can't be lost.
+  search. If it has an id, no search keeps that place or a namesake. If it has none, no search keeps any
+  place. That a name inside a longer one can't be lost is only tested.
+- **No lost place is missed** in a sample that's checked for one. That every sample is checked, unless
+  it's a wrong place, is only tested.
 - **Loop, cancellation:** the query comes back to what it was, and the blamed rules are just those
   that fired in between.
 - **Runaway:** every blamed rule fired in the steps shown.
@@ -126,13 +127,19 @@ Proved of the findings:
   synonym that has already changed the query. The rule that's blamed comes earlier, and matches every
   query that has the phrase, despite any exceptions.
 
-Proved of the two functions that pick the findings for `compare`. Deciding when two findings are the
-same is only tested, and so is passing the two versions to them:
-- Each finding of the new rules that the old ones don't have is kept as new, with all its queries and
-  their steps. Of any other, a name or sample is only left out if the old rules did it that harm, and a
-  pair of names only if they met before.
-- No finding is called fixed if the new rules have it, if one of its queries now loops or runs away (a
-  dead rule's aside), or if it's a lost place and one of its samples is now a wrong place.
+Proved of how `compare` picks from what `check` finds in the two versions. Deciding when two findings
+are the same is only tested, and so is handing it the right versions.
+- A finding of the new rules is listed as new, with all its queries and their steps, unless `check` found
+  it for the old rules too, or it's a collapse of two places that already collapsed.
+- If it isn't new, a name or sample is only left out if the old rules did it that harm, and a pair of
+  names only if they already ended as the same query.
+- A finding isn't called fixed if `check` still finds it, or if it's a collapse whose two places still
+  end as the same query.
+- Nor is it called fixed if one of its queries now loops or runs away (unless it's a dead rule), or if
+  it's a lost place and one of its samples is now a wrong place.
+
+It isn't proved that what's called fixed is really gone. `compare` can miss what `check` misses, and
+REVIEWS.md shows a loop, a wrong place and dead rules that are wrongly called fixed.
 
 Only tested:
 - Against plain models, on the printed reports of generated sites: that the wrong places, collapses,
@@ -145,7 +152,8 @@ Only tested:
 - Against a plain model, on generated rules: that synonyms make every variant that they should and no
   other, and that a query is halted at exactly the limit.
 - With planted faults: that a wrong place is found however the rules respell it, and that the rules
-  which need a removed phrase are all found to be dead, if no others can bring it back.
+  which need a removed phrase are all found to be dead, if no others can bring it back. They may be missed
+  if the line that removes it has exceptions.
 - On generated rules: that the printed steps of short queries contradict no DEAD RULE headline, that a
   dead rule isn't blamed on another, and that within one stage it's blamed on the rule that goes first,
   of those whose exceptions can't spare its words.
