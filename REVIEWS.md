@@ -83,3 +83,96 @@ Each was tried. They're known or may be deliberate, but could hurt a user.
 - **An edited cancellation is both fixed and new.** After `mt => mount`, change a later stage's
   `mount => mt` to `mount isa => mt isa`. The old one is called fixed, though Mt Isa still goes there and back.
 - **Turkish capitals:** a rule about DİYARBAKIR doesn't match Diyarbakır, though case isn't meant to count.
+
+## 2027-01-08, second review, at bd5a5ef
+The code is as the first review saw it, so its bugs stand. Tried on the built program:
+- 20,000 random sites, with their synonyms reordered or an unrelated stage added. 40,000 more, with a rule
+  added or removed, and with the directory's rows reversed. Nothing panicked, and the order of the rows
+  never changed which places are harmed.
+- Repeated rules, places with many names, 50,000 rules that share a word, the options at their limits,
+  line numbers under each line ending, and a full or closed output.
+
+### Bugs, worst first
+**5. `compare` passes a change that kills a working rule, if that rule is written twice.** The directory is
+`nyc,New York`, and the sample is `the big apple => nyc`. The new file adds the first two lines:
+
+    [ignore]
+    the
+    [rewrite]
+    the big apple => new york
+    the big apple => new york
+
+- Right: a new dead rule and exit code 1, as there is without the repeat. The old rules search for
+  "new york", and the new ones for "big apple", so the old rules didn't already do that harm (rule 8).
+- Got: `New or worse: nothing.`, `Not fixed: 1 dead rule.` and exit code 0, though `check` now finds two.
+  NOTES.md does call alike dead rules the same, but here that hides a copy that used to fire.
+
+**6. Samples with ids take minutes if places have many names,** as when they're listed in every language.
+The rules only ignore `cheap`. There are 1,000 places with 200 names each (`p7,City7x0` to `p7,City7x199`),
+and 200,000 samples such as `cheap flights from city7x0 to city8x0 => p8`.
+- Right: a few seconds. README.md gives 1.5 for as many names and samples, and doesn't list this as slow.
+- Got: 182 s, against 4 s without the ids. With just `cheap <=> budget <=> low cost` and
+  `flights <=> flight <=> airfare <=> plane tickets`, 50,000 samples take 310 s, against 7 s. Twice the
+  names for each place take nearly four times as long.
+
+The rest break rule 9, "Nothing is called fixed while it's still there, or may only be hidden", in ways that
+bugs 1 to 3 don't show. In each, the new file adds the line that's marked `+`.
+
+**7. A dead rule is called fixed by an unrelated rule.** Unlike bug 3, this needs no exception. The directory
+is just its header.
+
+      [ignore]
+      the
+      [rewrite]
+      den haag => the hague
+      the big apple => new york
+    + apple store => apple
+
+- Right: not fixed. Every "the" in the second stage is still followed by "hague". In a model, none of the
+  960,799 queries of up to seven of these rules' words ("new york" aside) fires line 5.
+- Got: `Fixed: 1 dead rule.`, `Not fixed: nothing.` and exit code 0. `check` finds no problems in the new
+  file. Adding an `[ignore]` stage of `cheap` between the two rewrites does the same.
+
+**8. A wrong place is called fixed when it's only hidden, because the other place's name now runs away.**
+The places are `hag,The Hague` and `obb,Haag Oberbayern`.
+
+    + [rewrite]
+    + the hague => the hague nl
+      [ignore]
+      the
+      [rewrite]
+      haag => hague
+
+- Right: a new runaway, and the wrong place isn't fixed. Haag Oberbayern is still searched as
+  "hague oberbayern", by the same step.
+- Got: the runaway, and `Fixed: 1 wrong place.` Taking the runaway out again shows it as `NEW`. NOTES.md's
+  list of ways to be hidden leaves this one out.
+
+**9. A cancellation is called fixed when a third rule fires between its two.** The place is `isa,Mt Isa`.
+
+      [rewrite]
+      mt => mount
+    + isa => isa qld [except isa qld]
+      [rewrite]
+      mount isa => mt isa
+
+- Right: not fixed. `trace` of Mt Isa still shows "mt" become "mount" and then "mt" again, and
+  "mt isa qld" comes back to just what it was. With that as a sample, it's rightly not fixed.
+- Got: `Fixed: 1 cancellation.` and exit code 0. `check` finds no problems in the new file.
+
+### For the owner to decide
+Each was tried, and isn't in the first review's list.
+- **A nickname can stop working unreported.** Delete `big apple => new york`, with the sample
+  `big apple => nyc`. `compare` says `New or worse: nothing.`, since a sample can only lose a place that it
+  names. Should one with an id be reported if the old rules found its place and the new ones don't?
+- **A lost place is "fixed" by a change to another place's name.** With "nice hotels" ignored, "Nice hotels
+  with lake view" loses Nice. Ignore "city" too, and Lake City becomes "lake", so the same search now keeps
+  a place: `Fixed: 1 lost place.`
+- **Sorting synonyms can fail `compare`.** Write six words each for "cheap", "hotel" and "near", and five
+  for "beach", as pairs like `hotel <=> inn`. The sample "cheap hotel near beach" has too many variants.
+  Sort the lines, and other rules are blamed: `NEW RUNAWAY`, with `Before: ran away.` and exit code 1.
+- **A lower-case İ isn't matched.** Python lowers İzmir to "i̇zmir", with U+0307, so a log of queries may
+  have it that way. A rule about İzmir doesn't fire on it.
+- **Ignored phrases split only at ASCII commas.** `the，cheap` is read as one phrase, with no warning.
+- **Dead rules that share a common word are slow.** Ignore "the", and then have `den haag => the hague`,
+  45,000 rules like `code1 => brand1 hotel` and 5,000 like `the inn1 hotel => inn1`. That takes 33 s.
