@@ -86,6 +86,12 @@ test "only a lost place is hidden by a wrong place" {
     == ["sent bth to ely"]
 }
 
+test "a wrong place isn't fixed by sending its words to a second one as well" {
+  rows = "lgc,La Grange GA\nlax,Los Angeles\ngab,Gabon"
+  earlier = "[rewrite]\nga => gabon"
+  expect fixed_by(earlier, "{earlier}\nla => los angeles", rows).is_empty()
+}
+
 test "a cancellation isn't fixed by deleting the rule whose phrase showed it" {
   rules = "[rewrite]\na => b\n[rewrite]\nb x => c x\n[rewrite]\ny c => y a"
   shown = "{rules}\n[rewrite]\nz => y a x"

@@ -990,3 +990,55 @@ test "a line with exceptions is only said to remove a phrase that never gets pas
     expect run_command("check rules places") == CommandResult { exit_code: 1, stdout: expected }
   })
 }
+
+test "a second wrong place is new, though the words already led to another" with scenarios {
+  earlier = "[rewrite]\nla => los angeles"
+  later = "[rewrite]\nla => los angeles\nga => gabon"
+  places = "id,name\nlgc,La Grange GA\nlax,Los Angeles\ngab,Gabon"
+  expected = """
+    NEW WRONG PLACE: asking for La Grange GA [lgc] leads to Gabon [gab]
+      La Grange GA (destinations, line 2)
+        0.  "la grange ga"
+        1.  "los angeles grange ga"     word 1, line 2: la => los angeles
+        2.  "los angeles grange gabon"  word 4, line 3: ga => gabon
+        Before: searched as "los angeles grange ga".
+
+    Line 3 (ga => gabon) is new, and fires in 1 finding above.
+
+    Ran 3 place names and 0 sample queries, and the searches changed for 1.
+    New or worse: 1 wrong place.
+    Fixed: nothing.
+    Not fixed: 1 wrong place.
+
+    """
+  with_rules("", () => {
+    expect compare_with(earlier, later, places) == CommandResult { exit_code: 1, stdout: expected }
+  })
+}
+
+test "each wrong place is a finding, and those named outright come first" with scenarios {
+  places = "id,name\npar,Paris\nhag,The Hague\nyrk,York\nnyc,New York\nrom,Rome\nrga,Rome"
+  expected = """
+    WRONG PLACE: asking for Paris [par] leads to Rome [rom]
+      Paris tour (samples, line 1)
+        0.  "paris tour"
+        1.  "hague rome new york rome"  word 1, line 4: paris tour => hague rome new york rome
+
+    WRONG PLACE: asking for Paris [par] leads to New York [nyc]
+      Paris tour (samples, line 1)
+        0.  "paris tour"
+        1.  "hague rome new york rome"  word 1, line 4: paris tour => hague rome new york rome
+
+    WRONG PLACE: asking for Paris [par] leads to The Hague [hag]
+      Paris tour (samples, line 1)
+        0.  "paris tour"
+        1.  "hague rome new york rome"  word 1, line 4: paris tour => hague rome new york rome
+
+    Ran 5 place names and 1 sample query, which fired 2 of 2 rules.
+    Found 3 wrong places.
+
+    """
+  with_rules("[ignore]\nthe\n[rewrite]\nparis tour => hague rome new york rome", () => {
+    expect check_with(places, "Paris tour") == CommandResult { exit_code: 1, stdout: expected }
+  })
+}
