@@ -3,8 +3,8 @@
 import ./model { Route }
 import ./sites { Query, Site }
 
-// `marks` has an item for each word of the query.
-data Mention { marks: List<Bool>, ids: List<Text> }
+// `marks` has an item for each word of the query, and `names` are those that its words stand for.
+data Mention { marks: List<Bool>, ids: List<Text>, names: List<model.Words> = [] }
 
 fn Mention.touches(self, other: Mention) -> Bool {
   any i, is_marked in @marks { is_marked and other.marks[i] }
@@ -14,8 +14,20 @@ fn Mention.is_inside(self, other: Mention) -> Bool {
   @marks != other.marks and every i, is_marked in @marks { other.marks[i] or not is_marked }
 }
 
-// Some words that stand for a place.
-data Sign { text: Text, id: Text }
+// Some words that stand for a place, by one of its names.
+data Sign { text: Text, id: Text, name: model.Words }
+
+// The places that have the name. Each stands at its first row.
+fn owners(site: Site, name: [model.Word]) -> List<Text> {
+  Set.of(site.rows.map(row => row.id))
+    .filter(id => site.rows.any(row => row.id == id and row.name == name))
+    .keys()
+}
+
+fn listed_signs(site: Site) -> List<Sign> {
+  Set.of(site.rows.map(row => row.name)).keys()
+    .flat_map(name => owners(site, name).map(id => Sign { text: model.spelled(name), id, name }))
+}
 
 fn mentions(signs: [Sign], text: Str) -> List<Mention> {
   words = text.words().list()
@@ -23,9 +35,13 @@ fn mentions(signs: [Sign], text: Str) -> List<Mention> {
   for start in 0..words.size {
     for end in start + 1..=words.size {
       phrase = words[start..end].join(" ")
-      ids = signs.filter(sign => sign.text == phrase).map(sign => sign.id)
-      if ids.is_empty() { continue }
-      found.push(Mention { marks: List.filled_by(words.size, i => start <= i < end), ids })
+      meant = signs.filter(sign => sign.text == phrase)
+      if meant.is_empty() { continue }
+      found.push(Mention {
+        marks: List.filled_by(words.size, i => start <= i < end),
+        ids: meant.map(sign => sign.id),
+        names: meant.map(sign => sign.name),
+      })
     }
   }
 
@@ -44,15 +60,16 @@ fn followed(take mention: Mention, route: Route) -> Mention {
   mention
 }
 
-// Someone who asks for the place `from` gets the search `ending`, which is for the places `to`.
-pub data Detour { from: Text, to: List<Text>, ending: Text }
+// Someone who asks for the place `from` gets the search `ending`, which is for the place `to`.
+pub data Detour { from: Text, to: Text, ending: Text }
 
+// Those to a place that's named outright come first. One pair of places may have several.
 pub fn detours(site: Site, query: Query) -> List<Detour> {
-  listed = site.rows.map(row => Sign { text: model.spelled(row.name), id: row.id })
-  respelled = listed
-    + site.rows.flat_map(row => site.searches(row.name).map(text => Sign { text, id: row.id }))
+  listed = listed_signs(site)
+  respelled =
+    listed + listed.flat_map(sign => site.searches(sign.name).map(text => Sign { ..sign, text }))
   typed = model.spelled(query.words)
-  var wishes = mentions(listed, typed), found = List<Detour>()
+  var wishes = mentions(listed, typed), outright = List<Detour>(), found = List<Detour>()
   if query.meant is some(id) {
     wishes = [Mention { marks: List.filled(query.words.size, true), ids: [id] }]
   }
@@ -61,9 +78,7 @@ pub fn detours(site: Site, query: Query) -> List<Detour> {
     ending = route.end().trim()
     if ending == typed { continue }
     for wish in wishes {
-      direct = judged(site, route, wish, listed, listed)
-      found += direct
-      if not direct.is_empty() { continue }
+      outright += judged(site, route, wish, listed, listed)
       if query.title.contains("(samples") {
         found += judged(site, route, wish, respelled, respelled)
         continue
@@ -82,7 +97,7 @@ pub fn detours(site: Site, query: Query) -> List<Detour> {
     }
   }
 
-  found
+  outright + found
 }
 
 // Reads what was typed by the first signs, and what's searched for by the second.
@@ -96,12 +111,24 @@ fn judged(site: Site, route: Route, wish: Mention, before: [Sign], after: [Sign]
       ids: origin.ids.filter(id => not site.are_namesakes(id, from)),
     })
 
-    to = ends.filter(end => not was_typed(site, end, others)).flat_map(end => end.ids)
-    if to.is_empty() or ends.any(end => has_namesake(site, end, from)) { continue }
-    found.push(Detour { from, to, ending: route.end().trim() })
+    if ends.any(end => has_namesake(site, end, from)) { continue }
+    for end in ends.filter(end => not was_typed(site, end, others)) {
+      found += shown_as(site, end).map(to => Detour { from, to, ending: route.end().trim() })
+    }
   }
 
   found
+}
+
+// A name is shown as the first place that has it, unless the names before it had all its places.
+fn shown_as(site: Site, end: Mention) -> List<Text> {
+  var shown = List<Text>()
+  for at, name in end.names {
+    before = end.names[..at].flat_map(other => owners(site, other))
+    if not owners(site, name).all(id => before.has(id)) { shown.push(owners(site, name)[0]) }
+  }
+
+  shown
 }
 
 fn has_namesake(site: Site, mention: Mention, id: Str) -> Bool {
@@ -118,8 +145,7 @@ pub fn lost(site: Site, sample: Query) -> List<Text> {
   if not detours(site, sample).is_empty() { return [] }
 
   ids = Set.of(site.rows.map(row => row.id)).keys()
-  listed = site.rows.map(row => Sign { text: model.spelled(row.name), id: row.id })
-  named = mentions(listed, model.spelled(sample.words))
+  named = mentions(listed_signs(site), model.spelled(sample.words))
     .flat_map(mention => ids.filter(id => mention.ids.has(id)))
   kept = ids.filter(id => searches.any(search => keeps(site, search, id)))
   if sample.meant is some(id) {

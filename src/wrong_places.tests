@@ -101,27 +101,38 @@ test "a namesake isn't the wrong place, but each namesake can be sent to one" {
     == ["sent il to yrk: Springfield", "sent mo to yrk: Springfield"]
 }
 
-test "names and samples are sent to just the wrong places that the model finds" (seed: u64) {
+test "the wrong places are just those that the model finds, in its order" (seed: u64) {
   site = sites.draw(seed)
-  reported = site.findings("WRONG PLACE")
+  var expected = Map<List<Text>, List<sites.Example>>()
   for query in site.queries {
-    expected = model_places.detours(site, query)
-    var shown = List<List<Text>>()
-    for finding in reported {
-      for example in finding.examples.filter(example => example.title == query.title) {
-        shown.push(finding.ids)
-        expect expected.any(
-          detour => is_about(finding.ids, detour) and detour.ending == example.ending
-        )
-      }
+    for detour in model_places.detours(site, query) {
+      edit shown = expected.get_or_insert([detour.from, detour.to], [])
+      if shown.any(example => example.title == query.title) { continue }
+      shown.push(sites.Example { title: query.title, ending: detour.ending })
     }
-
-    for detour in expected { expect shown.any(ids => is_about(ids, detour)) }
   }
+
+  expect site.findings("WRONG PLACE").map(finding => (finding.ids, finding.examples))
+    == expected.map((ids, examples) => (ids, examples))
 }
 
-fn is_about(ids: [Text], detour: model_places.Detour) -> Bool {
-  ids[0] == detour.from and detour.to.has(ids[1])
+// The answer is planted. Each town is listed by its word, or with an ignored word before that, and
+// no two share a name.
+test "one wrong place never hides another, however many there are" (seed: u64) {
+  var rng = random.new(seed), rows = "par,Paris"
+  towns = Set.of(List.filled_by(6, _ => (rng.below(3), rng.below(4))))
+  for (prefix, word) in towns {
+    rows += "\n{prefix}{word},{["", "The", "Old"][prefix]} W{word}"
+  }
+
+  written = List.filled_by(1 + rng.below(4), _ => rng.below(4))
+  rules = "[ignore]\nthe, old\n[rewrite]\nparis tour => {written.map(word => "w{word}").join(" ")}"
+  reached = Set.of(written).keys().flat_map(word => towns.keys().filter(town => town.1 == word))
+  expect fixture.problems(rules, rows, "paris tour" + each("", " => par"))
+      .filter(line => line.starts_with("sent par"))
+    == reached
+      .sorted_by(((prefix, _)) => prefix != 0)
+      .map(((prefix, word)) => "sent par to {prefix}{word}: paris tour")
 }
 
 fn Site.is_named(self, id: Str, query: Str) -> Bool {
