@@ -9,6 +9,9 @@
   `rio => rio grande [except rio de janeiro]` spares nothing, so a later `rio => …` never fires. It gets
   the benefit of the doubt, as when the search for a dead rule gives up. So `check` doesn't report it,
   and `compare` lists it as fixed when the exception is added.
+- **If the rules make the same words of two different names, is that a shared name?** With "new" ignored,
+  a query that gains "york" leads to York and to New York. They don't share a name in the directory, and
+  one wrong place mustn't hide another, so each gets a finding.
 
 ## Rules that must always hold
 1. A rule matches whole words only: a rule about "york" never touches "yorkshire".
@@ -26,6 +29,7 @@
 9. Nothing is called fixed while it's still there, or may only be hidden.
 10. A rule never fires inside one of its exceptions.
 11. A rules file with no exceptions gets the same answers as before there were any, and as fast.
+12. One wrong place never hides another.
 
 ## Exceptions
 - A rewrite doesn't match where all the words of its left side stand inside one of its own exceptions,
@@ -95,6 +99,9 @@
   to a place if it gains what the rules make of that place's name, unless those words came from that
   place as the traveler typed it, in either form. A name that ends as just what the rules make of
   another is a collapse.
+- Each wrong place that a query's words lead to is a finding. Those that it names outright come first, and
+  then those that it has as the rules make them. Both are in the order of its searches, and then of the
+  places asked for, and then from left to right.
 - A search that ends just as it was typed is never a wrong place, whatever happened on the way.
 - One harmful variant is enough for a finding, even if the original query is searched for too.
 - Where several chains of steps lead to one variant, only the first that's found is followed further.

@@ -25,7 +25,8 @@ fn owners(site: Site, name: [model.Word]) -> List<Text> {
 }
 
 fn listed_signs(site: Site) -> List<Sign> {
-  Set.of(site.rows.map(row => row.name)).keys()
+  Set.of(site.rows.map(row => row.name))
+    .keys()
     .flat_map(name => owners(site, name).map(id => Sign { text: model.spelled(name), id, name }))
 }
 

@@ -78,10 +78,15 @@ fn detours(query: Query, trace: Trace, atlas: Directory, arrivals: Arrivals) -> 
   for wish in followed(wishes(query, atlas), trace) {
     invariant every detour in taken { detour.trace == trace and detour.is_real(query, arrivals) }
 
-    var pairs = listed.wrong_turns(wish)
-    is_indirect = pairs.is_empty()
-    if is_indirect { pairs = respelled.wrong_turns(wish) }
-    for pair in pairs { taken.push(Detour { pair, trace, is_indirect }) }
+    outright = listed.wrong_turns(wish, mention => [mention.places[0]])
+    indirect = respelled.wrong_turns(wish, mention => {
+      places_to_show(trace.query()[mention.span.start..mention.span.end], atlas, arrivals)
+    })
+
+    prove every pair in outright { leads_to(trace.query(), pair.second, arrivals) }
+    prove every pair in indirect { leads_to(trace.query(), pair.second, arrivals) }
+    taken += outright.map(pair => Detour { pair, trace, is_indirect: false })
+    taken += indirect.map(pair => Detour { pair, trace, is_indirect: true })
   }
 
   taken
@@ -138,18 +143,27 @@ fn is_judged_whole(trace: Trace, atlas: Directory, arrivals: Arrivals) -> Bool {
   })
 }
 
-// Pairs each place of the wish with another, if its words now name that one and not itself.
-fn Reading.wrong_turns(self, wish: Mention) -> List<Strangers> {
+// Pairs each place of the wish with all the others that its words now name, from left to right,
+// unless they still name itself. `shown_as` picks the places to report for a mention.
+fn Reading.wrong_turns(
+  self,
+  wish: Mention,
+  shown_as: fn(Mention) -> List<Frozen<Place>>,
+) -> List<Strangers> {
   claim every pair in result {
-    wish.places.has(pair.first) and @named.any(mention => mention.places.has(pair.second))
+    wish.places.has(pair.first) and @named.any(mention => shown_as(mention).has(pair.second))
   }
 
   reached = @named.filter(mention => mention.span.overlaps(wish.span))
   var pairs = List<Strangers>()
   for place in wish.places {
     if reached.any(mention => mention.has_namesake_of(place)) { continue }
-    intruder = reached.first_where(mention => is_new(mention, place, @origins)) else continue
-    pairs.push(Strangers.of(place, intruder.places[0]) else panic("they share no name"))
+    for mention in reached {
+      if not is_new(mention, place, @origins) { continue }
+      for other in shown_as(mention) {
+        pairs.push(Strangers.of(place, other) else panic("they share no name"))
+      }
+    }
   }
 
   pairs
@@ -234,4 +248,20 @@ pub fn places_behind(phrase: [Text], atlas: Directory, arrivals: Arrivals) -> Li
 
   atlas.by_name.get(phrase)
     + arrivals.by_result.get(phrase).flat_map(name => atlas.by_name.get(name.query.words))
+}
+
+// The rules may make the same words of several names. Each is shown as the first place that has it,
+// unless the names before it have accounted for all its places.
+fn places_to_show(phrase: [Text], atlas: Directory, arrivals: Arrivals) -> List<Frozen<Place>> {
+  claim every place in result { stands_for(phrase, place, arrivals) }
+
+  var shown = List<Frozen<Place>>(), known = Set<Text>()
+  for name in [phrase] + arrivals.by_result.get(phrase).map(name => name.query.words[..]) {
+    owners = atlas.by_name.get(name)
+    if owners.all(owner => known.has(owner.id)) { continue }
+    known.extend(owners.map(owner => owner.id))
+    shown.push(owners[0])
+  }
+
+  shown
 }
