@@ -1042,3 +1042,28 @@ test "each wrong place is a finding, and those named outright come first" with s
     expect check_with(places, "Paris tour") == CommandResult { exit_code: 1, stdout: expected }
   })
 }
+
+test "killing a rule that's written twice is new" with scenarios {
+  earlier = "[rewrite]\nthe big apple => new york\nthe big apple => new york"
+  later = "[ignore]\nthe\n[rewrite]\nthe big apple => new york\nthe big apple => new york"
+  places = "id,name\nnyc,New York"
+  expected = """
+    NEW DEAD RULE: line 4 (the big apple => new york) never fires, as line 2 always removes "the" in an earlier stage
+      the big apple (rules, line 4)
+        0.  "the big apple"
+        1.  "big apple"      word 1, line 2: ignore the
+        Before: searched as "new york".
+
+    Line 2 (ignore the) is new, and fires in 1 finding above.
+
+    Ran 1 place name and 1 sample query, and the searches changed for 1.
+    New or worse: 1 dead rule.
+    Fixed: nothing.
+    Not fixed: 1 dead rule.
+
+    """
+  with_rules("", () => {
+    expect compare_with(earlier, later, places, "the big apple => nyc")
+      == CommandResult { exit_code: 1, stdout: expected }
+  })
+}
