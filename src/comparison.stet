@@ -1,6 +1,6 @@
 // What a change to the rules does: which findings it brings, and which it takes away.
 import ./cycles
-import ./findings { Example, Findings, Problem }
+import ./findings { DeadRule, Example, Findings, Problem }
 import ./pipeline
 import ./queries { Query }
 import ./rulebook { Rulebook }
@@ -66,12 +66,32 @@ spec fn has_new_pairs(earlier: Version, examples: [Example], end: Int, shown: [E
   }
 }
 
+// The old rules had a copy of the rule that wasn't called dead. Every copy now is, and this is the
+// first.
+spec fn is_killed(dead: DeadRule, earlier: Version, later: Version) -> Bool {
+  (any rule in earlier.book.rules {
+    likeness(rule) == likeness(dead.rule) and not earlier.calls_dead(rule, dead.phrase)
+  })
+    and every rule in later.book.rules {
+      if likeness(rule) == likeness(dead.rule) {
+        later.calls_dead(rule, dead.phrase) and dead.rule.number <= rule.number
+      }
+    }
+}
+
 fn harms(earlier: Version, later: Version) -> List<Harm> {
   // Whatever `check` reports for the new rules is shown, unless the old rules did that harm.
   claim every problem, examples in later.results.findings.examples {
     leaves_out_nothing_new(earlier, problem, examples, []) or any found in result {
       found.problem == problem
         and leaves_out_nothing_new(earlier, problem, examples, found.examples)
+    }
+  }
+
+  // A change that kills the last working copy of a rule is new, whatever spare copies it had.
+  claim every problem, _ in later.results.findings.examples {
+    if problem is :dead_rule(dead) and is_killed(dead, earlier, later) {
+      any found in result { found.problem == problem and found.is_new }
     }
   }
 

@@ -100,15 +100,40 @@ test "a cancellation isn't fixed by deleting the rule whose phrase showed it" {
   expect fixed_by(shown, "[rewrite]\na => b") == ["cancel 2 4 6"]
 }
 
-test "the whole report is the model's, for an edit and for undoing it" (seed: u64, is_brief: Bool) {
-  var rng = random.new(~seed)
-  site = sites.draw(seed)
-  edited = site.edited(edit rng)
+fn expect_model_reports(site: sites.Site, edited: sites.Site, is_brief: Bool) {
   for (earlier, later) in [(site, edited), (edited, site)] {
     (old_rules, new_rules) = (model.rules_text(earlier.sections), model.rules_text(later.sections))
     expect fixture.compared(old_rules, new_rules, site.listed(), site.samples, is_brief)
       == model_comparison.report(earlier, later, is_brief)
   }
+}
+
+test "the whole report is the model's, for an edit and for undoing it" (seed: u64, is_brief: Bool) {
+  var rng = random.new(~seed)
+  site = sites.draw(seed)
+  expect_model_reports(site, site.edited(edit rng), is_brief)
+}
+
+// A new first stage kills many rules, and taking it away saves them.
+test "so it is for a new first stage, where rules are written twice" (seed: u64) {
+  var rng = random.new(~seed)
+  site = sites.draw(seed).with_repeats(edit rng)
+  sections = [model.draw_sections(edit rng)[0]] + site.sections
+  expect_model_reports(site, site.with_rules(sections), is_brief: false)
+}
+
+// The answer is planted, and needs no model.
+test "killing a working rule is new, however often and wherever it's written" {
+  (heading, rule) = each(
+    ("[ignore]", "the apple"),
+    ("[rewrite]", "the apple => nyc"),
+    ("[synonyms]", "the apple <=> nyc"),
+  )
+
+  spare = each("", "\n[ignore]\nthe\n{heading}") + "\n{rule}"
+  earlier = "{heading}\n{rule}{spare.repeat(each(0..3))}"
+  later = "[ignore]\nthe\n{heading}\n{rule}{spare.repeat(each(0..3))}"
+  expect harms_of(earlier, later).has("new dead 4 by 2: the apple")
 }
 
 test "changing only comments, spacing or case shows nothing" (seed: u64) {

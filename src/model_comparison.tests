@@ -103,9 +103,22 @@ fn has(site: Site, finding: Printed, home: Site) -> Bool {
   })
 }
 
+fn copies(site: Site, rule: Rule) -> List<Rule> { rules_of(site).filter(other => other.is_like(rule)) }
+
+// A dead rule is also new if it's the first copy, all the copies are dead, and an old one wasn't.
+fn is_new(earlier: Site, later: Site, finding: Printed) -> Bool {
+  if not has(earlier, finding, later) { return true }
+  if finding.heading() != "DEAD RULE" { return false }
+
+  rule = blamed(later, finding)[0]
+  copies(later, rule)[0] == rule
+    and counterparts(later, finding, later).size == copies(later, rule).size
+    and counterparts(earlier, finding, later).size < copies(earlier, rule).size
+}
+
 // The queries or pairs of a new finding that are shown.
 fn shown(earlier: Site, later: Site, finding: Printed) -> List<List<Text>> {
-  if not has(earlier, finding, later) { return finding.cases() }
+  if is_new(earlier, later, finding) { return finding.cases() }
   same = counterparts(earlier, finding, later)
   finding.cases().filter(case => {
     if case is [first, second] { return not meet(earlier, typed(first), typed(second)) }
@@ -179,7 +192,7 @@ pub fn report(earlier: Site, later: Site, is_brief: Bool) -> Text {
     if cases.is_empty() { continue }
     harms.push(finding)
     firsts.push(cases[0].join(""))
-    text += "{if has(earlier, finding, later) { "WORSE" } else { "NEW" }} {finding.headline}\n"
+    text += "{if is_new(earlier, later, finding) { "NEW" } else { "WORSE" }} {finding.headline}\n"
     for at, case in cases {
       if at == 0 or not is_brief {
         text += case.map(example => with_past(earlier, example)).join("")

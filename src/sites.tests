@@ -59,6 +59,18 @@ fn Site.checked(self) -> Site {
 pub fn Site.edited(self, edit rng: random.Rng) -> Site {
   var sections = @sections
   for _ in 0..=rng.below(3) { edit_once(edit sections, edit rng) }
+  @with_rules(sections)
+}
+
+// The same site with one line of each stage written again.
+pub fn Site.with_repeats(self, edit rng: random.Rng) -> Site {
+  var sections = @sections
+  for edit section in sections { section.lines.push(copy section.lines[rng.below(section.lines.size)]) }
+  @with_rules(sections)
+}
+
+// Numbers the lines afresh.
+pub fn Site.with_rules(self, take sections: List<model.Section>) -> Site {
   var number = 0
   for edit section in sections {
     number += 1

@@ -6,6 +6,7 @@ import ./pipeline { Limits, Reason, Run }
 import ./places { Strangers }
 import ./queries { Query }
 import ./rulebook { Rulebook }
+import ./rules { Rule }
 import ./sameness { Identity, identity }
 import ./words { Phrase }
 
@@ -47,6 +48,13 @@ pub spec fn reports(found: Findings, finding: Identity) -> Bool {
 pub spec fn shows(found: Findings, finding: Identity, query: Query) -> Bool {
   any problem, examples in found.examples {
     identity(problem) == finding and any example in examples { example.query == query }
+  }
+}
+
+// Whether `check` reports that the phrase can't set off this very rule.
+pub spec fn Version.calls_dead(self, rule: Rule, phrase: [Text]) -> Bool {
+  any problem, _ in @results.findings.examples {
+    problem is :dead_rule(dead) and dead.rule.number == rule.number and dead.phrase == phrase
   }
 }
 
