@@ -30,6 +30,7 @@
 10. A rule never fires inside one of its exceptions.
 11. A rules file with no exceptions gets the same answers as before there were any, and as fast.
 12. One wrong place never hides another.
+13. A change that kills the last working copy of a rule fails `compare`, if `check` reports every copy.
 
 ## Exceptions
 - A rewrite doesn't match where all the words of its left side stand inside one of its own exceptions,
@@ -67,6 +68,8 @@
   the same nonempty query.
 - A finding is NEW if the old rules don't have it. Otherwise it's WORSE, with just the names and samples
   that it didn't harm, or the pairs of names that didn't meet. A rule's own phrase makes nothing worse.
+- Alike rules are *copies* of each other. If the old rules had a copy that wasn't reported dead for a
+  phrase, and every copy now is, the first is NEW even though the old rules have that finding.
 - A finding may only be hidden if a query that `check` shows for it now loops or runs away (a dead
   rule's aside), or if a sample of a lost place is now a wrong place.
 - A cancellation whose query still goes there and back isn't fixed, even if `check` no longer finds it.

@@ -99,27 +99,27 @@ fn harms(earlier: Version, later: Version) -> List<Harm> {
   claim every found in result {
     later.results.findings.examples.get(found.problem) is some(examples)
       and not found.examples.is_empty()
-      and found.is_new == not earlier.has(found.problem)
+      and found.is_new == is_new(found.problem, earlier, later)
       and every example in found.examples { examples.has(example) }
   }
 
   later.results.findings.examples.filter_map(
-    (problem, examples) => harm(earlier, problem, examples)
+    (problem, examples) => harm(earlier, later, problem, examples)
   )
 }
 
-fn harm(earlier: Version, problem: Problem, examples: [Example]) -> Harm? {
+fn harm(earlier: Version, later: Version, problem: Problem, examples: [Example]) -> Harm? {
   claim if result is some(found) {
     found.problem == problem
-      and found.is_new == not earlier.has(problem)
+      and found.is_new == is_new(problem, earlier, later)
       and (examples.is_empty() or not found.examples.is_empty())
       and (every example in found.examples { examples.has(example) })
       and leaves_out_nothing_new(earlier, problem, examples, found.examples)
   } else {
-    leaves_out_nothing_new(earlier, problem, examples, [])
+    not is_new(problem, earlier, later) and leaves_out_nothing_new(earlier, problem, examples, [])
   }
 
-  if not earlier.has(problem) { return Harm { problem, is_new: true, examples } }
+  if is_new(problem, earlier, later) { return Harm { problem, is_new: true, examples } }
 
   worse = if problem is :collapse(_) {
     newly_joined(earlier, examples)
@@ -128,6 +128,20 @@ fn harm(earlier: Version, problem: Problem, examples: [Example]) -> Harm? {
   }
 
   if worse.is_empty() { none } else { Harm { problem, is_new: false, examples: worse } }
+}
+
+fn is_new(problem: Problem, earlier: Version, later: Version) -> Bool {
+  claim result
+    == (not earlier.has(problem)
+      or (problem is :dead_rule(dead) and is_killed(dead, earlier, later)))
+
+  if not earlier.has(problem) { return true }
+
+  // A spare copy of the rule may have been dead while another still worked.
+  :dead_rule(dead) = problem else return false
+  later.copies_of(dead.rule)
+      .all(rule => dead.rule.number <= rule.number and later.calls_dead(rule, dead.phrase))
+    and earlier.copies_of(dead.rule).any(rule => not earlier.calls_dead(rule, dead.phrase))
 }
 
 // The names and samples that the finding didn't harm before. A rule's own phrase is neither.

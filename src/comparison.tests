@@ -127,7 +127,7 @@ test "killing a working rule is new, however often and wherever it's written" {
   (heading, rule) = each(
     ("[ignore]", "the apple"),
     ("[rewrite]", "the apple => nyc"),
-    ("[synonyms]", "the apple <=> nyc"),
+    ("[synonyms]", "the apple <=> the city"),
   )
 
   spare = each("", "\n[ignore]\nthe\n{heading}") + "\n{rule}"

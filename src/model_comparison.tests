@@ -103,7 +103,9 @@ fn has(site: Site, finding: Printed, home: Site) -> Bool {
   })
 }
 
-fn copies(site: Site, rule: Rule) -> List<Rule> { rules_of(site).filter(other => other.is_like(rule)) }
+fn copies(site: Site, rule: Rule) -> List<Rule> {
+  rules_of(site).filter(other => other.is_like(rule))
+}
 
 // A dead rule is also new if it's the first copy, all the copies are dead, and an old one wasn't.
 fn is_new(earlier: Site, later: Site, finding: Printed) -> Bool {

@@ -65,7 +65,10 @@ pub fn Site.edited(self, edit rng: random.Rng) -> Site {
 // The same site with one line of each stage written again.
 pub fn Site.with_repeats(self, edit rng: random.Rng) -> Site {
   var sections = @sections
-  for edit section in sections { section.lines.push(copy section.lines[rng.below(section.lines.size)]) }
+  for edit section in sections {
+    section.lines.push(copy section.lines[rng.below(section.lines.size)])
+  }
+
   @with_rules(sections)
 }
 

@@ -7,7 +7,7 @@ import ./places { Strangers }
 import ./queries { Query }
 import ./rulebook { Rulebook }
 import ./rules { Rule }
-import ./sameness { Identity, identity }
+import ./sameness { Identity, Likeness, identity, likeness }
 import ./words { Phrase }
 
 // How a query ends. The searches are in the order that `trace` lists them, and a halt leaves none.
@@ -30,6 +30,8 @@ pub type Version {
   // Kept from the check, since running queries is most of its work.
   fates: Map<Phrase, Frozen<Fate>>,
   victims: Map<Identity, Set<Query>>,  // The queries that are shown for each finding.
+  alike: Map<Likeness, List<Frozen<Rule>>>,
+  dead: Set<(Size, Phrase)>,  // Each dead rule's number, with its dead phrase.
 }
   // What's kept of a query is what running it would give.
   claim every query, fate in @fates { fate.value == Fate.of(pipeline.run(@book, query, @limits)) }
@@ -39,6 +41,18 @@ pub type Version {
   claim every finding, shown in @victims {
     reports(@results.findings, finding)
       and every query in shown { shows(@results.findings, finding, query) }
+  }
+
+  // Each rule is listed with just those that are like it.
+  claim every rule in @book.rules {
+    @alike.get(likeness(rule)) is some(listed) and listed.has(rule)
+  }
+  claim every key, listed in @alike {
+    every rule in listed { @book.rules.has(rule) and likeness(rule) == key }
+  }
+
+  claim every key: (Size, Phrase) {
+    @dead.has(key) == reports_dead(@results.findings, key.0, key.1)
   }
 
 pub spec fn reports(found: Findings, finding: Identity) -> Bool {
@@ -51,10 +65,9 @@ pub spec fn shows(found: Findings, finding: Identity, query: Query) -> Bool {
   }
 }
 
-// Whether `check` reports that the phrase can't set off this very rule.
-pub spec fn Version.calls_dead(self, rule: Rule, phrase: [Text]) -> Bool {
-  any problem, _ in @results.findings.examples {
-    problem is :dead_rule(dead) and dead.rule.number == rule.number and dead.phrase == phrase
+spec fn reports_dead(found: Findings, number: Size, phrase: [Text]) -> Bool {
+  any problem, _ in found.examples {
+    problem is :dead_rule(dead) and dead.rule.number == number and dead.phrase == phrase
   }
 }
 
@@ -74,7 +87,38 @@ pub fn Version.new(
     victims.get_or_insert(identity(problem), Set()).extend(examples.map(example => example.query))
   }
 
-  Version { book, limits, results, fates, victims }
+  alike = book.rules.group_by(rule => likeness(rule))
+  dead = dead_phrases(results.findings)
+  Version { book, limits, results, fates, victims, alike, dead }
+}
+
+fn dead_phrases(found: Findings) -> Set<(Size, Phrase)> {
+  claim every key: (Size, Phrase) { result.has(key) == reports_dead(found, key.0, key.1) }
+
+  var phrases = Set<(Size, Phrase)>()
+  for problem, _ in found.examples {
+    if problem is :dead_rule(dead) { phrases.add((dead.rule.number, dead.phrase)) }
+  }
+
+  phrases
+}
+
+// This version's rules that are like the given one, which may be another version's.
+pub fn Version.copies_of(self, rule: Rule) -> [Frozen<Rule>] {
+  claim every other in result { @book.rules.has(other) and likeness(other) == likeness(rule) }
+  claim every other in @book.rules {
+    if likeness(other) == likeness(rule) { result.has(other) }
+  }
+
+  listed = @alike.get(likeness(rule)) else return []
+  listed
+}
+
+// Whether `check` reports that the phrase can't set off this very copy of a rule.
+pub fn Version.calls_dead(self, rule: Rule, phrase: [Text]) -> Bool {
+  claim result == reports_dead(@results.findings, rule.number, phrase)
+
+  @dead.has((rule.number, copy phrase))
 }
 
 // The check hasn't run a phrase that only the other version's rules have.
