@@ -1067,3 +1067,38 @@ test "killing a rule that's written twice is new" with scenarios {
       == CommandResult { exit_code: 1, stdout: expected }
   })
 }
+
+test "a loop isn't fixed if an exception still leads into it" with scenarios {
+  earlier = "[rewrite]\nst => saint\nsaint => st"
+  later = "[rewrite]\nst => street [except St. Regis]\nst => saint\nsaint => st"
+  places = "id,name\nrom,Rome"
+  expected = """
+    Ran 1 place name and 0 sample queries, and the searches changed for 0.
+    New or worse: nothing.
+    Fixed: nothing.
+    Not fixed: 1 loop.
+
+    """
+  with_rules("", () => {
+    expect compare_with(earlier, later, places) == CommandResult { stdout: expected }
+  })
+}
+
+test "a loop that only an exception leads into is shown with that rule's line" with scenarios {
+  places = "id,name\nrom,Rome"
+  expected = """
+    LOOP: a query goes around lines 3 and 4 forever
+      st regis (rules, line 2)
+        0.  "st regis"
+        1.  "saint regis"  word 1, line 3: st => saint
+        2.  "st regis"     word 1, line 4: saint => st
+        Step 2 is back at step 0, so this never ends.
+
+    Ran 1 place name and 0 sample queries, which fired 0 of 3 rules.
+    Found 1 loop.
+
+    """
+  with_rules("[rewrite]\nst => street [except St. Regis]\nst => saint\nsaint => st", () => {
+    expect check_with(places, "") == CommandResult { exit_code: 1, stdout: expected }
+  })
+}
