@@ -1,3 +1,4 @@
+import random
 import ./fixture { problems }
 import ./model
 import ./sites { Site }
@@ -95,20 +96,54 @@ test "a name or sample is shown in just the cancellations that the model finds" 
   }
 }
 
-test "no loop, runaway or cancellation of a rule's own phrase is missed" (seed: u64) {
-  site = sites.draw(seed)
-  for section in site.sections {
-    var phrases = section.lines.map(line => line.left)
-    if section.kind is not :ignore { phrases += section.lines.map(line => line.right) }
-    for phrase in phrases {
-      journey = model.journey(site.sections, phrase)
-      match journey.trouble {
-        some(:loops(lines)) => expect site.findings("LOOP").any(finding => finding.lines == lines)
-        some(:runs_away) => expect not site.findings("RUNAWAY").is_empty()
-        none => for lines in round_trips(journey) {
-          expect site.findings("CANCELLATION").any(finding => finding.lines == lines)
-        }
+// Every phrase in the rules file, with the exceptions last.
+fn Site.phrases(self) -> List<sites.Query> {
+  var sides = List<(Int, List<model.Word>)>(), exceptions = List<(Int, List<model.Word>)>()
+  for section in @sections {
+    for line in section.lines {
+      sides.push((line.number, line.left))
+      if section.kind is not :ignore { sides.push((line.number, line.right)) }
+      if section.kind is :rewrite {
+        exceptions += line.excepted().map(words => (line.number, words))
       }
     }
   }
+
+  (sides + exceptions).map(((line, words)) => sites.Query {
+    title: "{model.spelled(words)} (rules, line {line})",
+    words,
+  })
+}
+
+// Each loop and cancellation has to be shown by the first query that has it.
+fn expect_every_cycle(site: Site) {
+  var firsts = Map<(Text, List<Int>), Text>()
+  for query in site.queries + site.phrases() {
+    journey = model.journey(site.sections, query.words)
+    match journey.trouble {
+      some(:loops(lines)) => _ = firsts.get_or_insert(("LOOP", lines), query.title)
+      some(:runs_away) => expect not site.findings("RUNAWAY").is_empty()
+      none => for lines in round_trips(journey) {
+        _ = firsts.get_or_insert(("CANCELLATION", lines), query.title)
+      }
+    }
+  }
+
+  for (heading, lines), title in firsts {
+    expect site.findings(heading)
+      .any(finding => finding.lines == lines and finding.examples[0].title == title)
+  }
+}
+
+test "no loop, runaway or cancellation of a phrase in the rules is missed" (seed: u64) {
+  expect_every_cycle(sites.draw(seed))
+}
+
+// Few of those exceptions lead anywhere new. Here nothing else takes "a" past the first stage.
+test "nor is one that only an exception leads into" (seed: u64) {
+  var rng = random.new(seed)
+  exceptions = List.filled_by(4, _ => model.draw_exceptions(edit rng)).flat_map(drawn => drawn)
+  gate = model.Line { number: 2, left: [:a], right: [:b], exceptions }
+  sections = [model.Section { kind: :rewrite, lines: [gate] }] + model.draw_sections(edit rng)
+  expect_every_cycle(Site { sections: [], rows: [], samples: "", queries: [] }.with_rules(sections))
 }

@@ -59,7 +59,7 @@ pub fn every_query(max_words: Int) -> List<Text> {
 
 pub fn spelled(phrase: [Word]) -> Text { phrase.map(word => word.name).join(" ") }
 
-fn Line.excepted(self) -> List<List<Word>> {
+pub fn Line.excepted(self) -> List<List<Word>> {
   @exceptions.map(exception => exception.ahead + @left + exception.behind)
 }
 
