@@ -36,8 +36,8 @@
 - A rewrite doesn't match where all the words of its left side stand inside one of its own exceptions,
   in the query as it is at that step. It fires at its leftmost other match, and other rules may still
   take those words.
-- A match that's passed over is no step, and doesn't count for `--fired` or the limits. An exception
-  isn't run as a query, and a rule is always printed without its list.
+- A match that's passed over is no step, and doesn't count for `--fired` or the limits. A rule is
+  always printed without its list.
 - Each exception has to contain the left side, as whole words, and be longer. A list that's empty,
   unclosed or followed by anything but a comment is refused. `except` is in lower case and has a space
   after it. Other spacing doesn't count, and an exception may be listed twice.
@@ -94,8 +94,8 @@
 - A stray `,`, `<`, `=`, `>`, `[` or `]` in a rule is refused, and so is a phrase or a name with no
   words. Reading stops at the first mistake.
 - In the samples, only a whole line can be a comment. The directory's other columns are skipped.
-- The phrases of the rules are run too, to find loops, runaways and cancellations that no name or
-  sample shows. They don't count toward `--fired`.
+- A rule's phrase or exception is only shown for a finding that has no other query, under the line of
+  the first rule that has it. It counts toward neither `--fired` nor the totals of queries.
 - In `--fired`, a synonym only counts for a query if it makes a variant that no other has made yet.
 - A query that loops or runs away is checked for nothing else, so mending that may show more.
 - A query names a place wherever it has the place's name, except inside a longer name. It's also sent

@@ -16,6 +16,10 @@ queries set off each rule. `trace` shows the steps of one query.
         0.  "la paz"
         1.  "los angeles paz"  word 1, line 8: la => los angeles
 
+After the names and samples, `check` runs the phrases on both sides of each rule, and then all the
+exceptions, in the order written. Those are only checked for loops, runaways and cancellations. No other
+query is tried, so a loop that none of these shows is missed.
+
 It exits with 0 if all is well, 1 if it found problems (for `trace`, a loop or a runaway, and for
 `compare`, a new or worse finding), 2 for bad input and 3 if its output was lost.
 
@@ -144,8 +148,8 @@ REVIEWS.md shows a loop, a wrong place and dead rules that are wrongly called fi
 Only tested:
 - Against plain models, on the printed reports of generated sites: that the wrong places, collapses,
   erased names, lost places, loops, runaways and cancellations of the names and samples are just those
-  that the models find, that lost places are in order, that the rules' own phrases are checked too, and
-  that the printed steps can be replayed from the rules file.
+  that the models find, that lost places are in order, that the rules' own phrases and exceptions are
+  checked too, and that the printed steps can be replayed from the rules file.
 - Against a plain model, on generated edits: the whole report of `compare`. That covers leaving out old
   harms, listing all that's fixed, the `Before:` lines, where to look first and the totals. Changing the
   comments, spacing and case of generated rules shows nothing.
@@ -173,4 +177,5 @@ A few unusual inputs cost `check` much more than their size suggests:
 | 5,000 namesakes, whose other names all become the one they share | 2 seconds | 4 times that |
 | 2,000 samples that each lose the same 2,000 namesakes | 3 seconds and 2 GB, with `--brief` | 4 times that |
 | 1,000 exceptions to a rule that matches in 200,000 names | 4 seconds | up to 4 times that |
+| 20,000 exceptions to one rule | 2 seconds | 4 times that |
 | One sample of 8,000 words, of which half are ignored | 2 GB | 4 times that |

@@ -46,12 +46,19 @@ pub fn of_names(atlas: Directory) -> List<Query> {
   })
 }
 
-// The phrases on both sides of the rules, which show faults that no name or sample sets off.
+// The phrases on both sides of the rules, and then their exceptions. These show faults that no name
+// or sample sets off.
 pub fn of_rules(book: Rulebook) -> List<Query> {
   var found = List<Query>(), known = Set<Phrase>()
   for rule in book.rules {
     for phrase in rule.inputs() + rule.outputs() {
       if not phrase.is_empty() and known.add(phrase) { found.push(of_phrase(rule, phrase)) }
+    }
+  }
+
+  for rule in book.rules {
+    for phrase in rule.exceptions() {
+      if known.add(phrase) { found.push(of_phrase(rule, phrase)) }
     }
   }
 

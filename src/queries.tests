@@ -23,3 +23,9 @@ test "each name, and each phrase of a rule, is a query once" {
   book = rulebook.parse("[ignore]\na\n[rewrite]\na => b\n[synonyms]\nb <=> c d")
   expect of_rules(book).map(query => "{query.line} {query.text}") == ["2 a", "4 b", "6 c d"]
 }
+
+test "exceptions come after all the other phrases, in the order written" {
+  book = rulebook.parse("[rewrite]\na => b [except z a, a c, a d]\nc => a d [except a c, c c]")
+  expect of_rules(book).map(query => "{query.line} {query.text}")
+    == ["2 a", "2 b", "3 c", "3 a d", "2 z a", "2 a c", "3 c c"]
+}
