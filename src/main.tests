@@ -1102,3 +1102,38 @@ test "a loop that only an exception leads into is shown with that rule's line" w
     expect check_with(places, "") == CommandResult { exit_code: 1, stdout: expected }
   })
 }
+
+test "a dead rule isn't fixed by a rule that only makes check give up on it" with scenarios {
+  earlier = "[ignore]\nthe\n[rewrite]\nden haag => the hague\nthe big apple => new york"
+  later = "[ignore]\nthe\n[rewrite]\nden haag => the hague\nthe big apple => new york\napple store => apple"
+  places = "id,name\nnyc,New York"
+  expected = """
+    Ran 1 place name and 0 sample queries, and the searches changed for 0.
+    New or worse: nothing.
+    Fixed: nothing.
+    Not fixed: 1 dead rule.
+
+    """
+  with_rules("", () => {
+    expect compare_with(earlier, later, places) == CommandResult { stdout: expected }
+  })
+}
+
+test "an exception only fixes the dead rules that some query then fires" with scenarios {
+  earlier = "[rewrite]\nhotel => inn\n[rewrite]\nhotel ritz => ritz hotel\nhotel savoy => savoy hotel\nhotel => lodge"
+  later = "[rewrite]\nhotel => inn [except hotel california]\n[rewrite]\nhotel ritz => ritz hotel\nhotel savoy => savoy hotel\nhotel => lodge"
+  places = "id,name\nrom,Rome"
+  expected = """
+    Fixed, with the old line numbers:
+      DEAD RULE: line 6 (hotel => lodge) never fires, as line 2 always removes "hotel" in an earlier stage
+
+    Ran 1 place name and 0 sample queries, and the searches changed for 0.
+    New or worse: nothing.
+    Fixed: 1 dead rule.
+    Not fixed: 2 dead rules.
+
+    """
+  with_rules("", () => {
+    expect compare_with(earlier, later, places) == CommandResult { stdout: expected }
+  })
+}
