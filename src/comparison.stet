@@ -194,6 +194,14 @@ spec fn is_sent_astray(found: Findings, query: Query) -> Bool {
   }
 }
 
+// Copies of a synonym in one stage make the same swaps, which the steps put down to the first.
+spec fn works(rule: Rule, phrase: [Text], later: Version) -> Bool {
+  later.can_fire(rule, phrase)
+    or (rule.action is :synonyms(_) and any twin in later.book.rules {
+      likeness(twin) == likeness(rule) and twin.stage == rule.stage and later.can_fire(twin, phrase)
+    })
+}
+
 // The findings of the old rules that are really gone.
 fn fixed(earlier: Version, later: Version) -> List<Problem> {
   // Nothing is called fixed while it's still there, or may only be hidden.
@@ -201,6 +209,15 @@ fn fixed(earlier: Version, later: Version) -> List<Problem> {
     earlier.results.findings.examples.get(problem) is some(examples)
       and not later.has(problem)
       and every example in examples { not is_hidden(problem, example.query, later) }
+  }
+
+  // A dead rule that's still in the file is never called fixed unless some query fires it.
+  claim every problem in result {
+    if problem is :dead_rule(dead) {
+      every rule in later.book.rules {
+        if likeness(rule) == likeness(dead.rule) { works(rule, dead.phrase, later) }
+      }
+    }
   }
 
   astray = sent_astray(later.results.findings)

@@ -122,6 +122,19 @@ test "so it is for a new first stage, where rules are written twice" (seed: u64)
   expect_model_reports(site, site.with_rules(sections), is_brief: false)
 }
 
+// `check` is silent about any rule that an exception might save, whether or not it does.
+test "so it is for new exceptions to a line that blocks others" (seed: u64) {
+  var rng = random.new(~seed)
+  site = sites.draw(seed)
+  blocker = model.Line { number: 2, left: [:a], right: [:b], exceptions: [] }
+  spared = model.Line { ..blocker, exceptions: model.draw_exceptions(edit rng) }
+  expect_model_reports(
+    site.with_rules([model.Section { kind: :rewrite, lines: [blocker] }] + site.sections),
+    site.with_rules([model.Section { kind: :rewrite, lines: [spared] }] + site.sections),
+    is_brief: true,
+  )
+}
+
 // The answer is planted, and needs no model.
 test "killing a working rule is new, however often and wherever it's written" {
   (heading, rule) = each(

@@ -96,25 +96,6 @@ test "a name or sample is shown in just the cancellations that the model finds" 
   }
 }
 
-// Every phrase in the rules file, with the exceptions last.
-fn Site.phrases(self) -> List<sites.Query> {
-  var sides = List<(Int, List<model.Word>)>(), exceptions = List<(Int, List<model.Word>)>()
-  for section in @sections {
-    for line in section.lines {
-      sides.push((line.number, line.left))
-      if section.kind is not :ignore { sides.push((line.number, line.right)) }
-      if section.kind is :rewrite {
-        exceptions += line.excepted().map(words => (line.number, words))
-      }
-    }
-  }
-
-  (sides + exceptions).map(((line, words)) => sites.Query {
-    title: "{model.spelled(words)} (rules, line {line})",
-    words,
-  })
-}
-
 // Each loop and cancellation has to be shown by the first query that has it.
 fn expect_every_cycle(site: Site) {
   var firsts = Map<(Text, List<Int>), Text>()

@@ -111,26 +111,35 @@ pub type Trouble = loops(lines: List<Int>) | runs_away
 pub data Journey { arrived: List<Route>, merged: List<Route> = [], trouble: Trouble? = none }
 
 pub fn journey(sections: [Section], query: [Word]) -> Journey {
-  through(sections, query) catch trouble { Journey { arrived: [], trouble } }
+  var tried = List<Route>()
+  through(sections, query, edit tried) catch trouble { Journey { arrived: [], trouble } }
+}
+
+// The route up to each swap that the query takes, even if it then loops or runs away.
+pub fn routes_tried(sections: [Section], query: [Word]) -> List<Route> {
+  var tried = List<Route>()
+  _ = through(sections, query, edit tried) catch _ {}
+  tried
 }
 
 // Returns all that the query is searched as, in sorted order, or none if it loops or runs away.
 pub fn searched_as(sections: [Section], query: [Word]) -> List<Text>? {
-  done = through(sections, query) catch _ { return none }
+  done = journey(sections, query)
+  if done.trouble is not none { return none }
   done.arrived.map(route => "{route.end().trim()}").sorted()
 }
 
-fn through(sections: [Section], query: [Word]) -> Journey {
+fn through(sections: [Section], query: [Word], edit tried: List<Route>) -> Journey {
   max_words = query.size + limits.max_growth
   var arrived: List<Route> = [Route { texts: [padded(query)] }], merged = List<Route>()
   for section in sections {
     if section.kind is :synonyms {
-      arrived = expanded(section, arrived, max_words)
+      arrived = expanded(section, arrived, max_words, edit tried)
       continue
     }
 
     var next = List<Route>()
-    for route in arrived.map(before => rewritten(section, before, max_words)) {
+    for route in arrived.map(before => rewritten(section, before, max_words, edit tried)) {
       if is_new(route, next) { next.push(route) } else { merged.push(route) }
     }
 
@@ -163,7 +172,7 @@ fn Line.leftmost(self, kind: Kind, text: Str) -> Int? {
   starts.min()
 }
 
-fn rewritten(section: Section, take route: Route, max_words: Int) -> Route {
+fn rewritten(section: Section, take route: Route, max_words: Int, edit tried: List<Route>) -> Route {
   var seen = List<Text>()
   while section.lines.first_where(line => line.leftmost(section.kind, route.end()) is not none)
       is some(line) {
@@ -172,6 +181,7 @@ fn rewritten(section: Section, take route: Route, max_words: Int) -> Route {
     start = line.leftmost(section.kind, route.end()) else panic("it matches")
     to: Text = if section.kind is :ignore { " " } else { padded(line.right) }
     route = route.then(Swap { line: line.number, start, end: start + padded(line.left).size, to })
+    tried.push(route)
     if seen.has(route.end()) {
       fail Trouble.loops(route.round_trip(route.swaps.size) else panic("it came back"))
     }
@@ -182,17 +192,17 @@ fn rewritten(section: Section, take route: Route, max_words: Int) -> Route {
   route
 }
 
-fn expanded(section: Section, take routes: List<Route>, max_words: Int) -> List<Route> {
+fn expanded(section: Section, take routes: List<Route>, max_words: Int, edit tried: List<Route>) -> List<Route> {
   var newest = copy routes
   while not newest.is_empty() {
     count = routes.size
     for route in newest.flat_map(known => swapped(section, known)) {
-      if is_new(route, routes) { routes.push(route) }
-    }
-
-    if routes.size > limits.max_variants
-        or routes.any(route => route.end().words().count() > max_words) {
-      fail Trouble.runs_away
+      if not is_new(route, routes) { continue }
+      routes.push(route)
+      tried.push(route)
+      if routes.size > limits.max_variants or route.end().words().count() > max_words {
+        fail Trouble.runs_away
+      }
     }
 
     newest = routes[count..]

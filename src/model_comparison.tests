@@ -43,11 +43,12 @@ fn typed(example: Str) -> List<model.Word> {
     .map(word => model.Word.from_name(word) else panic("it's a word"))
 }
 
-data Rule { line: Int, kind: model.Kind, left: Text, right: Text }
+data Rule { line: Int, stage: Int, kind: model.Kind, left: Text, right: Text }
 
 fn rules_of(site: Site) -> List<Rule> {
   site.sections.flat_map(section => section.lines.map(line => Rule {
     line: line.number,
+    stage: section.lines[0].number,
     kind: section.kind,
     left: model.spelled(line.left),
     right: model.spelled(line.right),
@@ -139,9 +140,30 @@ fn with_past(earlier: Site, example: Str) -> Text {
   "{example}    Before: {past}.\n"
 }
 
+// Of a synonym's copies in one stage, the steps only ever name the first.
+fn credited_line(site: Site, rule: Rule) -> Int {
+  if rule.kind is not :synonyms { return rule.line }
+  copies(site, rule).filter(other => other.stage == rule.stage)[0].line
+}
+
+// Whether some name, sample or phrase of the rules has a route whose first use of the rule takes
+// these words.
+fn is_seen_to_fire(site: Site, rule: Rule, phrase: [model.Word]) -> Bool {
+  line = credited_line(site, rule)
+  (site.queries + site.phrases()).any(query => {
+    model.routes_tried(site.sections, query.words).any(route => {
+      route.swaps.find_where(step => step.line == line) is some(at)
+        and route.texts[at][route.swaps[at].start..route.swaps[at].end] == model.padded(phrase)
+    })
+  })
+}
+
 fn is_fixed(earlier: Site, later: Site, finding: Printed) -> Bool {
   if has(later, finding, earlier) { return false }
-  if finding.heading() == "DEAD RULE" { return true }
+  if finding.heading() == "DEAD RULE" {
+    return copies(later, blamed(earlier, finding)[0])
+      .all(rule => is_seen_to_fire(later, rule, typed(finding.examples[0])))
+  }
 
   wrong = printed(later).filter(other => other.heading() == "WRONG PLACE")
   not finding.examples.any(example => {

@@ -101,6 +101,25 @@ fn edit_once(edit sections: List<model.Section>, edit rng: random.Rng) {
   }
 }
 
+// Every phrase in the rules file, with the exceptions last.
+pub fn Site.phrases(self) -> List<Query> {
+  var sides = List<(Int, List<model.Word>)>(), exceptions = List<(Int, List<model.Word>)>()
+  for section in @sections {
+    for line in section.lines {
+      sides.push((line.number, line.left))
+      if section.kind is not :ignore { sides.push((line.number, line.right)) }
+      if section.kind is :rewrite {
+        exceptions += line.excepted().map(words => (line.number, words))
+      }
+    }
+  }
+
+  (sides + exceptions).map(((line, words)) => Query {
+    title: "{model.spelled(words)} (rules, line {line})",
+    words,
+  })
+}
+
 pub fn Site.are_namesakes(self, id: Str, other_id: Str) -> Bool {
   @rows.any(
     row => row.id == id and @rows.any(other => other.id == other_id and other.name == row.name)

@@ -2,6 +2,7 @@
 import ./checker { Results }
 import ./directory { Directory }
 import ./findings { Findings, Problem }
+import ./firings
 import ./pipeline { Limits, Reason, Run }
 import ./places { Strangers }
 import ./queries { Query }
@@ -112,6 +113,11 @@ pub fn Version.copies_of(self, rule: Rule) -> [Frozen<Rule>] {
 
   listed = @alike.get(likeness(rule)) else return []
   listed
+}
+
+// Some query sets off the rule with the phrase, before that rule has changed it.
+pub spec fn Version.can_fire(self, rule: Rule, phrase: [Text]) -> Bool {
+  any query, _ in @fates { firings.sets_off(pipeline.run(@book, query, @limits), rule.number, phrase) }
 }
 
 // Whether `check` reports that the phrase can't set off this very copy of a rule.
