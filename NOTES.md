@@ -1,17 +1,12 @@
 # Notes
 
 ## Open questions
-- **What should a DEAD RULE headline quote, if the line that it blames has exceptions?** Below
-  `la => los angeles [except la paz]`, the rule `la jolla => san diego` still never fires. Findings are
-  to be worded as before, but `always removes "la"` would break rule 5, since "la paz" gets past. So it
-  quotes the dead rule's whole phrase: `always removes "la jolla"`.
-- **Should a rule be dead if the exception that would save it is of no use?** With "de" ignored earlier,
-  `rio => rio grande [except rio de janeiro]` spares nothing, so a later `rio => …` never fires. It gets
-  the benefit of the doubt, as when the search for a dead rule gives up. So `check` doesn't report it,
-  and `compare` lists it as fixed when the exception is added.
 - **If the rules make the same words of two different names, is that a shared name?** With "new" ignored,
   a query that gains "york" leads to York and to New York. They don't share a name in the directory, and
   one wrong place mustn't hide another, so each gets a finding.
+- **Is a dead rule fixed if only one of its copies is seen to fire?** With `la => lax` written twice, giving
+  both the same exception silences `check`, though the second still never fires. So it isn't fixed: every
+  copy that's left has to fire. Copies of a synonym in one stage fire together.
 
 ## Rules that must always hold
 1. A rule matches whole words only: a rule about "york" never touches "yorkshire".
@@ -31,6 +26,7 @@
 11. A rules file with no exceptions gets the same answers as before there were any, and as fast.
 12. One wrong place never hides another.
 13. A change that kills the last working copy of a rule fails `compare`, if `check` reports every copy.
+14. A dead rule that's still in the file is never called fixed unless some query fires it.
 
 ## Exceptions
 - A rewrite doesn't match where all the words of its left side stand inside one of its own exceptions,
@@ -43,7 +39,9 @@
   after it. Other spacing doesn't count, and an exception may be listed twice.
 - A line with exceptions only makes a rule dead if it matches that rule's phrase whatever words stand
   around it. That's judged without asking whether other rules take the exception's words, or whether the
-  later rule has the same exception. So a second `la => … [except la paz]` isn't reported.
+  later rule has the same exception. So a second `la => … [except la paz]` isn't reported, nor is a rule
+  that only a useless exception could save.
+- A DEAD RULE headline that blames a line with exceptions quotes the dead rule's whole phrase.
 
 ## Lost places
 - A search *keeps* a place if it contains, as whole words, a name of that place or of a namesake,
@@ -72,6 +70,8 @@
   phrase, and every copy now is, the first is NEW even though the old rules have that finding.
 - A finding may only be hidden if a query that `check` shows for it now loops or runs away (a dead
   rule's aside), or if a sample of a lost place is now a wrong place.
+- A dead rule is still in the file if a rule there is like it. A query fires it even if that query then
+  loops or runs away.
 - A cancellation whose query still goes there and back isn't fixed, even if `check` no longer finds it.
 - A new rule "fires in" a finding if it's in the steps that are shown for the first query or pair. The
   query's other variants don't count.

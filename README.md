@@ -51,6 +51,10 @@ loop, and ignores one phrase too many:
 - `Before:` says what the old rules did with the query.
 - A finding isn't fixed if it may only be hidden, because one of its queries now loops or runs away, or
   a sample that lost its place is now sent to a wrong one.
+- A dead rule that's still in the new file is only fixed if a query is seen to fire it (for a synonym,
+  from the dead phrase, before it has changed the query). Just the names, the samples, and the new rules'
+  phrases and exceptions are tried. If none does, it's not fixed, even where `check` is silent and some
+  other query would fire it. Add that query as a sample.
 - `--brief` and the limits work as in `check`. NOTES.md says just when two findings are the same.
 
 ## The files

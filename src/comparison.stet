@@ -223,6 +223,7 @@ fn fixed(earlier: Version, later: Version) -> List<Problem> {
   astray = sent_astray(later.results.findings)
   earlier.results.findings.examples.filter_map((problem, examples) => {
     if later.has(problem) { return none }
+    if problem is :dead_rule(dead) and not is_revived(dead, later) { return none }
     if examples.any(example => may_remain(problem, example.query, later, astray)) { return none }
     problem
   })
@@ -248,6 +249,22 @@ fn may_remain(problem: Problem, query: Query, later: Version, astray: Set<Query>
     :cancellation(_) => is_halted or (query.source is :rules and still_shows(problem, query, later))
     :dead_rule(_) => false
   }
+}
+
+// `check` is silent when it can't tell if a rule is dead, so each copy that's left has to show that
+// it isn't.
+fn is_revived(dead: DeadRule, later: Version) -> Bool {
+  claim if result {
+    every rule in later.book.rules {
+      if likeness(rule) == likeness(dead.rule) { works(rule, dead.phrase, later) }
+    }
+  }
+
+  copies = later.copies_of(dead.rule)
+  copies.all(rule => {
+    if rule.action is not :synonyms(_) { return later.saw_fire(rule, dead.phrase) }
+    copies.any(twin => twin.stage == rule.stage and later.saw_fire(twin, dead.phrase))
+  })
 }
 
 // A cancellation may have been found by the phrase of another rule, which has since been deleted.

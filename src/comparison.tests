@@ -77,6 +77,48 @@ test "an exception only fixes the dead rules that it lets words through to" {
     == ["dead 3 by 2"]
 }
 
+// Below this, `check` is silent about any rule whose phrase ends with "hotel".
+const leaky = "[rewrite]\nhotel => inn [except hotel california]"
+
+test "a dead rule is fixed by a name, a sample or a phrase of the new rules that fires it" {
+  below = "[rewrite]\nold hotel => manor"
+  earlier = "[rewrite]\nhotel => inn\n{below}"
+  later = "{leaky}\n{below}"
+  expect fixture.problems(later).is_empty() and fixed_by(earlier, later).is_empty()
+
+  query = "old hotel california"
+  expect fixed_by(earlier, later, rows: "x,{query}") == ["dead 4 by 2"]
+  expect fixed_by(earlier, later, samples: query) == ["dead 4 by 2"]
+  rule = each("{query} => x", "x => {query}", "old => x [except {query}]")
+  expect fixed_by(earlier, "{later}\n[rewrite]\n{rule}") == ["dead 4 by 2"]
+}
+
+test "a dead rule is fixed by deleting or rewording it" {
+  later = each("", "[rewrite]\nbig apple => nyc")
+  expect fixed_by("[ignore]\nthe\n[rewrite]\nthe big apple => nyc", "[ignore]\nthe\n{later}")
+    == ["dead 4 by 2"]
+}
+
+test "a synonym's dead phrase isn't fixed by a swap that the synonym led up to" {
+  below = "[synonyms]\nold hotel <=> manor <=> villa\nhotel x <=> hotel y\n"
+  earlier = "[rewrite]\nhotel => inn\n{below}"
+  expect not fixed_by(earlier, "{leaky}\n{below}", samples: "manor x").has("dead 4 by 2")
+  expect fixed_by(earlier, "{leaky}\n{below}", samples: "old hotel california").has("dead 4 by 2")
+}
+
+test "a dead copy of a rule isn't fixed because another copy fires" {
+  (plain, excepted) = ("\nla => lax", "\nla => lax [except la paz]")
+  earlier = "[rewrite]{plain}{plain}"
+  expect fixed_by(earlier, "[rewrite]{excepted}{excepted}").is_empty()
+  expect fixed_by(earlier, "[rewrite]{excepted}{plain}") == ["dead 3 by 2"]
+  expect fixed_by(earlier, "[rewrite]{plain}") == ["dead 3 by 2"]
+}
+
+test "copies of a synonym in one stage are fixed together" {
+  twice = "[synonyms]\nthe uk <=> the isles\nthe uk <=> the isles"
+  expect fixed_by("[ignore]\nthe\n{twice}", twice).size == 4
+}
+
 test "only a lost place is hidden by a wrong place" {
   rows = "bth,Bath\nyrk,York\nely,Ely"
   to_york = "[rewrite]\nbath inn => york inn"

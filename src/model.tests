@@ -172,7 +172,12 @@ fn Line.leftmost(self, kind: Kind, text: Str) -> Int? {
   starts.min()
 }
 
-fn rewritten(section: Section, take route: Route, max_words: Int, edit tried: List<Route>) -> Route {
+fn rewritten(
+  section: Section,
+  take route: Route,
+  max_words: Int,
+  edit tried: List<Route>,
+) -> Route {
   var seen = List<Text>()
   while section.lines.first_where(line => line.leftmost(section.kind, route.end()) is not none)
       is some(line) {
@@ -192,7 +197,12 @@ fn rewritten(section: Section, take route: Route, max_words: Int, edit tried: Li
   route
 }
 
-fn expanded(section: Section, take routes: List<Route>, max_words: Int, edit tried: List<Route>) -> List<Route> {
+fn expanded(
+  section: Section,
+  take routes: List<Route>,
+  max_words: Int,
+  edit tried: List<Route>,
+) -> List<Route> {
   var newest = copy routes
   while not newest.is_empty() {
     count = routes.size

@@ -2,7 +2,7 @@
 import ./checker { Results }
 import ./directory { Directory }
 import ./findings { Findings, Problem }
-import ./firings
+import ./firings { Firings }
 import ./pipeline { Limits, Reason, Run }
 import ./places { Strangers }
 import ./queries { Query }
@@ -33,9 +33,21 @@ pub type Version {
   victims: Map<Identity, Set<Query>>,  // The queries that are shown for each finding.
   alike: Map<Likeness, List<Frozen<Rule>>>,
   dead: Set<(Size, Phrase)>,  // Each dead rule's number, with its dead phrase.
+  fired: Firings,
 }
   // What's kept of a query is what running it would give.
   claim every query, fate in @fates { fate.value == Fate.of(pipeline.run(@book, query, @limits)) }
+
+  // A rule is only taken to fire if one of those queries sets it off.
+  claim every number: Size {
+    every phrase: Phrase {
+      if @fired.has(number, phrase) {
+        any query, _ in @fates {
+          firings.sets_off(pipeline.run(@book, query, @limits), number, phrase)
+        }
+      }
+    }
+  }
 
   // The index has every finding, and nothing that `check` doesn't report.
   claim every problem, _ in @results.findings.examples { @victims.has(identity(problem)) }
@@ -78,9 +90,24 @@ pub fn Version.new(
   samples: [Query],
   limits: Limits,
 ) -> Version {
-  var fates = Map<Phrase, Frozen<Fate>>()
+  var fates = Map<Phrase, Frozen<Fate>>(), fired = Firings.new()
   results = checker.check_all(book, atlas, samples, limits, (query, run) => {
+    invariant every typed, fate in fates {
+      fate.value == Fate.of(pipeline.run(book, typed, limits))
+    }
+
+    invariant every number: Size {
+      every phrase: Phrase {
+        if fired.has(number, phrase) {
+          any typed, _ in fates {
+            firings.sets_off(pipeline.run(book, typed, limits), number, phrase)
+          }
+        }
+      }
+    }
+
     fates[query.words] = Frozen.of(Fate.of(run))
+    fired.add(run)
   })
 
   var victims = Map<Identity, Set<Query>>()
@@ -90,7 +117,7 @@ pub fn Version.new(
 
   alike = book.rules.group_by(rule => likeness(rule))
   dead = dead_phrases(results.findings)
-  Version { book, limits, results, fates, victims, alike, dead }
+  Version { book, limits, results, fates, victims, alike, dead, fired }
 }
 
 fn dead_phrases(found: Findings) -> Set<(Size, Phrase)> {
@@ -117,7 +144,16 @@ pub fn Version.copies_of(self, rule: Rule) -> [Frozen<Rule>] {
 
 // Some query sets off the rule with the phrase, before that rule has changed it.
 pub spec fn Version.can_fire(self, rule: Rule, phrase: [Text]) -> Bool {
-  any query, _ in @fates { firings.sets_off(pipeline.run(@book, query, @limits), rule.number, phrase) }
+  any query, _ in @fates {
+    firings.sets_off(pipeline.run(@book, query, @limits), rule.number, phrase)
+  }
+}
+
+// Whether one of the queries that `check` runs did so.
+pub fn Version.saw_fire(self, rule: Rule, phrase: [Text]) -> Bool {
+  claim if result { @can_fire(rule, phrase) }
+
+  @fired.has(rule.number, phrase)
 }
 
 // Whether `check` reports that the phrase can't set off this very copy of a rule.
