@@ -1137,3 +1137,27 @@ test "an exception only fixes the dead rules that some query then fires" with sc
     expect compare_with(earlier, later, places) == CommandResult { stdout: expected }
   })
 }
+
+test "the letters that look like apostrophes count as one, in names and in rules" with scenarios {
+  places = "id,name\nord,O\u{2bc}Hare\nmdw,Midway\nhi,Hawai\u{2bb}i\nbig,Hawai‘i"
+  expected = """
+    WRONG PLACE: asking for O\u{2bc}Hare [ord] leads to Midway [mdw]
+      O\u{2bc}Hare (destinations, line 2)
+        0.  "o'hare"
+        1.  "midway"  word 1, line 2: o'hare => midway
+
+    COLLAPSE: Midway [mdw] and O\u{2bc}Hare [ord] become the same query
+      Midway (destinations, line 3)
+        0.  "midway"
+      O\u{2bc}Hare (destinations, line 2)
+        0.  "o'hare"
+        1.  "midway"  word 1, line 2: o'hare => midway
+
+    Ran 3 place names and 0 sample queries, which fired 2 of 2 rules.
+    Found 1 wrong place, 1 collapse.
+
+    """
+  with_rules("[rewrite]\no'hare => midway\nhawai\u{2bb}i => hawaii", () => {
+    expect check_with(places, "") == CommandResult { exit_code: 1, stdout: expected }
+  })
+}
