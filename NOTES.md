@@ -87,8 +87,8 @@
 - Two places that trade positions are no harm, as when "paris to rome" becomes "rome to paris".
 - Case, punctuation and invisible characters don't count, and accents do. "&" and an apostrophe
   inside a word are part of it. So `St. => st` rewrites a word to itself, and is a loop.
-- A mark that's typed for an apostrophe, such as ‘ or ´, counts as one. The dot of a Catalan "l·l" and
-  a Hebrew gershayim are part of a word too.
+- A mark that's typed for an apostrophe, such as ‘, ´, ʼ (U+02BC) or ʻ (U+02BB), counts as one. The dot of
+  a Catalan "l·l" and a Hebrew gershayim are part of a word too.
 - Two places share a name if any name of one has the same words as any name of the other. It
   isn't enough that each shares one with a third.
 - A stray `,`, `<`, `=`, `>`, `[` or `]` in a rule is refused, and so is a phrase or a name with no

@@ -63,7 +63,8 @@ pub fn split(text: Str) -> Phrase {
   phrase
 }
 
-const apostrophes = "’‘‛´`′＇՚׳".char_list()
+// The last two, the Ukrainian apostrophe and the Hawaiian okina, are letters to Unicode.
+const apostrophes = "’‘‛´`′＇՚׳\u{2bc}\u{2bb}".char_list()
 const gershayim = '\u{5f4}'  // It stands inside a Hebrew abbreviation.
 
 fn plain_form(char: Char) -> Char {
