@@ -23,7 +23,7 @@
    rules already did that harm. Changing only comments, spacing or case shows nothing.
 9. Nothing is called fixed while it's still there, or may only be hidden.
 10. A rule never fires inside one of its exceptions.
-11. A rules file with no exceptions gets the same answers as before there were any, and as fast.
+11. Allowing exceptions changes no answer for a rules file that has none, and doesn't slow it.
 12. One wrong place never hides another.
 13. A change that kills the last working copy of a rule fails `compare`, if `check` reports every copy.
 14. A dead rule that's still in the file is never called fixed unless some query fires it.

@@ -48,6 +48,8 @@ loop, and ignores one phrase too many:
 
 - A finding is `NEW` if the old rules don't have it. It's `WORSE` if it harms more names or samples, and
   then only those are shown. Lines, stages and steps don't count, so a comment changes nothing.
+- If a rule is written more than once, and the change leaves every copy dead where one wasn't, the first
+  copy is `NEW`.
 - `Before:` says what the old rules did with the query.
 - A finding isn't fixed if it may only be hidden, because one of its queries now loops or runs away, or
   a sample that lost its place is now sent to a wrong one.
@@ -88,7 +90,7 @@ unless it ends with an id, as in `big apple => nyc`.
 ## What it reports
 | Finding | Meaning |
 |-|-|
-| WRONG PLACE | The words that asked for one place end up naming only others. If that's a false alarm, as when "nueva york" is taken for York, list the missing name in the directory. |
+| WRONG PLACE | The words that asked for one place end up naming only others, each of which is a finding. If that's a false alarm, as when "nueva york" is taken for York, list the missing name in the directory. |
 | COLLAPSE | The names of two places become the same query. |
 | ERASED | No word is left of a place's name. |
 | LOST PLACE | A sample names a place, and none of its searches keeps a name of that place or of a namesake, as listed or as the rules make it. If the sample has no id, keeping any place is enough. |
@@ -139,29 +141,34 @@ Proved of how `compare` picks from what `check` finds in the two versions. Decid
 are the same is only tested, and so is handing it the right versions.
 - A finding of the new rules is listed as new, with all its queries and their steps, unless `check` found
   it for the old rules too, or it's a collapse of two places that already collapsed.
+- A dead rule is also listed as new if it's the first copy of that rule, `check` reports every copy for
+  that phrase, and there was an old copy that it didn't report.
 - If it isn't new, a name or sample is only left out if the old rules did it that harm, and a pair of
   names only if they already ended as the same query.
 - A finding isn't called fixed if `check` still finds it, or if it's a collapse whose two places still
   end as the same query.
 - Nor is it called fixed if one of its queries now loops or runs away (unless it's a dead rule), or if
   it's a lost place and one of its samples is now a wrong place.
+- A dead rule isn't called fixed unless, for each copy of it in the new rules, there's a query whose run
+  first fires that copy from the dead phrase. For a synonym, another copy in the same stage will do. That
+  all the names, samples, phrases and exceptions are tried is only tested.
 
-It isn't proved that what's called fixed is really gone. `compare` can miss what `check` misses, and
-REVIEWS.md shows a loop, a wrong place and dead rules that are wrongly called fixed.
+It isn't proved that any other finding that's called fixed is really gone. `compare` can miss what `check`
+misses, and bugs 8 and 9 in REVIEWS.md are a wrong place and a cancellation that are wrongly called fixed.
 
 Only tested:
 - Against plain models, on the printed reports of generated sites: that the wrong places, collapses,
   erased names, lost places, loops, runaways and cancellations of the names and samples are just those
-  that the models find, that lost places are in order, that the rules' own phrases and exceptions are
-  checked too, and that the printed steps can be replayed from the rules file.
+  that the models find, that wrong and lost places are in order, that the rules' own phrases and
+  exceptions are checked too, and that the printed steps can be replayed from the rules file.
 - Against a plain model, on generated edits: the whole report of `compare`. That covers leaving out old
   harms, listing all that's fixed, the `Before:` lines, where to look first and the totals. Changing the
   comments, spacing and case of generated rules shows nothing.
 - Against a plain model, on generated rules: that synonyms make every variant that they should and no
   other, and that a query is halted at exactly the limit.
-- With planted faults: that a wrong place is found however the rules respell it, and that the rules
-  which need a removed phrase are all found to be dead, if no others can bring it back. They may be missed
-  if the line that removes it has exceptions.
+- With planted faults: that a wrong place is found however the rules respell it, that one never hides
+  another, and that the rules which need a removed phrase are all found to be dead, if no others can bring
+  it back. They may be missed if the line that removes it has exceptions.
 - On generated rules: that the printed steps of short queries contradict no DEAD RULE headline, that a
   dead rule isn't blamed on another, and that within one stage it's blamed on the rule that goes first,
   of those whose exceptions can't spare its words.
@@ -169,7 +176,7 @@ Only tested:
   on, that other dead rules are found, the options and the exit codes.
 
 test/large.py checks 200,000 places, as many samples and 50,000 rules, which takes about 1.5 seconds and
-450 MB. Comparing two versions of those rules takes about 3.5 seconds and 800 MB. `compare` keeps every
+450 MB. Comparing two versions of those rules takes about 3.5 seconds and 850 MB. `compare` keeps every
 query's searches, so it needs about 250 MB for each million of them.
 
 A few unusual inputs cost `check` much more than their size suggests:
@@ -180,6 +187,7 @@ A few unusual inputs cost `check` much more than their size suggests:
 | 5,000 synonyms that each have the same ignored word on one side | 3 seconds | 4 times that |
 | 5,000 namesakes, whose other names all become the one they share | 2 seconds | 4 times that |
 | 2,000 samples that each lose the same 2,000 namesakes | 3 seconds and 2 GB, with `--brief` | 4 times that |
+| 1,000 samples that are each sent to the same 1,000 places, whose names collapse | 1.5 seconds and 370 MB, with `--brief` | 4 times that |
 | 1,000 exceptions to a rule that matches in 200,000 names | 4 seconds | up to 4 times that |
 | 20,000 exceptions to one rule | 2 seconds | 4 times that |
 | One sample of 8,000 words, of which half are ignored | 2 GB | 4 times that |

@@ -1,5 +1,7 @@
 # Reviews
 
+Bugs 1 to 5 and 7 have since been mended, and exceptions are now run as queries. Bugs 6, 8 and 9 are open.
+
 ## 2027-01-08, at 045be5f
 Tried on the built program:
 - About 105,000 random sites with exceptions, each with one edit. `trace` agreed with a model written
