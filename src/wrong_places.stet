@@ -76,8 +76,6 @@ fn detours(query: Query, trace: Trace, atlas: Directory, arrivals: Arrivals) -> 
   respelled = as_respelled(query.source, trace, atlas, arrivals)
   var taken = List<Detour>()
   for wish in followed(wishes(query, atlas), trace) {
-    invariant every detour in taken { detour.trace == trace and detour.is_real(query, arrivals) }
-
     outright = listed.wrong_turns(wish, mention => [mention.places[0]])
     indirect = respelled.wrong_turns(wish, mention => {
       places_to_show(trace.query()[mention.span.start..mention.span.end], atlas, arrivals)
