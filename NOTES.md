@@ -94,8 +94,9 @@
 - A stray `,`, `<`, `=`, `>`, `[` or `]` in a rule is refused, and so is a phrase or a name with no
   words. Reading stops at the first mistake.
 - In the samples, only a whole line can be a comment. The directory's other columns are skipped.
-- A rule's phrase or exception is only shown for a finding that has no other query, under the line of
-  the first rule that has it. It counts toward neither `--fired` nor the totals of queries.
+- A rule's phrase or exception is only shown for a finding that has no other query. It's run once,
+  under the line where it first comes up, with the exceptions last. It counts toward neither `--fired` nor
+  the totals of queries.
 - In `--fired`, a synonym only counts for a query if it makes a variant that no other has made yet.
 - A query that loops or runs away is checked for nothing else, so mending that may show more.
 - A query names a place wherever it has the place's name, except inside a longer name. It's also sent
