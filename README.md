@@ -17,8 +17,7 @@ queries set off each rule. `trace` shows the steps of one query.
         1.  "los angeles paz"  word 1, line 8: la => los angeles
 
 After the names and samples, `check` runs the phrases on both sides of each rule, and then all the
-exceptions, in the order written. Those are only checked for loops, runaways and cancellations. No other
-query is tried, so a loop that none of these shows is missed.
+exceptions, in the order written. Those are only checked for loops, runaways and cancellations.
 
 It exits with 0 if all is well, 1 if it found problems (for `trace`, a loop or a runaway, and for
 `compare`, a new or worse finding), 2 for bad input and 3 if its output was lost.
@@ -54,9 +53,8 @@ loop, and ignores one phrase too many:
 - A finding isn't fixed if it may only be hidden, because one of its queries now loops or runs away, or
   a sample that lost its place is now sent to a wrong one.
 - A dead rule that's still in the new file is only fixed if a query is seen to fire it (for a synonym,
-  from the dead phrase, before it has changed the query). Just the names, the samples, and the new rules'
-  phrases and exceptions are tried. If none does, it's not fixed, even where `check` is silent and some
-  other query would fire it. Add that query as a sample.
+  from the dead phrase, before it has changed the query). The names, the samples, and the new rules'
+  phrases and exceptions are tried.
 - `--brief` and the limits work as in `check`. NOTES.md says just when two findings are the same.
 
 ## The files
@@ -90,7 +88,7 @@ unless it ends with an id, as in `big apple => nyc`.
 ## What it reports
 | Finding | Meaning |
 |-|-|
-| WRONG PLACE | The words that asked for one place end up naming only others, each of which is a finding. If that's a false alarm, as when "nueva york" is taken for York, list the missing name in the directory. |
+| WRONG PLACE | The words that asked for one place end up naming only others, each of which is a finding. |
 | COLLAPSE | The names of two places become the same query. |
 | ERASED | No word is left of a place's name. |
 | LOST PLACE | A sample names a place, and none of its searches keeps a name of that place or of a namesake, as listed or as the rules make it. If the sample has no id, keeping any place is enough. |
@@ -153,8 +151,8 @@ are the same is only tested, and so is handing it the right versions.
   first fires that copy from the dead phrase. For a synonym, another copy in the same stage will do. That
   all the names, samples, phrases and exceptions are tried is only tested.
 
-It isn't proved that any other finding that's called fixed is really gone. `compare` can miss what `check`
-misses, and bugs 8 and 9 in REVIEWS.md are a wrong place and a cancellation that are wrongly called fixed.
+It isn't proved that any other finding that's called fixed is really gone. The known limits below
+include some that aren't.
 
 Only tested:
 - Against plain models, on the printed reports of generated sites: that the wrong places, collapses,
@@ -168,13 +166,46 @@ Only tested:
   other, and that a query is halted at exactly the limit.
 - With planted faults: that a wrong place is found however the rules respell it, that one never hides
   another, and that the rules which need a removed phrase are all found to be dead, if no others can bring
-  it back. They may be missed if the line that removes it has exceptions.
+  it back.
 - On generated rules: that the printed steps of short queries contradict no DEAD RULE headline, that a
   dead rule isn't blamed on another, and that within one stage it's blamed on the rule that goes first,
   of those whose exceptions can't spare its words.
 - Mostly by examples: reading the files, splitting text into words, which rules a runaway is blamed
   on, that other dead rules are found, the options and the exit codes.
 
+## Known limits
+
+### What `check` gets wrong
+- It passes a rule that turns a name into nonsense, such as `london => xyzzy`, since it takes the site to
+  list London as "xyzzy" too.
+- It only runs the names, the samples, and the rules' own phrases and exceptions, so it misses a loop that
+  none of them enters. That can be a loop of phrases that only overlap: `new york => new jersey` and
+  `jersey city => york city` loop on "new york city", which is only found if it's a name or a sample.
+- It may miss a dead rule if the line that removes its words has exceptions, or if other rules write some
+  of those words.
+- A wrong place can be a false alarm, as when "nueva york" is taken for York. To stop that, list the
+  missing name in the directory.
+
+### What `compare` gets wrong
+It can miss whatever `check` misses, and it has these faults of its own:
+- It wrongly calls a wrong place fixed once the other place's name runs away.
+- It wrongly calls a cancellation fixed once a third rule fires between its two. If one of the two is
+  reworded and they still cancel, it lists the cancellation as both fixed and `NEW`.
+- It calls a lost place fixed if a change to another place's name makes the search keep that one. Ignoring
+  "city" turns Lake City into "lake", and then "Nice hotels with lake view" no longer seems to lose Nice.
+- It passes deleting `big apple => new york`, despite the sample `big apple => nyc`, since a sample can only
+  lose a place that it names.
+- It passes ignoring "the" above `the uk <=> britain`, if that synonym is written twice.
+- Sorting synonyms can make an old runaway `NEW`, since other lines are then blamed for it.
+- It doesn't call a dead rule fixed if none of the queries that it tries fires the rule, even where `check`
+  is silent and some other query would fire it. Add that query as a sample.
+
+### Reading text
+- Only an ASCII comma splits a list. So `the，cheap` and `[except la paz; la rochelle]` are each read as one
+  phrase, with no warning.
+- The Turkish ı doesn't match I, and an i with a combining dot doesn't match İ.
+
+### Time and memory
 test/large.py checks 200,000 places, as many samples and 50,000 rules, which takes about 1.5 seconds and
 450 MB. Comparing two versions of those rules takes about 3.5 seconds and 850 MB. `compare` keeps every
 query's searches, so it needs about 250 MB for each million of them.
@@ -190,4 +221,6 @@ A few unusual inputs cost `check` much more than their size suggests:
 | 1,000 samples that are each sent to the same 1,000 places, whose names collapse | 1.5 seconds and 370 MB, with `--brief` | 4 times that |
 | 1,000 exceptions to a rule that matches in 200,000 names | 4 seconds | up to 4 times that |
 | 20,000 exceptions to one rule | 2 seconds | 4 times that |
+| 200,000 samples with ids, on 1,000 places of 200 names each | about 2 minutes | 4 times that, for twice the names |
+| 5,000 dead rules that share a word with 45,000 others | about 20 seconds | 4 times that |
 | One sample of 8,000 words, of which half are ignored | 2 GB | 4 times that |
