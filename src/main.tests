@@ -1,5 +1,5 @@
 // These tests run the real main on a simulated machine.
-import server/scenarios { CommandResult, run_command, write_file }
+import server/scenarios { CommandResult, run_command }
 
 const three_stages = """
   [ignore]
@@ -12,8 +12,29 @@ const three_stages = """
 
 const two_places = "id,name\nstl,St. Louis\nisa,Mt Isa"
 
-fn with_rules(rules: Str, scene: fn()) {
-  scenarios.run(main, autostart: false, files: [("rules", rules), ("places", two_places)], scene)
+// The files on the machine, each named as its field is. One that's none isn't there.
+pub data Files {
+  rules: [u8]? = none,
+  old_rules: [u8]? = none,
+  new_rules: [u8]? = none,
+  places: [u8] = two_places,
+  samples: [u8]? = none,
+}
+
+// Runs one command on a new machine that has just these files.
+pub fn run(arguments: Str, files: Files) -> CommandResult {
+  named: List<(Str, [u8]?)> = [
+    ("rules", files.rules),
+    ("old_rules", files.old_rules),
+    ("new_rules", files.new_rules),
+    ("places", files.places),
+    ("samples", files.samples),
+  ]
+
+  present = named.filter_map(((name, contents)) => (name, try contents))
+  var done = CommandResult {}
+  scenarios.run(main, autostart: false, files: present, () => { done = run_command(arguments) })
+  done
 }
 
 test "trace shows each variant's steps" with scenarios {
@@ -30,10 +51,8 @@ test "trace shows each variant's steps" with scenarios {
     Searched as "saint petersburg" or "leningrad".
 
     """
-  with_rules(three_stages, () => {
-    expect run_command("trace rules 'Hotels in St. Petersburg'")
-      == CommandResult { stdout: expected }
-  })
+  expect run("trace rules 'Hotels in St. Petersburg'", Files { rules: three_stages })
+    == CommandResult { stdout: expected }
 }
 
 test "trace shows a runaway as far as the limit" with scenarios {
@@ -44,12 +63,11 @@ test "trace shows a runaway as far as the limit" with scenarios {
     Stopped: the query has gained more words than --max-growth allows.
 
     """
-  with_rules("[rewrite]\nrio => rio grande", () => {
-    expect run_command("trace rules 'to rio' --max-growth 1")
-      == CommandResult { exit_code: 1, stdout: expected }
-    expect run_command("trace rules rio --max-steps 2").stdout.contains("--max-steps allows")
-    expect run_command("trace rules rio --max-steps 0").exit_code == 2
-  })
+  files = Files { rules: "[rewrite]\nrio => rio grande" }
+  expect run("trace rules 'to rio' --max-growth 1", files)
+    == CommandResult { exit_code: 1, stdout: expected }
+  expect run("trace rules rio --max-steps 2", files).stdout.contains("--max-steps allows")
+  expect run("trace rules rio --max-steps 0", files).exit_code == 2
 }
 
 test "trace shows a variant that merges with another, and can limit the variants" with scenarios {
@@ -63,10 +81,9 @@ test "trace shows a variant that merges with another, and can limit the variants
     Searched as "a".
 
     """
-  with_rules("[synonyms]\na <=> b\n[rewrite]\nb => a", () => {
-    expect run_command("trace rules a --max-variants 2") == CommandResult { stdout: expected }
-    expect run_command("trace rules a --max-variants 1").stdout.contains("--max-variants allows")
-  })
+  files = Files { rules: "[synonyms]\na <=> b\n[rewrite]\nb => a" }
+  expect run("trace rules a --max-variants 2", files) == CommandResult { stdout: expected }
+  expect run("trace rules a --max-variants 1", files).stdout.contains("--max-variants allows")
 }
 
 fn refused(message: Str) -> CommandResult {
@@ -74,22 +91,19 @@ fn refused(message: Str) -> CommandResult {
 }
 
 test "a rules file that can't be read is named" with scenarios {
-  with_rules("[rewrite]\na, b => c", () => {
-    write_file("latin1", [u8(0xe9)])
-    expect run_command("trace rules a") == refused(`rules:2: unexpected "," in "a, b"`)
-    expect run_command("trace absent a") == refused("absent: no such file or folder")
-    expect run_command("trace latin1 a") == refused("latin1: it isn't UTF-8 text")
-  })
+  faulty = Files { rules: "[rewrite]\na, b => c" }
+  latin1 = Files { rules: [u8(0xe9)] }
+  expect run("trace rules a", faulty) == refused(`rules:2: unexpected "," in "a, b"`)
+  expect run("trace absent a", faulty) == refused("absent: no such file or folder")
+  expect run("trace rules a", latin1) == refused("rules: it isn't UTF-8 text")
 }
 
 test "a mistake in the directory or the samples is named" with scenarios {
-  with_rules(three_stages, () => {
-    write_file("samples", "paris => par")
-    expect run_command("check rules samples")
-      == refused("samples:1: the header has no column called id")
-    expect run_command("check rules places samples")
-      == refused(`samples:1: no destination has the id "par"`)
-  })
+  files = Files { rules: three_stages, samples: "paris => par" }
+  expect run("check rules samples", files)
+    == refused("samples:1: the header has no column called id")
+  expect run("check rules places samples", files)
+    == refused(`samples:1: no destination has the id "par"`)
 }
 
 test "sound rules pass, and --fired lists them" with scenarios {
@@ -103,9 +117,8 @@ test "sound rules pass, and --fired lists them" with scenarios {
     Found no problems.
 
     """
-  with_rules(three_stages, () => {
-    expect run_command("check rules places --fired") == CommandResult { stdout: expected }
-  })
+  expect run("check rules places --fired", Files { rules: three_stages })
+    == CommandResult { stdout: expected }
 }
 
 test "check shows the steps of every query that a problem affects" with scenarios {
@@ -132,14 +145,18 @@ test "check shows the steps of every query that a problem affects" with scenario
     Found 1 loop, 1 cancellation.
 
     """
-  with_rules("[rewrite]\nst => saint\nsaint => st\nmt => mount\n[rewrite]\nmount => mt", () => {
-    write_file("samples", "to\u{1b}Saint-Malo")  // An escape mustn't reach the terminal.
-    expect run_command("check rules places samples")
-      == CommandResult { exit_code: 1, stdout: expected }
 
-    brief = run_command("check rules places samples --brief").stdout
-    expect brief.contains("never ends.\n  and 1 more\n") and not brief.contains("malo")
-  })
+  // An escape mustn't reach the terminal.
+  files = Files {
+    rules: "[rewrite]\nst => saint\nsaint => st\nmt => mount\n[rewrite]\nmount => mt",
+    samples: "to\u{1b}Saint-Malo",
+  }
+
+  expect run("check rules places samples", files)
+    == CommandResult { exit_code: 1, stdout: expected }
+
+  brief = run("check rules places samples --brief", files).stdout
+  expect brief.contains("never ends.\n  and 1 more\n") and not brief.contains("malo")
 }
 
 test "even a brief report shows both sides of a collapse" with scenarios {
@@ -161,11 +178,13 @@ test "even a brief report shows both sides of a collapse" with scenarios {
     Found 1 collapse, 1 erased place.
 
     """
-  with_rules("[ignore]\nnice, north, south", () => {
-    write_file("places", "id,name\nnce,Nice\nnd,North Dakota\nsd,South Dakota")
-    expect run_command("check rules places --brief")
-      == CommandResult { exit_code: 1, stdout: expected }
-  })
+  files = Files {
+    rules: "[ignore]\nnice, north, south",
+    places: "id,name\nnce,Nice\nnd,North Dakota\nsd,South Dakota",
+  }
+
+  expect run("check rules places --brief", files)
+    == CommandResult { exit_code: 1, stdout: expected }
 }
 
 test "a wrong place is shown with the whole chain that leads there" with scenarios {
@@ -181,14 +200,13 @@ test "a wrong place is shown with the whole chain that leads there" with scenari
     Found 1 wrong place.
 
     """
-  with_rules(
-    "[ignore]\nthe\n[rewrite]\ngateway => outback\n[synonyms]\nmt isa <=> outback city",
-    () => {
-      write_file("samples", "The Gateway City => stl")
-      expect run_command("check rules places samples")
-        == CommandResult { exit_code: 1, stdout: expected }
-    },
-  )
+  files = Files {
+    rules: "[ignore]\nthe\n[rewrite]\ngateway => outback\n[synonyms]\nmt isa <=> outback city",
+    samples: "The Gateway City => stl",
+  }
+
+  expect run("check rules places samples", files)
+    == CommandResult { exit_code: 1, stdout: expected }
 }
 
 test "a dead rule is shown with what happens to its words" with scenarios {
@@ -207,9 +225,8 @@ test "a dead rule is shown with what happens to its words" with scenarios {
     Found 2 dead rules.
 
     """
-  with_rules("[ignore]\nthe\nthe best\n[synonyms]\nthe uk <=> gb", () => {
-    expect run_command("check rules places") == CommandResult { exit_code: 1, stdout: expected }
-  })
+  files = Files { rules: "[ignore]\nthe\nthe best\n[synonyms]\nthe uk <=> gb" }
+  expect run("check rules places", files) == CommandResult { exit_code: 1, stdout: expected }
 }
 
 test "a synonym's dead phrase is only dead until that synonym has changed the query"
@@ -224,14 +241,15 @@ test "a synonym's dead phrase is only dead until that synonym has changed the qu
     Found 1 dead rule.
 
     """
-  with_rules("[ignore]\nthe\n[synonyms]\nden haag <=> the hague\nhague zoo <=> hague park", () => {
-    write_file("places", "id,name\nhag,Den Haag")
-    write_file("samples", "den haag zoo")
-    expect run_command("trace rules 'den haag zoo'").stdout
-      .contains("line 4: the hague <=> den haag")
-    expect run_command("check rules places samples")
-      == CommandResult { exit_code: 1, stdout: expected }
-  })
+  files = Files {
+    rules: "[ignore]\nthe\n[synonyms]\nden haag <=> the hague\nhague zoo <=> hague park",
+    places: "id,name\nhag,Den Haag",
+    samples: "den haag zoo",
+  }
+
+  expect run("trace rules 'den haag zoo'", files).stdout.contains("line 4: the hague <=> den haag")
+  expect run("check rules places samples", files)
+    == CommandResult { exit_code: 1, stdout: expected }
 }
 
 test "of a phrase that one line ignores twice, only the repeat is called dead" with scenarios {
@@ -245,45 +263,35 @@ test "of a phrase that one line ignores twice, only the repeat is called dead" w
     Found 1 dead rule.
 
     """
-  with_rules("[ignore]\nthe, cheap, The", () => {
-    expect run_command("check rules places") == CommandResult { exit_code: 1, stdout: expected }
-  })
+  expect run("check rules places", Files { rules: "[ignore]\nthe, cheap, The" })
+    == CommandResult { exit_code: 1, stdout: expected }
 }
 
-const example_files: [(Str, [u8])] = embed "../example/"
+const example_rules: [u8] = embed "../example/rules.txt"
+const example_places: [u8] = embed "../example/destinations.csv"
+const example_samples: [u8] = embed "../example/samples.txt"
 
 test "the example has each kind of problem" with scenarios {
-  with_rules("", () => {
-    for (name, contents) in example_files { write_file(name, contents) }
-    done = run_command("check rules.txt destinations.csv samples.txt")
-    expect done.exit_code == 1
-    expect done.stdout.lines().last()
-      == "Found 4 wrong places, 2 collapses, 1 erased place, 1 loop, 1 runaway, 1 cancellation, 1 dead rule."
-  })
+  files = Files { rules: example_rules, places: example_places, samples: example_samples }
+  done = run("check rules places samples", files)
+  expect done.exit_code == 1
+  expect done.stdout.lines().last()
+    == "Found 4 wrong places, 2 collapses, 1 erased place, 1 loop, 1 runaway, 1 cancellation, 1 dead rule."
 }
 
 test "a comment doesn't hide the rules of a file whose lines end in CR" with scenarios {
-  with_rules("# Our rules\r[rewrite]\rst louis => mt isa\r", () => {
-    done = run_command("check rules places")
-    expect done.exit_code == 1
-    expect done.stdout.contains("line 3: st louis => mt isa")
-  })
-}
-
-// Checks one sample, and returns the exit code.
-fn verdict(rules: Str, sample: Str, options: Str) -> Int {
-  write_file("rules", rules)
-  write_file("samples", sample)
-  run_command("check rules places samples {options}").exit_code
+  files = Files { rules: "# Our rules\r[rewrite]\rst louis => mt isa\r" }
+  done = run("check rules places", files)
+  expect done.exit_code == 1
+  expect done.stdout.contains("line 3: st louis => mt isa")
 }
 
 test "check allows just 16 more words, unless it's given another limit" with scenarios {
-  with_rules("", () => {
-    rules = "[rewrite]\na => b c"
-    expect verdict(rules, "a ".repeat(16), "") == 0
-    expect verdict(rules, "a ".repeat(17), "") == 1
-    expect verdict(rules, "a ".repeat(17), "--max-growth 17") == 0
-  })
+  at_limit = Files { rules: "[rewrite]\na => b c", samples: "a ".repeat(16) }
+  past_limit = Files { ..at_limit, samples: "a ".repeat(17) }
+  expect run("check rules places samples", at_limit).exit_code == 0
+  expect run("check rules places samples", past_limit).exit_code == 1
+  expect run("check rules places samples --max-growth 17", past_limit).exit_code == 0
 }
 
 // "w0" takes 25 steps to become "w25".
@@ -292,11 +300,11 @@ fn chain() -> Text {
 }
 
 test "check allows just 1,000 rewrites, unless it's given another limit" with scenarios {
-  with_rules("", () => {
-    expect verdict(chain(), "w0 ".repeat(40), "") == 0
-    expect verdict(chain(), "w0 ".repeat(40) + "w24", "") == 1
-    expect verdict(chain(), "w0 ".repeat(40) + "w24", "--max-steps 1001") == 0
-  })
+  at_limit = Files { rules: chain(), samples: "w0 ".repeat(40) }
+  past_limit = Files { ..at_limit, samples: "w0 ".repeat(40) + "w24" }
+  expect run("check rules places samples", at_limit).exit_code == 0
+  expect run("check rules places samples", past_limit).exit_code == 1
+  expect run("check rules places samples --max-steps 1001", past_limit).exit_code == 0
 }
 
 // Under these rules, "a0 b0 c0" has as many variants as the product of the sizes.
@@ -310,34 +318,24 @@ fn synonym_lists(sizes: [Size; 3]) -> Text {
 }
 
 test "check allows just 1,000 variants, unless it's given another limit" with scenarios {
-  with_rules("", () => {
-    expect verdict(synonym_lists([10, 10, 10]), "a0 b0 c0", "") == 0
-    expect verdict(synonym_lists([7, 11, 13]), "a0 b0 c0", "") == 1
-    expect verdict(synonym_lists([7, 11, 13]), "a0 b0 c0", "--max-variants 1001") == 0
-  })
+  at_limit = Files { rules: synonym_lists([10, 10, 10]), samples: "a0 b0 c0" }
+  past_limit = Files { ..at_limit, rules: synonym_lists([7, 11, 13]) }
+  expect run("check rules places samples", at_limit).exit_code == 0
+  expect run("check rules places samples", past_limit).exit_code == 1
+  expect run("check rules places samples --max-variants 1001", past_limit).exit_code == 0
 }
 
 test "no step is left out of a long trace, even in a brief report" with scenarios {
-  with_rules(chain(), () => {
-    write_file("samples", "w0 ".repeat(41))
-    printed = run_command("check rules places samples --brief").stdout
-    expect printed.lines().filter_map(line => line.cut('.').0.trim().to_int())
-      == List.filled_by(1001, step => Int(step))
-  })
+  files = Files { rules: chain(), samples: "w0 ".repeat(41) }
+  printed = run("check rules places samples --brief", files).stdout
+  expect printed.lines().filter_map(line => line.cut('.').0.trim().to_int())
+    == List.filled_by(1001, step => Int(step))
 }
 
 test "an escape in a place's name or id doesn't reach the terminal" with scenarios {
-  with_rules("[ignore]\nnice", () => {
-    write_file("places", "id,name\nn\u{1b}ce,Nice\u{1b}")
-    expect run_command("check rules places").stdout.lines()[0]
-      == "ERASED: nothing is left of a name of Nice\u{fffd} [n\u{fffd}ce]"
-  })
-}
-
-fn check_with(places: Str, samples: Str, options: Str = "") -> CommandResult {
-  write_file("places", places)
-  write_file("samples", samples)
-  run_command("check rules places samples {options}")
+  files = Files { rules: "[ignore]\nnice", places: "id,name\nn\u{1b}ce,Nice\u{1b}" }
+  expect run("check rules places", files).stdout.lines()[0]
+    == "ERASED: nothing is left of a name of Nice\u{fffd} [n\u{fffd}ce]"
 }
 
 test "a lost place is shown with each sample that loses it" with scenarios {
@@ -362,9 +360,8 @@ test "a lost place is shown with each sample that loses it" with scenarios {
     Found 1 lost place.
 
     """
-  with_rules(rules, () => {
-    expect check_with(places, samples) == CommandResult { exit_code: 1, stdout: expected }
-  })
+  expect run("check rules places samples", Files { rules, places, samples })
+    == CommandResult { exit_code: 1, stdout: expected }
 }
 
 test "samples that keep their places pass" with scenarios {
@@ -401,9 +398,8 @@ test "samples that keep their places pass" with scenarios {
     Found no problems.
 
     """
-  with_rules(rules, () => {
-    expect check_with(places, samples) == CommandResult { stdout: expected }
-  })
+  expect run("check rules places samples", Files { rules, places, samples })
+    == CommandResult { stdout: expected }
 }
 
 test "lost places follow erased ones, and can be brief" with scenarios {
@@ -452,10 +448,8 @@ test "lost places follow erased ones, and can be brief" with scenarios {
     Found 1 wrong place, 1 erased place, 3 lost places.
 
     """
-  with_rules(rules, () => {
-    expect check_with(places, samples, "--brief")
-      == CommandResult { exit_code: 1, stdout: expected }
-  })
+  expect run("check rules places samples --brief", Files { rules, places, samples })
+    == CommandResult { exit_code: 1, stdout: expected }
 }
 
 test "a lost place is shown once for a sample, by its first search" with scenarios {
@@ -473,40 +467,24 @@ test "a lost place is shown once for a sample, by its first search" with scenari
     Found 1 lost place.
 
     """
-  with_rules(rules, () => {
-    expect check_with(places, samples) == CommandResult { exit_code: 1, stdout: expected }
-  })
-}
-
-fn compare_with(
-  earlier: Str,
-  later: Str,
-  places: Str,
-  samples: Str? = none,
-  options: Str = "",
-) -> CommandResult {
-  write_file("old.txt", earlier)
-  write_file("new.txt", later)
-  write_file("places.csv", places)
-  lines = samples else return run_command("{options} compare old.txt new.txt places.csv")
-  write_file("samples.txt", lines)
-  run_command("compare old.txt new.txt places.csv samples.txt {options}")
+  expect run("check rules places samples", Files { rules, places, samples })
+    == CommandResult { exit_code: 1, stdout: expected }
 }
 
 test "compare names the file that has a mistake" with scenarios {
   (sound, faulty) = ("[rewrite]\nnyc => new york", "[rewrite]\nnyc -> new york")
-  places = "id,name\nnyc,New York"
+  files = Files { old_rules: sound, new_rules: sound, places: "id,name\nnyc,New York" }
+  command = "compare old_rules new_rules places"
   hint = "a rule under [rewrite] looks like: nyc => new york"
-  with_rules("", () => {
-    expect compare_with(sound, faulty, places) == refused("new.txt:2: {hint}")
-    expect compare_with(faulty, faulty, places) == refused("old.txt:2: {hint}")
-    expect compare_with(sound, sound, places, "paris => par")
-      == refused(`samples.txt:1: no destination has the id "par"`)
-  })
+  expect run(command, Files { ..files, new_rules: faulty }) == refused("new_rules:2: {hint}")
+  expect run(command, Files { ..files, old_rules: faulty, new_rules: faulty })
+    == refused("old_rules:2: {hint}")
+  expect run("{command} samples", Files { ..files, samples: "paris => par" })
+    == refused(`samples:1: no destination has the id "par"`)
 }
 
 test "tidying the rules shows nothing" with scenarios {
-  earlier = """
+  old_rules = """
     [ignore]
     the, nice
     [rewrite]
@@ -518,7 +496,7 @@ test "tidying the rules shows nothing" with scenarios {
     [synonyms]
     den haag <=> the hague
     """
-  later = """
+  new_rules = """
     # Tidied
     [ignore]
     Nice
@@ -542,13 +520,12 @@ test "tidying the rules shows nothing" with scenarios {
     Not fixed: 1 erased place, 1 loop, 1 cancellation, 1 dead rule.
 
     """
-  with_rules("", () => {
-    expect compare_with(earlier, later, places) == CommandResult { stdout: expected }
-  })
+  expect run("compare old_rules new_rules places", Files { old_rules, new_rules, places })
+    == CommandResult { stdout: expected }
 }
 
 test "mending a loop shows what it hid" with scenarios {
-  earlier = """
+  old_rules = """
     [ignore]
     the
     [rewrite]
@@ -556,7 +533,7 @@ test "mending a loop shows what it hid" with scenarios {
     saint => st
     the big apple => new york
     """
-  later = "[ignore]\nthe\n[rewrite]\nst => saint\nbig apple => new york"
+  new_rules = "[ignore]\nthe\n[rewrite]\nst => saint\nbig apple => new york"
   places = "id,name\nyyt,St John\nysj,Saint John\nstl,St Louis"
   expected = """
     NEW WRONG PLACE: asking for St John [yyt] leads to Saint John [ysj]
@@ -584,14 +561,13 @@ test "mending a loop shows what it hid" with scenarios {
     Not fixed: nothing.
 
     """
-  with_rules("", () => {
-    expect compare_with(earlier, later, places) == CommandResult { exit_code: 1, stdout: expected }
-  })
+  expect run("compare old_rules new_rules places", Files { old_rules, new_rules, places })
+    == CommandResult { exit_code: 1, stdout: expected }
 }
 
 test "a collapse that was listed with another partner isn't new" with scenarios {
-  earlier = "[ignore]\nport, fort, mount"
-  later = "[ignore]\nfort, mount"
+  old_rules = "[ignore]\nport, fort, mount"
+  new_rules = "[ignore]\nfort, mount"
   places = "id,name\na,Port Royal\nb,Fort Royal\nc,Mount Royal"
   expected = """
     Fixed, with the old line numbers:
@@ -604,13 +580,12 @@ test "a collapse that was listed with another partner isn't new" with scenarios 
     Not fixed: nothing.
 
     """
-  with_rules("", () => {
-    expect compare_with(earlier, later, places) == CommandResult { stdout: expected }
-  })
+  expect run("compare old_rules new_rules places", Files { old_rules, new_rules, places })
+    == CommandResult { stdout: expected }
 }
 
 test "compare shows new findings, what the old rules did, and where to look first" with scenarios {
-  earlier = """
+  old_rules = """
     [ignore]
     hotels in
     [rewrite]
@@ -618,7 +593,7 @@ test "compare shows new findings, what the old rules did, and where to look firs
     saint => st
     the big apple => new york
     """
-  later = """
+  new_rules = """
     [ignore]
     hotels in, the
     [rewrite]
@@ -669,15 +644,14 @@ test "compare shows new findings, what the old rules did, and where to look firs
     Not fixed: 1 loop.
 
     """
-  with_rules("", () => {
-    expect compare_with(earlier, later, places, samples)
-      == CommandResult { exit_code: 1, stdout: expected }
-  })
+  files = Files { old_rules, new_rules, places, samples }
+  expect run("compare old_rules new_rules places samples", files)
+    == CommandResult { exit_code: 1, stdout: expected }
 }
 
 test "findings that a runaway or a wrong place may hide aren't fixed" with scenarios {
-  earlier = "[ignore]\nbath hotels\n[rewrite]\nla => los angeles"
-  later = """
+  old_rules = "[ignore]\nbath hotels\n[rewrite]\nla => los angeles"
+  new_rules = """
     [rewrite]
     bath hotels => york hotels
     paz => paz bolivia
@@ -709,15 +683,14 @@ test "findings that a runaway or a wrong place may hide aren't fixed" with scena
     Not fixed: 1 wrong place, 1 lost place.
 
     """
-  with_rules("", () => {
-    expect compare_with(earlier, later, places, samples, "--max-growth=1")
-      == CommandResult { exit_code: 1, stdout: expected }
-  })
+  files = Files { old_rules, new_rules, places, samples }
+  expect run("compare old_rules new_rules places samples --max-growth=1", files)
+    == CommandResult { exit_code: 1, stdout: expected }
 }
 
 test "a brief comparison shows the first sample that's newly harmed" with scenarios {
-  earlier = "[rewrite]\nparis inn => rome inn\n[synonyms]\nhotel <=> motel"
-  later = """
+  old_rules = "[rewrite]\nparis inn => rome inn\n[synonyms]\nhotel <=> motel"
+  new_rules = """
     [ignore]
     cheap
     bath spa
@@ -761,15 +734,14 @@ test "a brief comparison shows the first sample that's newly harmed" with scenar
     Not fixed: 1 wrong place.
 
     """
-  with_rules("", () => {
-    expect compare_with(earlier, later, places, samples, "--brief")
-      == CommandResult { exit_code: 1, stdout: expected }
-  })
+  files = Files { old_rules, new_rules, places, samples }
+  expect run("compare old_rules new_rules places samples --brief", files)
+    == CommandResult { exit_code: 1, stdout: expected }
 }
 
 test "a collapse that's listed with another partner isn't fixed" with scenarios {
-  earlier = "[ignore]\nfort, mount"
-  later = "[ignore]\nport, fort, mount"
+  old_rules = "[ignore]\nfort, mount"
+  new_rules = "[ignore]\nport, fort, mount"
   places = "id,name\na,Port Royal\nb,Fort Royal\nc,Mount Royal"
   expected = """
     NEW COLLAPSE: Port Royal [a] and Fort Royal [b] become the same query
@@ -800,31 +772,40 @@ test "a collapse that's listed with another partner isn't fixed" with scenarios 
     Not fixed: 1 collapse.
 
     """
-  with_rules("", () => {
-    expect compare_with(earlier, later, places) == CommandResult { exit_code: 1, stdout: expected }
-  })
+  expect run("compare old_rules new_rules places", Files { old_rules, new_rules, places })
+    == CommandResult { exit_code: 1, stdout: expected }
 }
 
 test "a new rule counts if it only fires for the second name of a pair" with scenarios {
-  with_rules("", () => {
-    done = compare_with("[ignore]\nn", "[ignore]\nn, s", "id,name\na,N Bay\nb,S Bay")
-    expect done.stdout.contains("\nLine 2 (ignore s) is new, and fires in 1 finding above.\n")
-  })
+  files = Files {
+    old_rules: "[ignore]\nn",
+    new_rules: "[ignore]\nn, s",
+    places: "id,name\na,N Bay\nb,S Bay",
+  }
+
+  done = run("compare old_rules new_rules places", files)
+
+  expect done.stdout.contains("\nLine 2 (ignore s) is new, and fires in 1 finding above.\n")
 }
 
 test "searches that are only listed in another order haven't changed" with scenarios {
-  with_rules("", () => {
-    done = compare_with("[synonyms]\na <=> b <=> c", "[synonyms]\na <=> c <=> b", "id,name\nx,A")
-    expect done.stdout.lines()[0]
-      == "Ran 1 place name and 0 sample queries, and the searches changed for 0."
-  })
+  files = Files {
+    old_rules: "[synonyms]\na <=> b <=> c",
+    new_rules: "[synonyms]\na <=> c <=> b",
+    places: "id,name\nx,A",
+  }
+
+  done = run("compare old_rules new_rules places", files)
+
+  expect done.stdout.lines()[0]
+    == "Ran 1 place name and 0 sample queries, and the searches changed for 0."
 }
 
 test "the limits apply to the old rules too" with scenarios {
-  with_rules("", () => {
-    done = compare_with("[rewrite]\na => b c d", "", "id,name\nx,A", options: "--max-growth 1")
-    expect done.exit_code == 0 and done.stdout.contains("\nFixed: 1 runaway.\n")
-  })
+  files = Files { old_rules: "[rewrite]\na => b c d", new_rules: "", places: "id,name\nx,A" }
+  done = run("--max-growth 1 compare old_rules new_rules places", files)
+
+  expect done.exit_code == 0 and done.stdout.contains("\nFixed: 1 runaway.\n")
 }
 
 const la_places = "id,name\nlax,Los Angeles\nlpb,La Paz\nlro,La Rochelle\n"
@@ -837,11 +818,9 @@ test "trace passes over a rule's exceptions" with scenarios {
     Searched as "la paz to los angeles via la rochelle".
 
     """
-  with_rules("", () => {
-    write_file("rules.txt", "[rewrite]\nla => los angeles [except la paz, la rochelle]\n")
-    expect run_command("trace rules.txt 'La Paz to LA via La Rochelle'")
-      == CommandResult { stdout: expected }
-  })
+  files = Files { rules: "[rewrite]\nla => los angeles [except la paz, la rochelle]\n" }
+  expect run("trace rules 'La Paz to LA via La Rochelle'", files)
+    == CommandResult { stdout: expected }
 }
 
 test "an earlier step may make an exception" with scenarios {
@@ -853,13 +832,8 @@ test "an earlier step may make an exception" with scenarios {
     Searched as "la paz or los angeles pazza".
 
     """
-  with_rules("", () => {
-    write_file(
-      "rules.txt",
-      "[rewrite]\npas => paz\nla => los angeles  [except La-Paz]  # Bolivia\n",
-    )
-    expect run_command("trace rules.txt 'la pas or la pazza'") == CommandResult { stdout: expected }
-  })
+  files = Files { rules: "[rewrite]\npas => paz\nla => los angeles  [except La-Paz]  # Bolivia\n" }
+  expect run("trace rules 'la pas or la pazza'", files) == CommandResult { stdout: expected }
 }
 
 test "a match that's passed over is no step, for --fired or the limits" with scenarios {
@@ -871,19 +845,14 @@ test "a match that's passed over is no step, for --fired or the limits" with sce
     Found no problems.
 
     """
-  with_rules("", () => {
-    write_file(
-      "rules.txt",
-      "[rewrite]\nnew york => new york city [except new york city, upstate new york]\n",
-    )
-    write_file("places.csv", "id,name\nnyc,New York\n")
-    write_file(
-      "samples.txt",
-      "hotels in New York\nNew York City hotels\ncabins in upstate New York\n",
-    )
-    expect run_command("--max-steps=1 check rules.txt places.csv samples.txt --fired")
-      == CommandResult { stdout: expected }
-  })
+  files = Files {
+    rules: "[rewrite]\nnew york => new york city [except new york city, upstate new york]\n",
+    places: "id,name\nnyc,New York\n",
+    samples: "hotels in New York\nNew York City hotels\ncabins in upstate New York\n",
+  }
+
+  expect run("--max-steps=1 check rules places samples --fired", files)
+    == CommandResult { stdout: expected }
 }
 
 test "a wrong place is found if a later step breaks up the exception" with scenarios {
@@ -898,15 +867,12 @@ test "a wrong place is found if a later step breaks up the exception" with scena
     Found 1 wrong place.
 
     """
-  with_rules("", () => {
-    write_file(
-      "rules.txt",
-      "[rewrite]\nla => los angeles [except la paz, la rochelle]\npaz => peace\n",
-    )
-    write_file("places.csv", la_places)
-    expect run_command("check rules.txt places.csv")
-      == CommandResult { exit_code: 1, stdout: expected }
-  })
+  files = Files {
+    rules: "[rewrite]\nla => los angeles [except la paz, la rochelle]\npaz => peace\n",
+    places: la_places,
+  }
+
+  expect run("check rules places", files) == CommandResult { exit_code: 1, stdout: expected }
 }
 
 test "adding an exception fixes a wrong place" with scenarios {
@@ -920,14 +886,15 @@ test "adding an exception fixes a wrong place" with scenarios {
     Not fixed: 1 wrong place.
 
     """
-  with_rules("", () => {
-    write_file("old.txt", "[rewrite]\nla => los angeles\n")
-    write_file("new.txt", "[rewrite]\nla => los angeles [except la paz]\n")
-    write_file("places.csv", la_places)
-    write_file("samples.txt", "hotels in La Paz\nhotels in LA => lax\n")
-    expect run_command("compare old.txt new.txt places.csv samples.txt")
-      == CommandResult { stdout: expected }
-  })
+  files = Files {
+    old_rules: "[rewrite]\nla => los angeles\n",
+    new_rules: "[rewrite]\nla => los angeles [except la paz]\n",
+    places: la_places,
+    samples: "hotels in La Paz\nhotels in LA => lax\n",
+  }
+
+  expect run("compare old_rules new_rules places samples", files)
+    == CommandResult { stdout: expected }
 }
 
 test "removing an exception makes a wrong place worse, and the rule isn't new" with scenarios {
@@ -944,34 +911,31 @@ test "removing an exception makes a wrong place worse, and the rule isn't new" w
     Not fixed: 2 wrong places.
 
     """
-  with_rules("", () => {
-    write_file("old.txt", "[rewrite]\nla => los angeles [except in la paz]\n")
-    write_file("new.txt", "[rewrite]\nla => los angeles\n")
-    write_file("places.csv", la_places)
-    write_file("samples.txt", "hotels in La Paz\nhotels in LA => lax\n")
-    expect run_command("compare old.txt new.txt places.csv samples.txt")
-      == CommandResult { exit_code: 1, stdout: expected }
-  })
+  files = Files {
+    old_rules: "[rewrite]\nla => los angeles [except in la paz]\n",
+    new_rules: "[rewrite]\nla => los angeles\n",
+    places: la_places,
+    samples: "hotels in La Paz\nhotels in LA => lax\n",
+  }
+
+  expect run("compare old_rules new_rules places samples", files)
+    == CommandResult { exit_code: 1, stdout: expected }
 }
 
 test "an exception without the left side is refused with its line" with scenarios {
-  with_rules("", () => {
-    write_file(
-      "rules.txt",
-      "[rewrite]\nst => saint\nla => los angeles [except la paz, las vegas]\n",
-    )
-    write_file("places.csv", la_places)
-    expect run_command("check rules.txt places.csv")
-      == refused(`rules.txt:3: the exception "las vegas" has to contain "la" and be longer`)
-  })
+  files = Files {
+    rules: "[rewrite]\nst => saint\nla => los angeles [except la paz, las vegas]\n",
+    places: la_places,
+  }
+
+  expect run("check rules places", files)
+    == refused(`rules:3: the exception "las vegas" has to contain "la" and be longer`)
 }
 
 test "an exception that's just the left side is refused with its line" with scenarios {
-  with_rules("", () => {
-    write_file("rules.txt", "[rewrite]\nla => los angeles [except LA]\n")
-    expect run_command("trace rules.txt la")
-      == refused(`rules.txt:2: the exception "la" has to contain "la" and be longer`)
-  })
+  files = Files { rules: "[rewrite]\nla => los angeles [except LA]\n" }
+  expect run("trace rules la", files)
+    == refused(`rules:2: the exception "la" has to contain "la" and be longer`)
 }
 
 test "a line with exceptions is only said to remove a phrase that never gets past it"
@@ -986,14 +950,16 @@ test "a line with exceptions is only said to remove a phrase that never gets pas
     Found 1 dead rule.
 
     """
-  with_rules("[rewrite]\nla => lax [except la paz]\nla paz => lpb\nla jolla => san diego", () => {
-    expect run_command("check rules places") == CommandResult { exit_code: 1, stdout: expected }
-  })
+  files = Files {
+    rules: "[rewrite]\nla => lax [except la paz]\nla paz => lpb\nla jolla => san diego",
+  }
+
+  expect run("check rules places", files) == CommandResult { exit_code: 1, stdout: expected }
 }
 
 test "a second wrong place is new, though the words already led to another" with scenarios {
-  earlier = "[rewrite]\nla => los angeles"
-  later = "[rewrite]\nla => los angeles\nga => gabon"
+  old_rules = "[rewrite]\nla => los angeles"
+  new_rules = "[rewrite]\nla => los angeles\nga => gabon"
   places = "id,name\nlgc,La Grange GA\nlax,Los Angeles\ngab,Gabon"
   expected = """
     NEW WRONG PLACE: asking for La Grange GA [lgc] leads to Gabon [gab]
@@ -1011,9 +977,8 @@ test "a second wrong place is new, though the words already led to another" with
     Not fixed: 1 wrong place.
 
     """
-  with_rules("", () => {
-    expect compare_with(earlier, later, places) == CommandResult { exit_code: 1, stdout: expected }
-  })
+  expect run("compare old_rules new_rules places", Files { old_rules, new_rules, places })
+    == CommandResult { exit_code: 1, stdout: expected }
 }
 
 test "each wrong place is a finding, and those named outright come first" with scenarios {
@@ -1038,14 +1003,19 @@ test "each wrong place is a finding, and those named outright come first" with s
     Found 3 wrong places.
 
     """
-  with_rules("[ignore]\nthe\n[rewrite]\nparis tour => hague rome new york rome", () => {
-    expect check_with(places, "Paris tour") == CommandResult { exit_code: 1, stdout: expected }
-  })
+  files = Files {
+    rules: "[ignore]\nthe\n[rewrite]\nparis tour => hague rome new york rome",
+    places,
+    samples: "Paris tour",
+  }
+
+  expect run("check rules places samples", files)
+    == CommandResult { exit_code: 1, stdout: expected }
 }
 
 test "killing a rule that's written twice is new" with scenarios {
-  earlier = "[rewrite]\nthe big apple => new york\nthe big apple => new york"
-  later = "[ignore]\nthe\n[rewrite]\nthe big apple => new york\nthe big apple => new york"
+  old_rules = "[rewrite]\nthe big apple => new york\nthe big apple => new york"
+  new_rules = "[ignore]\nthe\n[rewrite]\nthe big apple => new york\nthe big apple => new york"
   places = "id,name\nnyc,New York"
   expected = """
     NEW DEAD RULE: line 4 (the big apple => new york) never fires, as line 2 always removes "the" in an earlier stage
@@ -1062,15 +1032,14 @@ test "killing a rule that's written twice is new" with scenarios {
     Not fixed: 1 dead rule.
 
     """
-  with_rules("", () => {
-    expect compare_with(earlier, later, places, "the big apple => nyc")
-      == CommandResult { exit_code: 1, stdout: expected }
-  })
+  files = Files { old_rules, new_rules, places, samples: "the big apple => nyc" }
+  expect run("compare old_rules new_rules places samples", files)
+    == CommandResult { exit_code: 1, stdout: expected }
 }
 
 test "a loop isn't fixed if an exception still leads into it" with scenarios {
-  earlier = "[rewrite]\nst => saint\nsaint => st"
-  later = "[rewrite]\nst => street [except St. Regis]\nst => saint\nsaint => st"
+  old_rules = "[rewrite]\nst => saint\nsaint => st"
+  new_rules = "[rewrite]\nst => street [except St. Regis]\nst => saint\nsaint => st"
   places = "id,name\nrom,Rome"
   expected = """
     Ran 1 place name and 0 sample queries, and the searches changed for 0.
@@ -1079,9 +1048,8 @@ test "a loop isn't fixed if an exception still leads into it" with scenarios {
     Not fixed: 1 loop.
 
     """
-  with_rules("", () => {
-    expect compare_with(earlier, later, places) == CommandResult { stdout: expected }
-  })
+  expect run("compare old_rules new_rules places", Files { old_rules, new_rules, places })
+    == CommandResult { stdout: expected }
 }
 
 test "a loop that only an exception leads into is shown with that rule's line" with scenarios {
@@ -1098,14 +1066,19 @@ test "a loop that only an exception leads into is shown with that rule's line" w
     Found 1 loop.
 
     """
-  with_rules("[rewrite]\nst => street [except St. Regis]\nst => saint\nsaint => st", () => {
-    expect check_with(places, "") == CommandResult { exit_code: 1, stdout: expected }
-  })
+  files = Files {
+    rules: "[rewrite]\nst => street [except St. Regis]\nst => saint\nsaint => st",
+    places,
+    samples: "",
+  }
+
+  expect run("check rules places samples", files)
+    == CommandResult { exit_code: 1, stdout: expected }
 }
 
 test "a dead rule isn't fixed by a rule that only makes check give up on it" with scenarios {
-  earlier = "[ignore]\nthe\n[rewrite]\nden haag => the hague\nthe big apple => new york"
-  later = "[ignore]\nthe\n[rewrite]\nden haag => the hague\nthe big apple => new york\napple store => apple"
+  old_rules = "[ignore]\nthe\n[rewrite]\nden haag => the hague\nthe big apple => new york"
+  new_rules = "[ignore]\nthe\n[rewrite]\nden haag => the hague\nthe big apple => new york\napple store => apple"
   places = "id,name\nnyc,New York"
   expected = """
     Ran 1 place name and 0 sample queries, and the searches changed for 0.
@@ -1114,14 +1087,13 @@ test "a dead rule isn't fixed by a rule that only makes check give up on it" wit
     Not fixed: 1 dead rule.
 
     """
-  with_rules("", () => {
-    expect compare_with(earlier, later, places) == CommandResult { stdout: expected }
-  })
+  expect run("compare old_rules new_rules places", Files { old_rules, new_rules, places })
+    == CommandResult { stdout: expected }
 }
 
 test "an exception only fixes the dead rules that some query then fires" with scenarios {
-  earlier = "[rewrite]\nhotel => inn\n[rewrite]\nhotel ritz => ritz hotel\nhotel savoy => savoy hotel\nhotel => lodge"
-  later = "[rewrite]\nhotel => inn [except hotel california]\n[rewrite]\nhotel ritz => ritz hotel\nhotel savoy => savoy hotel\nhotel => lodge"
+  old_rules = "[rewrite]\nhotel => inn\n[rewrite]\nhotel ritz => ritz hotel\nhotel savoy => savoy hotel\nhotel => lodge"
+  new_rules = "[rewrite]\nhotel => inn [except hotel california]\n[rewrite]\nhotel ritz => ritz hotel\nhotel savoy => savoy hotel\nhotel => lodge"
   places = "id,name\nrom,Rome"
   expected = """
     Fixed, with the old line numbers:
@@ -1133,9 +1105,8 @@ test "an exception only fixes the dead rules that some query then fires" with sc
     Not fixed: 2 dead rules.
 
     """
-  with_rules("", () => {
-    expect compare_with(earlier, later, places) == CommandResult { stdout: expected }
-  })
+  expect run("compare old_rules new_rules places", Files { old_rules, new_rules, places })
+    == CommandResult { stdout: expected }
 }
 
 test "the letters that look like apostrophes count as one, in names and in rules" with scenarios {
@@ -1157,7 +1128,12 @@ test "the letters that look like apostrophes count as one, in names and in rules
     Found 1 wrong place, 1 collapse.
 
     """
-  with_rules("[rewrite]\no'hare => midway\nhawai\u{2bb}i => hawaii", () => {
-    expect check_with(places, "") == CommandResult { exit_code: 1, stdout: expected }
-  })
+  files = Files {
+    rules: "[rewrite]\no'hare => midway\nhawai\u{2bb}i => hawaii",
+    places,
+    samples: "",
+  }
+
+  expect run("check rules places samples", files)
+    == CommandResult { exit_code: 1, stdout: expected }
 }
