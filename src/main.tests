@@ -1,7 +1,7 @@
 // These tests run the real main on a simulated machine.
 import server/scenarios { CommandResult, run_command }
 
-const three_stages = """
+pub const three_stages = """
   [ignore]
   hotels in
   [rewrite]
@@ -10,6 +10,7 @@ const three_stages = """
   saint petersburg <=> leningrad
   """
 
+pub const la_places = "id,name\nlax,Los Angeles\nlpb,La Paz\nlro,La Rochelle\n"
 const two_places = "id,name\nstl,St. Louis\nisa,Mt Isa"
 
 // The files on the machine, each named as its field is. One that's none isn't there.
@@ -35,75 +36,6 @@ pub fn run(arguments: Str, files: Files) -> CommandResult {
   var done = CommandResult {}
   scenarios.run(main, autostart: false, files: present, () => { done = run_command(arguments) })
   done
-}
-
-test "trace shows each variant's steps" with scenarios {
-  expected = """
-    0.  "hotels in st petersburg"
-    1.  "st petersburg"            word 1, line 2: ignore hotels in
-    2.  "saint petersburg"         word 1, line 4: st => saint
-
-    0.  "hotels in st petersburg"
-    1.  "st petersburg"            word 1, line 2: ignore hotels in
-    2.  "saint petersburg"         word 1, line 4: st => saint
-    3.  "leningrad"                word 1, line 6: saint petersburg <=> leningrad
-
-    Searched as "saint petersburg" or "leningrad".
-
-    """
-  expect run("trace rules 'Hotels in St. Petersburg'", Files { rules: three_stages })
-    == CommandResult { stdout: expected }
-}
-
-test "trace shows a runaway as far as the limit" with scenarios {
-  expected = """
-    0.  "to rio"
-    1.  "to rio grande"         word 2, line 2: rio => rio grande
-    2.  "to rio grande grande"  word 2, line 2: rio => rio grande
-    Stopped: the query has gained more words than --max-growth allows.
-
-    """
-  files = Files { rules: "[rewrite]\nrio => rio grande" }
-  expect run("trace rules 'to rio' --max-growth 1", files)
-    == CommandResult { exit_code: 1, stdout: expected }
-  expect run("trace rules rio --max-steps 2", files).stdout.contains("--max-steps allows")
-  expect run("trace rules rio --max-steps 0", files).exit_code == 2
-}
-
-test "trace shows a variant that merges with another, and can limit the variants" with scenarios {
-  expected = """
-    0.  "a"
-
-    0.  "a"
-    1.  "b"  word 1, line 2: a <=> b
-    2.  "a"  word 1, line 4: b => a
-
-    Searched as "a".
-
-    """
-  files = Files { rules: "[synonyms]\na <=> b\n[rewrite]\nb => a" }
-  expect run("trace rules a --max-variants 2", files) == CommandResult { stdout: expected }
-  expect run("trace rules a --max-variants 1", files).stdout.contains("--max-variants allows")
-}
-
-fn refused(message: Str) -> CommandResult {
-  CommandResult { exit_code: 2, stderr: "synonyms: {message}\n" }
-}
-
-test "a rules file that can't be read is named" with scenarios {
-  faulty = Files { rules: "[rewrite]\na, b => c" }
-  latin1 = Files { rules: [u8(0xe9)] }
-  expect run("trace rules a", faulty) == refused(`rules:2: unexpected "," in "a, b"`)
-  expect run("trace absent a", faulty) == refused("absent: no such file or folder")
-  expect run("trace rules a", latin1) == refused("rules: it isn't UTF-8 text")
-}
-
-test "a mistake in the directory or the samples is named" with scenarios {
-  files = Files { rules: three_stages, samples: "paris => par" }
-  expect run("check rules samples", files)
-    == refused("samples:1: the header has no column called id")
-  expect run("check rules places samples", files)
-    == refused(`samples:1: no destination has the id "par"`)
 }
 
 test "sound rules pass, and --fired lists them" with scenarios {
@@ -279,59 +211,6 @@ test "the example has each kind of problem" with scenarios {
     == "Found 4 wrong places, 2 collapses, 1 erased place, 1 loop, 1 runaway, 1 cancellation, 1 dead rule."
 }
 
-test "a comment doesn't hide the rules of a file whose lines end in CR" with scenarios {
-  files = Files { rules: "# Our rules\r[rewrite]\rst louis => mt isa\r" }
-  done = run("check rules places", files)
-  expect done.exit_code == 1
-  expect done.stdout.contains("line 3: st louis => mt isa")
-}
-
-test "check allows just 16 more words, unless it's given another limit" with scenarios {
-  at_limit = Files { rules: "[rewrite]\na => b c", samples: "a ".repeat(16) }
-  past_limit = Files { ..at_limit, samples: "a ".repeat(17) }
-  expect run("check rules places samples", at_limit).exit_code == 0
-  expect run("check rules places samples", past_limit).exit_code == 1
-  expect run("check rules places samples --max-growth 17", past_limit).exit_code == 0
-}
-
-// "w0" takes 25 steps to become "w25".
-fn chain() -> Text {
-  "[rewrite]\n" + List.filled_by(25, i => "w{i} => w{i + 1}").join("\n")
-}
-
-test "check allows just 1,000 rewrites, unless it's given another limit" with scenarios {
-  at_limit = Files { rules: chain(), samples: "w0 ".repeat(40) }
-  past_limit = Files { ..at_limit, samples: "w0 ".repeat(40) + "w24" }
-  expect run("check rules places samples", at_limit).exit_code == 0
-  expect run("check rules places samples", past_limit).exit_code == 1
-  expect run("check rules places samples --max-steps 1001", past_limit).exit_code == 0
-}
-
-// Under these rules, "a0 b0 c0" has as many variants as the product of the sizes.
-fn synonym_lists(sizes: [Size; 3]) -> Text {
-  var rules = "[synonyms]"
-  for at, letter in ["a", "b", "c"] {
-    rules += "\n" + List.filled_by(sizes[at], i => "{letter}{i}").join(" <=> ")
-  }
-
-  rules
-}
-
-test "check allows just 1,000 variants, unless it's given another limit" with scenarios {
-  at_limit = Files { rules: synonym_lists([10, 10, 10]), samples: "a0 b0 c0" }
-  past_limit = Files { ..at_limit, rules: synonym_lists([7, 11, 13]) }
-  expect run("check rules places samples", at_limit).exit_code == 0
-  expect run("check rules places samples", past_limit).exit_code == 1
-  expect run("check rules places samples --max-variants 1001", past_limit).exit_code == 0
-}
-
-test "no step is left out of a long trace, even in a brief report" with scenarios {
-  files = Files { rules: chain(), samples: "w0 ".repeat(41) }
-  printed = run("check rules places samples --brief", files).stdout
-  expect printed.lines().filter_map(line => line.cut('.').0.trim().to_int())
-    == List.filled_by(1001, step => Int(step))
-}
-
 test "an escape in a place's name or id doesn't reach the terminal" with scenarios {
   files = Files { rules: "[ignore]\nnice", places: "id,name\nn\u{1b}ce,Nice\u{1b}" }
   expect run("check rules places", files).stdout.lines()[0]
@@ -469,18 +348,6 @@ test "a lost place is shown once for a sample, by its first search" with scenari
     """
   expect run("check rules places samples", Files { rules, places, samples })
     == CommandResult { exit_code: 1, stdout: expected }
-}
-
-test "compare names the file that has a mistake" with scenarios {
-  (sound, faulty) = ("[rewrite]\nnyc => new york", "[rewrite]\nnyc -> new york")
-  files = Files { old_rules: sound, new_rules: sound, places: "id,name\nnyc,New York" }
-  command = "compare old_rules new_rules places"
-  hint = "a rule under [rewrite] looks like: nyc => new york"
-  expect run(command, Files { ..files, new_rules: faulty }) == refused("new_rules:2: {hint}")
-  expect run(command, Files { ..files, old_rules: faulty, new_rules: faulty })
-    == refused("old_rules:2: {hint}")
-  expect run("{command} samples", Files { ..files, samples: "paris => par" })
-    == refused(`samples:1: no destination has the id "par"`)
 }
 
 test "tidying the rules shows nothing" with scenarios {
@@ -801,60 +668,6 @@ test "searches that are only listed in another order haven't changed" with scena
     == "Ran 1 place name and 0 sample queries, and the searches changed for 0."
 }
 
-test "the limits apply to the old rules too" with scenarios {
-  files = Files { old_rules: "[rewrite]\na => b c d", new_rules: "", places: "id,name\nx,A" }
-  done = run("--max-growth 1 compare old_rules new_rules places", files)
-
-  expect done.exit_code == 0 and done.stdout.contains("\nFixed: 1 runaway.\n")
-}
-
-const la_places = "id,name\nlax,Los Angeles\nlpb,La Paz\nlro,La Rochelle\n"
-
-test "trace passes over a rule's exceptions" with scenarios {
-  expected = """
-    0.  "la paz to la via la rochelle"
-    1.  "la paz to los angeles via la rochelle"  word 4, line 2: la => los angeles
-
-    Searched as "la paz to los angeles via la rochelle".
-
-    """
-  files = Files { rules: "[rewrite]\nla => los angeles [except la paz, la rochelle]\n" }
-  expect run("trace rules 'La Paz to LA via La Rochelle'", files)
-    == CommandResult { stdout: expected }
-}
-
-test "an earlier step may make an exception" with scenarios {
-  expected = """
-    0.  "la pas or la pazza"
-    1.  "la paz or la pazza"           word 2, line 2: pas => paz
-    2.  "la paz or los angeles pazza"  word 4, line 3: la => los angeles
-
-    Searched as "la paz or los angeles pazza".
-
-    """
-  files = Files { rules: "[rewrite]\npas => paz\nla => los angeles  [except La-Paz]  # Bolivia\n" }
-  expect run("trace rules 'la pas or la pazza'", files) == CommandResult { stdout: expected }
-}
-
-test "a match that's passed over is no step, for --fired or the limits" with scenarios {
-  expected = """
-    Line  Queries  Rule
-       2        2  new york => new york city
-
-    Ran 1 place name and 3 sample queries, which fired 1 of 1 rule.
-    Found no problems.
-
-    """
-  files = Files {
-    rules: "[rewrite]\nnew york => new york city [except new york city, upstate new york]\n",
-    places: "id,name\nnyc,New York\n",
-    samples: "hotels in New York\nNew York City hotels\ncabins in upstate New York\n",
-  }
-
-  expect run("--max-steps=1 check rules places samples --fired", files)
-    == CommandResult { stdout: expected }
-}
-
 test "a wrong place is found if a later step breaks up the exception" with scenarios {
   expected = """
     WRONG PLACE: asking for La Paz [lpb] leads to Los Angeles [lax]
@@ -920,22 +733,6 @@ test "removing an exception makes a wrong place worse, and the rule isn't new" w
 
   expect run("compare old_rules new_rules places samples", files)
     == CommandResult { exit_code: 1, stdout: expected }
-}
-
-test "an exception without the left side is refused with its line" with scenarios {
-  files = Files {
-    rules: "[rewrite]\nst => saint\nla => los angeles [except la paz, las vegas]\n",
-    places: la_places,
-  }
-
-  expect run("check rules places", files)
-    == refused(`rules:3: the exception "las vegas" has to contain "la" and be longer`)
-}
-
-test "an exception that's just the left side is refused with its line" with scenarios {
-  files = Files { rules: "[rewrite]\nla => los angeles [except LA]\n" }
-  expect run("trace rules la", files)
-    == refused(`rules:2: the exception "la" has to contain "la" and be longer`)
 }
 
 test "a line with exceptions is only said to remove a phrase that never gets past it"
@@ -1107,33 +904,4 @@ test "an exception only fixes the dead rules that some query then fires" with sc
     """
   expect run("compare old_rules new_rules places", Files { old_rules, new_rules, places })
     == CommandResult { stdout: expected }
-}
-
-test "the letters that look like apostrophes count as one, in names and in rules" with scenarios {
-  places = "id,name\nord,O\u{2bc}Hare\nmdw,Midway\nhi,Hawai\u{2bb}i\nbig,Hawai‘i"
-  expected = """
-    WRONG PLACE: asking for O\u{2bc}Hare [ord] leads to Midway [mdw]
-      O\u{2bc}Hare (destinations, line 2)
-        0.  "o'hare"
-        1.  "midway"  word 1, line 2: o'hare => midway
-
-    COLLAPSE: Midway [mdw] and O\u{2bc}Hare [ord] become the same query
-      Midway (destinations, line 3)
-        0.  "midway"
-      O\u{2bc}Hare (destinations, line 2)
-        0.  "o'hare"
-        1.  "midway"  word 1, line 2: o'hare => midway
-
-    Ran 3 place names and 0 sample queries, which fired 2 of 2 rules.
-    Found 1 wrong place, 1 collapse.
-
-    """
-  files = Files {
-    rules: "[rewrite]\no'hare => midway\nhawai\u{2bb}i => hawaii",
-    places,
-    samples: "",
-  }
-
-  expect run("check rules places samples", files)
-    == CommandResult { exit_code: 1, stdout: expected }
 }
