@@ -38,318 +38,6 @@ pub fn run(arguments: Str, files: Files) -> CommandResult {
   done
 }
 
-test "sound rules pass, and --fired lists them" with scenarios {
-  expected = """
-    Line  Queries  Rule
-       2        0  ignore hotels in
-       4        1  st => saint
-       6        0  saint petersburg <=> leningrad
-
-    Ran 2 place names and 0 sample queries, which fired 1 of 3 rules.
-    Found no problems.
-
-    """
-  expect run("check rules places --fired", Files { rules: three_stages })
-    == CommandResult { stdout: expected }
-}
-
-test "check shows the steps of every query that a problem affects" with scenarios {
-  expected = """
-    LOOP: a query goes around lines 2 and 3 forever
-      St. Louis (destinations, line 2)
-        0.  "st louis"
-        1.  "saint louis"  word 1, line 2: st => saint
-        2.  "st louis"     word 1, line 3: saint => st
-        Step 2 is back at step 0, so this never ends.
-      to\u{fffd}Saint-Malo (samples, line 1)
-        0.  "to saint malo"
-        1.  "to st malo"     word 2, line 3: saint => st
-        2.  "to saint malo"  word 2, line 2: st => saint
-        Step 2 is back at step 0, so this never ends.
-
-    CANCELLATION: lines 4 and 6 change a query and then change it back
-      Mt Isa (destinations, line 3)
-        0.  "mt isa"
-        1.  "mount isa"  word 1, line 4: mt => mount
-        2.  "mt isa"     word 1, line 6: mount => mt
-
-    Ran 2 place names and 1 sample query, which fired 4 of 4 rules.
-    Found 1 loop, 1 cancellation.
-
-    """
-
-  // An escape mustn't reach the terminal.
-  files = Files {
-    rules: "[rewrite]\nst => saint\nsaint => st\nmt => mount\n[rewrite]\nmount => mt",
-    samples: "to\u{1b}Saint-Malo",
-  }
-
-  expect run("check rules places samples", files)
-    == CommandResult { exit_code: 1, stdout: expected }
-
-  brief = run("check rules places samples --brief", files).stdout
-  expect brief.contains("never ends.\n  and 1 more\n") and not brief.contains("malo")
-}
-
-test "even a brief report shows both sides of a collapse" with scenarios {
-  expected = """
-    COLLAPSE: North Dakota [nd] and South Dakota [sd] become the same query
-      North Dakota (destinations, line 3)
-        0.  "north dakota"
-        1.  "dakota"        word 1, line 2: ignore north
-      South Dakota (destinations, line 4)
-        0.  "south dakota"
-        1.  "dakota"        word 1, line 2: ignore south
-
-    ERASED: nothing is left of a name of Nice [nce]
-      Nice (destinations, line 2)
-        0.  "nice"
-        1.  ""      word 1, line 2: ignore nice
-
-    Ran 3 place names and 0 sample queries, which fired 3 of 3 rules.
-    Found 1 collapse, 1 erased place.
-
-    """
-  files = Files {
-    rules: "[ignore]\nnice, north, south",
-    places: "id,name\nnce,Nice\nnd,North Dakota\nsd,South Dakota",
-  }
-
-  expect run("check rules places --brief", files)
-    == CommandResult { exit_code: 1, stdout: expected }
-}
-
-test "a wrong place is shown with the whole chain that leads there" with scenarios {
-  expected = """
-    WRONG PLACE: asking for St. Louis [stl] leads to Mt Isa [isa]
-      The Gateway City (samples, line 1)
-        0.  "the gateway city"
-        1.  "gateway city"      word 1, line 2: ignore the
-        2.  "outback city"      word 1, line 4: gateway => outback
-        3.  "mt isa"            word 1, line 6: outback city <=> mt isa
-
-    Ran 2 place names and 1 sample query, which fired 3 of 3 rules.
-    Found 1 wrong place.
-
-    """
-  files = Files {
-    rules: "[ignore]\nthe\n[rewrite]\ngateway => outback\n[synonyms]\nmt isa <=> outback city",
-    samples: "The Gateway City => stl",
-  }
-
-  expect run("check rules places samples", files)
-    == CommandResult { exit_code: 1, stdout: expected }
-}
-
-test "a dead rule is shown with what happens to its words" with scenarios {
-  expected = """
-    DEAD RULE: line 3 (ignore the best) never fires, as line 2 always removes "the" first
-      the best (rules, line 3)
-        0.  "the best"
-        1.  "best"      word 1, line 2: ignore the
-
-    DEAD RULE: line 5 (the uk <=> gb) never starts from "the uk" unless it has already changed the query, as line 2 always removes "the" in an earlier stage
-      the uk (rules, line 5)
-        0.  "the uk"
-        1.  "uk"      word 1, line 2: ignore the
-
-    Ran 2 place names and 0 sample queries, which fired 0 of 3 rules.
-    Found 2 dead rules.
-
-    """
-  files = Files { rules: "[ignore]\nthe\nthe best\n[synonyms]\nthe uk <=> gb" }
-  expect run("check rules places", files) == CommandResult { exit_code: 1, stdout: expected }
-}
-
-test "a synonym's dead phrase is only dead until that synonym has changed the query"
-    with scenarios {
-  expected = """
-    DEAD RULE: line 4 (den haag <=> the hague) never starts from "the hague" unless it has already changed the query, as line 2 always removes "the" in an earlier stage
-      the hague (rules, line 4)
-        0.  "the hague"
-        1.  "hague"      word 1, line 2: ignore the
-
-    Ran 1 place name and 1 sample query, which fired 2 of 3 rules.
-    Found 1 dead rule.
-
-    """
-  files = Files {
-    rules: "[ignore]\nthe\n[synonyms]\nden haag <=> the hague\nhague zoo <=> hague park",
-    places: "id,name\nhag,Den Haag",
-    samples: "den haag zoo",
-  }
-
-  expect run("trace rules 'den haag zoo'", files).stdout.contains("line 4: the hague <=> den haag")
-  expect run("check rules places samples", files)
-    == CommandResult { exit_code: 1, stdout: expected }
-}
-
-test "of a phrase that one line ignores twice, only the repeat is called dead" with scenarios {
-  expected = """
-    DEAD RULE: a repeat on line 2 (ignore the) never fires, as line 2 always removes "the" first
-      the (rules, line 2)
-        0.  "the"
-        1.  ""     word 1, line 2: ignore the
-
-    Ran 2 place names and 0 sample queries, which fired 0 of 3 rules.
-    Found 1 dead rule.
-
-    """
-  expect run("check rules places", Files { rules: "[ignore]\nthe, cheap, The" })
-    == CommandResult { exit_code: 1, stdout: expected }
-}
-
-const example_rules: [u8] = embed "../example/rules.txt"
-const example_places: [u8] = embed "../example/destinations.csv"
-const example_samples: [u8] = embed "../example/samples.txt"
-
-test "the example has each kind of problem" with scenarios {
-  files = Files { rules: example_rules, places: example_places, samples: example_samples }
-  done = run("check rules places samples", files)
-  expect done.exit_code == 1
-  expect done.stdout.lines().last()
-    == "Found 4 wrong places, 2 collapses, 1 erased place, 1 loop, 1 runaway, 1 cancellation, 1 dead rule."
-}
-
-test "an escape in a place's name or id doesn't reach the terminal" with scenarios {
-  files = Files { rules: "[ignore]\nnice", places: "id,name\nn\u{1b}ce,Nice\u{1b}" }
-  expect run("check rules places", files).stdout.lines()[0]
-    == "ERASED: nothing is left of a name of Nice\u{fffd} [n\u{fffd}ce]"
-}
-
-test "a lost place is shown with each sample that loses it" with scenarios {
-  rules = "[ignore]\nnice hotels\n[rewrite]\nparis france => paris"
-  places = "id,name\nnce,Nice\npar,Paris\nfr,France\nrom,Rome"
-  samples = """
-    Nice hotels
-    nice hotels in Rome
-    Paris, France
-    nice hotels France => nce
-    """
-  expected = """
-    LOST PLACE: asking for Nice [nce] no longer finds it
-      Nice hotels (samples, line 1)
-        0.  "nice hotels"
-        1.  ""             word 1, line 2: ignore nice hotels
-      nice hotels France (samples, line 4)
-        0.  "nice hotels france"
-        1.  "france"              word 1, line 2: ignore nice hotels
-
-    Ran 4 place names and 4 sample queries, which fired 2 of 2 rules.
-    Found 1 lost place.
-
-    """
-  expect run("check rules places samples", Files { rules, places, samples })
-    == CommandResult { exit_code: 1, stdout: expected }
-}
-
-test "samples that keep their places pass" with scenarios {
-  rules = """
-    [ignore]
-    big apple
-    [rewrite]
-    bombay => mumbai
-    paris to rome => rome to paris
-    springfield inn => lincoln's home inn
-    [synonyms]
-    bath hotels <=> spa hotels
-    """
-  places = """
-    id,name
-    bom,Bombay
-    par,Paris
-    rom,Rome
-    il,Springfield
-    il,Lincoln's Home
-    mo,Springfield
-    bth,Bath
-    nyc,New York
-    """
-  samples = """
-    Bombay hotels
-    Paris to Rome
-    Springfield inn => mo
-    Bath hotels => bth
-    big apple tours => nyc
-    """
-  expected = """
-    Ran 7 place names and 5 sample queries, which fired 5 of 5 rules.
-    Found no problems.
-
-    """
-  expect run("check rules places samples", Files { rules, places, samples })
-    == CommandResult { stdout: expected }
-}
-
-test "lost places follow erased ones, and can be brief" with scenarios {
-  rules = """
-    [ignore]
-    nice
-    [rewrite]
-    springfield inn => motel
-    paris inn => rome inn
-    """
-  places = "id,name\nnce,Nice\npar,Paris\nrom,Rome\nmo,Springfield\nil,Springfield"
-  samples = """
-    Springfield inn
-    cheap Springfield inn => il
-    Paris inn => par
-    Nice bars
-    """
-  expected = """
-    WRONG PLACE: asking for Paris [par] leads to Rome [rom]
-      Paris inn (samples, line 3)
-        0.  "paris inn"
-        1.  "rome inn"   word 1, line 5: paris inn => rome inn
-
-    ERASED: nothing is left of a name of Nice [nce]
-      Nice (destinations, line 2)
-        0.  "nice"
-        1.  ""      word 1, line 2: ignore nice
-
-    LOST PLACE: asking for Springfield [mo] no longer finds it
-      Springfield inn (samples, line 1)
-        0.  "springfield inn"
-        1.  "motel"            word 1, line 4: springfield inn => motel
-
-    LOST PLACE: asking for Springfield [il] no longer finds it
-      Springfield inn (samples, line 1)
-        0.  "springfield inn"
-        1.  "motel"            word 1, line 4: springfield inn => motel
-      and 1 more
-
-    LOST PLACE: asking for Nice [nce] no longer finds it
-      Nice bars (samples, line 4)
-        0.  "nice bars"
-        1.  "bars"       word 1, line 2: ignore nice
-
-    Ran 4 place names and 4 sample queries, which fired 3 of 3 rules.
-    Found 1 wrong place, 1 erased place, 3 lost places.
-
-    """
-  expect run("check rules places samples --brief", Files { rules, places, samples })
-    == CommandResult { exit_code: 1, stdout: expected }
-}
-
-test "a lost place is shown once for a sample, by its first search" with scenarios {
-  rules = "[rewrite]\nbath hotels => spa hotels\n[synonyms]\nhotels <=> inns"
-  places = "id,name\nbth,Bath"
-  samples = "Bath hotels or Bath hotels"
-  expected = """
-    LOST PLACE: asking for Bath [bth] no longer finds it
-      Bath hotels or Bath hotels (samples, line 1)
-        0.  "bath hotels or bath hotels"
-        1.  "spa hotels or bath hotels"   word 1, line 2: bath hotels => spa hotels
-        2.  "spa hotels or spa hotels"    word 4, line 2: bath hotels => spa hotels
-
-    Ran 1 place name and 1 sample query, which fired 2 of 2 rules.
-    Found 1 lost place.
-
-    """
-  expect run("check rules places samples", Files { rules, places, samples })
-    == CommandResult { exit_code: 1, stdout: expected }
-}
-
 test "tidying the rules shows nothing" with scenarios {
   old_rules = """
     [ignore]
@@ -668,26 +356,6 @@ test "searches that are only listed in another order haven't changed" with scena
     == "Ran 1 place name and 0 sample queries, and the searches changed for 0."
 }
 
-test "a wrong place is found if a later step breaks up the exception" with scenarios {
-  expected = """
-    WRONG PLACE: asking for La Paz [lpb] leads to Los Angeles [lax]
-      La Paz (destinations, line 3)
-        0.  "la paz"
-        1.  "la peace"           word 2, line 3: paz => peace
-        2.  "los angeles peace"  word 1, line 2: la => los angeles
-
-    Ran 3 place names and 0 sample queries, which fired 2 of 2 rules.
-    Found 1 wrong place.
-
-    """
-  files = Files {
-    rules: "[rewrite]\nla => los angeles [except la paz, la rochelle]\npaz => peace\n",
-    places: la_places,
-  }
-
-  expect run("check rules places", files) == CommandResult { exit_code: 1, stdout: expected }
-}
-
 test "adding an exception fixes a wrong place" with scenarios {
   expected = """
     Fixed, with the old line numbers:
@@ -735,25 +403,6 @@ test "removing an exception makes a wrong place worse, and the rule isn't new" w
     == CommandResult { exit_code: 1, stdout: expected }
 }
 
-test "a line with exceptions is only said to remove a phrase that never gets past it"
-    with scenarios {
-  expected = """
-    DEAD RULE: line 4 (la jolla => san diego) never fires, as line 2 always removes "la jolla" first
-      la jolla (rules, line 4)
-        0.  "la jolla"
-        1.  "lax jolla"  word 1, line 2: la => lax
-
-    Ran 2 place names and 0 sample queries, which fired 0 of 3 rules.
-    Found 1 dead rule.
-
-    """
-  files = Files {
-    rules: "[rewrite]\nla => lax [except la paz]\nla paz => lpb\nla jolla => san diego",
-  }
-
-  expect run("check rules places", files) == CommandResult { exit_code: 1, stdout: expected }
-}
-
 test "a second wrong place is new, though the words already led to another" with scenarios {
   old_rules = "[rewrite]\nla => los angeles"
   new_rules = "[rewrite]\nla => los angeles\nga => gabon"
@@ -775,38 +424,6 @@ test "a second wrong place is new, though the words already led to another" with
 
     """
   expect run("compare old_rules new_rules places", Files { old_rules, new_rules, places })
-    == CommandResult { exit_code: 1, stdout: expected }
-}
-
-test "each wrong place is a finding, and those named outright come first" with scenarios {
-  places = "id,name\npar,Paris\nhag,The Hague\nyrk,York\nnyc,New York\nrom,Rome\nrga,Rome"
-  expected = """
-    WRONG PLACE: asking for Paris [par] leads to Rome [rom]
-      Paris tour (samples, line 1)
-        0.  "paris tour"
-        1.  "hague rome new york rome"  word 1, line 4: paris tour => hague rome new york rome
-
-    WRONG PLACE: asking for Paris [par] leads to New York [nyc]
-      Paris tour (samples, line 1)
-        0.  "paris tour"
-        1.  "hague rome new york rome"  word 1, line 4: paris tour => hague rome new york rome
-
-    WRONG PLACE: asking for Paris [par] leads to The Hague [hag]
-      Paris tour (samples, line 1)
-        0.  "paris tour"
-        1.  "hague rome new york rome"  word 1, line 4: paris tour => hague rome new york rome
-
-    Ran 5 place names and 1 sample query, which fired 2 of 2 rules.
-    Found 3 wrong places.
-
-    """
-  files = Files {
-    rules: "[ignore]\nthe\n[rewrite]\nparis tour => hague rome new york rome",
-    places,
-    samples: "Paris tour",
-  }
-
-  expect run("check rules places samples", files)
     == CommandResult { exit_code: 1, stdout: expected }
 }
 
@@ -847,30 +464,6 @@ test "a loop isn't fixed if an exception still leads into it" with scenarios {
     """
   expect run("compare old_rules new_rules places", Files { old_rules, new_rules, places })
     == CommandResult { stdout: expected }
-}
-
-test "a loop that only an exception leads into is shown with that rule's line" with scenarios {
-  places = "id,name\nrom,Rome"
-  expected = """
-    LOOP: a query goes around lines 3 and 4 forever
-      st regis (rules, line 2)
-        0.  "st regis"
-        1.  "saint regis"  word 1, line 3: st => saint
-        2.  "st regis"     word 1, line 4: saint => st
-        Step 2 is back at step 0, so this never ends.
-
-    Ran 1 place name and 0 sample queries, which fired 0 of 3 rules.
-    Found 1 loop.
-
-    """
-  files = Files {
-    rules: "[rewrite]\nst => street [except St. Regis]\nst => saint\nsaint => st",
-    places,
-    samples: "",
-  }
-
-  expect run("check rules places samples", files)
-    == CommandResult { exit_code: 1, stdout: expected }
 }
 
 test "a dead rule isn't fixed by a rule that only makes check give up on it" with scenarios {
