@@ -76,6 +76,44 @@ test "each wrong place is a finding, and those named outright come first" with s
     == CommandResult { exit_code: 1, stdout: expected }
 }
 
+test "two names that the rules make the same each get a finding" with scenarios {
+  expected = """
+    WRONG PLACE: asking for New York [nyc] leads to York [yrk]
+      New York (destinations, line 3)
+        0.  "new york"
+        1.  "york"      word 1, line 2: ignore new
+
+    WRONG PLACE: asking for Leeds [lba] leads to York [yrk]
+      Leeds inn (samples, line 1)
+        0.  "leeds inn"
+        1.  "york inn"   word 1, line 4: leeds inn => york inn
+
+    WRONG PLACE: asking for Leeds [lba] leads to New York [nyc]
+      Leeds inn (samples, line 1)
+        0.  "leeds inn"
+        1.  "york inn"   word 1, line 4: leeds inn => york inn
+
+    COLLAPSE: New York [nyc] and York [yrk] become the same query
+      New York (destinations, line 3)
+        0.  "new york"
+        1.  "york"      word 1, line 2: ignore new
+      York (destinations, line 4)
+        0.  "york"
+
+    Ran 3 place names and 1 sample query, which fired 2 of 2 rules.
+    Found 3 wrong places, 1 collapse.
+
+    """
+  files = Files {
+    rules: "[ignore]\nnew\n[rewrite]\nleeds inn => york inn\n",
+    places: "id,name\nlba,Leeds\nnyc,New York\nyrk,York\n",
+    samples: "Leeds inn\n",
+  }
+
+  expect run("check rules places samples", files)
+    == CommandResult { exit_code: 1, stdout: expected }
+}
+
 test "a lost place is shown with each sample that loses it" with scenarios {
   rules = "[ignore]\nnice hotels\n[rewrite]\nparis france => paris"
   places = "id,name\nnce,Nice\npar,Paris\nfr,France\nrom,Rome"

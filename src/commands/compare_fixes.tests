@@ -119,6 +119,35 @@ test "findings that a runaway or a wrong place may hide aren't fixed" with scena
     == CommandResult { exit_code: 1, stdout: expected }
 }
 
+test "a runaway is fixed by a change that erases its name instead" with scenarios {
+  expected = """
+    NEW ERASED: nothing is left of a name of Rio [gig]
+      Rio (destinations, line 2)
+        0.  "rio"
+        1.  ""     word 1, line 2: ignore rio
+        Before: ran away.
+
+    Line 2 (ignore rio) is new, and fires in 1 finding above.
+
+    Fixed, with the old line numbers:
+      RUNAWAY: a query is expanded past the limit by line 2
+
+    Ran 1 place name and 0 sample queries, and the searches changed for 1.
+    New or worse: 1 erased place.
+    Fixed: 1 runaway.
+    Not fixed: nothing.
+
+    """
+  files = Files {
+    old_rules: "[rewrite]\nrio => rio grande\n",
+    new_rules: "[ignore]\nrio\n",
+    places: "id,name\ngig,Rio\n",
+  }
+
+  expect run("compare old_rules new_rules places", files)
+    == CommandResult { exit_code: 1, stdout: expected }
+}
+
 test "a collapse that's listed with another partner isn't fixed" with scenarios {
   old_rules = "[ignore]\nfort, mount"
   new_rules = "[ignore]\nport, fort, mount"
@@ -187,4 +216,21 @@ test "an exception only fixes the dead rules that some query then fires" with sc
     """
   expect run("compare old_rules new_rules places", Files { old_rules, new_rules, places })
     == CommandResult { stdout: expected }
+}
+
+test "a dead rule isn't fixed unless every copy is seen to fire" with scenarios {
+  expected = """
+    Ran 1 place name and 0 sample queries, and the searches changed for 0.
+    New or worse: nothing.
+    Fixed: nothing.
+    Not fixed: 1 dead rule.
+
+    """
+  files = Files {
+    old_rules: "[rewrite]\nla => lax\nla => lax\n",
+    new_rules: "[rewrite]\nla => lax [except la paz]\nla => lax [except la paz]\n",
+    places: "id,name\nrom,Rome\n",
+  }
+
+  expect run("compare old_rules new_rules places", files) == CommandResult { stdout: expected }
 }

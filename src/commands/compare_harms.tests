@@ -130,6 +130,39 @@ test "a brief comparison shows the first sample that's newly harmed" with scenar
     == CommandResult { exit_code: 1, stdout: expected }
 }
 
+test "a brief comparison shows the first new pair of a collapse, and counts the other names"
+    with scenarios {
+  expected = """
+    WORSE COLLAPSE: North Bay [a] and South Bay [b] become the same query
+      East Cove (destinations, line 3)
+        0.  "east cove"
+        1.  "cove"       word 1, line 2: ignore east
+        Before: searched as "east cove".
+      West Cove (destinations, line 6)
+        0.  "west cove"
+        1.  "cove"       word 1, line 2: ignore west
+        Before: searched as "west cove".
+      and 2 more
+
+    Line 2 (ignore east) is new, and fires in 1 finding above.
+    Line 2 (ignore west) is new, and fires in 1 finding above.
+
+    Ran 6 place names and 0 sample queries, and the searches changed for 4.
+    New or worse: 1 collapse.
+    Fixed: nothing.
+    Not fixed: 1 collapse.
+
+    """
+  files = Files {
+    old_rules: "[ignore]\nnorth, south\n",
+    new_rules: "[ignore]\nnorth, south, east, west, upper, lower\n",
+    places: "id,name\na,North Bay\na,East Cove\na,Upper Falls\nb,South Bay\nb,West Cove\nb,Lower Falls\n",
+  }
+
+  expect run("compare old_rules new_rules places --brief", files)
+    == CommandResult { exit_code: 1, stdout: expected }
+}
+
 test "a second wrong place is new, though the words already led to another" with scenarios {
   old_rules = "[rewrite]\nla => los angeles"
   new_rules = "[rewrite]\nla => los angeles\nga => gabon"

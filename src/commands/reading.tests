@@ -9,6 +9,39 @@ test "a comment doesn't hide the rules of a file whose lines end in CR" with sce
   expect done.stdout.contains("line 3: st louis => mt isa")
 }
 
+test "a rules file from Windows keeps its line numbers in a trace" with scenarios {
+  expected = """
+    0.  "to ste foy"
+    1.  "to st foy"     word 2, line 2: ste => st
+    2.  "to saint foy"  word 2, line 3: st => saint
+    3.  "to st foy"     word 2, line 4: saint => st
+    Step 3 is back at step 1, so this never ends.
+
+    """
+  files = Files { rules: "\u{feff}[rewrite]\r\nste => st\r\nst => saint\r\nsaint => st\r\n" }
+  expect run("trace rules 'to Ste Foy'", files) == CommandResult { exit_code: 1, stdout: expected }
+}
+
+test "a directory may have quoted names, and other columns in any order" with scenarios {
+  expected = """
+    CANCELLATION: lines 2 and 4 change a query and then change it back
+      Mt Isa, Queensland (destinations, line 2)
+        0.  "mt isa queensland"
+        1.  "mount isa queensland"  word 1, line 2: mt => mount
+        2.  "mt isa queensland"     word 1, line 4: mount => mt
+
+    Ran 1 place name and 0 sample queries, which fired 2 of 2 rules.
+    Found 1 cancellation.
+
+    """
+  files = Files {
+    rules: "[rewrite]\nmt => mount\n[rewrite]\nmount => mt\n",
+    places: "Country,Name,ID\r\nAU,\"Mt Isa, Queensland\",isa\r\n",
+  }
+
+  expect run("check rules places", files) == CommandResult { exit_code: 1, stdout: expected }
+}
+
 test "the letters that look like apostrophes count as one, in names and in rules" with scenarios {
   places = "id,name\nord,O\u{2bc}Hare\nmdw,Midway\nhi,Hawai\u{2bb}i\nbig,Hawai‘i"
   expected = """

@@ -61,3 +61,32 @@ test "an earlier step may make an exception" with scenarios {
   files = Files { rules: "[rewrite]\npas => paz\nla => los angeles  [except La-Paz]  # Bolivia\n" }
   expect run("trace rules 'la pas or la pazza'", files) == CommandResult { stdout: expected }
 }
+
+test "any exception in a long list holds its rule back" with scenarios {
+  expected = """
+    0.  "la serena to la a la carte"
+    1.  "la serena to los angeles a la carte"  word 4, line 2: la => los angeles
+
+    Searched as "la serena to los angeles a la carte".
+
+    """
+  files = Files {
+    rules: "[rewrite]\nla => los angeles [except la paz, la rochelle, la spezia, la serena, a la carte]\n",
+  }
+
+  expect run("trace rules 'La Serena to LA a la carte'", files)
+    == CommandResult { stdout: expected }
+}
+
+test "a fraction or a Roman numeral is part of a word" with scenarios {
+  expected = """
+    0.  "pier 7½ to pier 7 at roissy ⅱ"
+    1.  "pier 7½ to pier seven at roissy ⅱ"  word 4, line 2: pier 7 => pier seven
+
+    Searched as "pier 7½ to pier seven at roissy ⅱ".
+
+    """
+  files = Files { rules: "[rewrite]\npier 7 => pier seven\n" }
+  expect run("trace rules 'Pier 7½ to Pier 7 at Roissy Ⅱ'", files)
+    == CommandResult { stdout: expected }
+}
