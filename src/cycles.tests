@@ -1,6 +1,7 @@
 import random
 import ./fixture { problems }
 import ./model
+import ./printed
 import ./sites { Site }
 
 test "a loop is one finding, wherever a query enters it" {
@@ -59,9 +60,7 @@ test "a query is shown once, however many of its variants have the cancellation"
 
 // The lines that are blamed by each finding of one kind that shows the query.
 fn Site.blamed_for(self, query: sites.Query, heading: Str) -> List<List<Int>> {
-  @findings(heading)
-    .filter(finding => finding.examples.any(example => example.title == query.title))
-    .map(finding => finding.lines)
+  @findings(heading).filter(finding => finding.lists(query.title())).map(finding => finding.lines)
 }
 
 test "a name or sample is shown in a loop or a runaway just when the model finds one" (seed: u64) {
@@ -98,14 +97,14 @@ test "a name or sample is shown in just the cancellations that the model finds" 
 
 // Each loop and cancellation has to be shown by the first query that has it.
 fn expect_every_cycle(site: Site) {
-  var firsts = Map<(Text, List<Int>), Text>()
+  var firsts = Map<(Text, List<Int>), printed.Title>()
   for query in site.queries + site.phrases() {
     journey = model.journey(site.sections, query.words)
     match journey.trouble {
-      some(:loops(lines)) => _ = firsts.get_or_insert(("LOOP", lines), query.title)
+      some(:loops(lines)) => _ = firsts.get_or_insert(("LOOP", lines), query.title())
       some(:runs_away) => expect not site.findings("RUNAWAY").is_empty()
       none => for lines in round_trips(journey) {
-        _ = firsts.get_or_insert(("CANCELLATION", lines), query.title)
+        _ = firsts.get_or_insert(("CANCELLATION", lines), query.title())
       }
     }
   }

@@ -1,6 +1,7 @@
 import ./fixture
 import ./model
 import ./model_places
+import ./printed
 import ./sites
 
 const atlas = """
@@ -94,15 +95,16 @@ test "lost places are in the order of their samples, their words and the directo
 
 test "the lost places are just those that the model finds, in its order" (seed: u64) {
   site = sites.draw(seed)
-  var expected = Map<Text, List<sites.Example>>()
-  for sample in site.queries.filter(query => query.title.contains("(samples")) {
+  var expected = Map<List<Text>, List<(printed.Title, Text)>>()
+  for sample in site.queries.filter(query => query.source is :samples) {
     for id in model_places.lost(site, sample) {
       first = model.journey(site.sections, sample.words).arrived[0]
-      expected.get_or_insert(id, [])
-        .push(sites.Example { title: sample.title, ending: first.end().trim() })
+      expected.get_or_insert([id], []).push((sample.title(), first.end().trim()))
     }
   }
 
-  expect site.findings("LOST PLACE")
-    == expected.map((id, examples) => sites.Finding { ids: [id], lines: [], examples })
+  reported = site.findings("LOST PLACE")
+  expect reported.all(finding => finding.lines.is_empty())
+  expect reported.map(finding => (finding.ids, finding.endings()))
+    == expected.map((ids, endings) => (ids, endings))
 }

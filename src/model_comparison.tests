@@ -1,46 +1,12 @@
 // A slow model of `compare`. It works from the two printed reports of `check` and the model of the
 // stages, and calls none of the program's code.
 import ./model
-import ./sites { Site, between }
+import ./printed { Example, Finding }
+import ./sites { Site }
 
-// A finding as it's printed. Each example is a query's title and the lines under it.
-data Printed { headline: Text, examples: List<Text> }
-
-fn Printed.heading(self) -> Str { @headline.cut(':').0 }
-
-fn Printed.ids(self) -> List<Text> {
-  @headline.words().filter(word => word.starts_with("[")).map(word => between(word, "[", "]"))
-}
-
-// Its queries, or for a collapse its pairs.
-fn Printed.cases(self) -> List<List<Text>> {
-  @examples.chunks(if @heading() == "COLLAPSE" { 2 } else { 1 }).map(case => copy case)
-}
-
-fn Printed.lists(self, example: Str) -> Bool {
-  @examples.any(own => own.lines()[0] == example.lines()[0])
-}
-
-fn printed(site: Site) -> List<Printed> {
-  var found = List<Printed>()
-  for line in site.report.lines().filter(line => line != "") {
-    if not line.starts_with(" ") {
-      found.push(Printed { headline: line, examples: [] })
-      continue
-    }
-
-    edit examples = found[found.size - 1].examples
-    if line.ends_with(")") { examples.push("") }
-    examples[examples.size - 1] += "{line}\n"
-  }
-
-  found
-}
-
-fn typed(example: Str) -> List<model.Word> {
-  between(example, "  ", " (")
-    .words()
-    .map(word => model.Word.from_name(word) else panic("it's a word"))
+// A finding's queries, or for a collapse its pairs.
+fn cases_of(finding: Finding) -> List<List<Example>> {
+  finding.examples.chunks(if finding.heading == "COLLAPSE" { 2 } else { 1 }).map(case => copy case)
 }
 
 data Rule { line: Int, stage: Int, kind: model.Kind, left: Text, right: Text }
@@ -72,8 +38,8 @@ fn Rule.written(self) -> Text {
 }
 
 // A dead rule's headline goes on to name its blocker, which doesn't count.
-fn blamed(site: Site, finding: Printed) -> List<Rule> {
-  lines = finding.headline.cut('(').0.words().filter_map(word => word.trim_suffix(",").to_int())
+fn blamed(site: Site, finding: Finding) -> List<Rule> {
+  lines = if finding.heading == "DEAD RULE" { finding.lines[..1] } else { finding.lines[..] }
   rules_of(site).filter(rule => lines.has(rule.line))
 }
 
@@ -83,13 +49,13 @@ fn match_up(these: [Rule], those: [Rule]) -> Bool {
 }
 
 // The findings of `site` that are the same as one of `home`.
-fn counterparts(site: Site, finding: Printed, home: Site) -> List<Printed> {
-  printed(site).filter(other => {
-    other.heading() == finding.heading()
-      and other.ids() == finding.ids()
+fn counterparts(site: Site, finding: Finding, home: Site) -> List<Finding> {
+  site.report.filter(other => {
+    other.heading == finding.heading
+      and other.ids == finding.ids
       and match_up(blamed(site, other), blamed(home, finding))
-      and (finding.heading() != "DEAD RULE"
-        or typed(other.examples[0]) == typed(finding.examples[0]))
+      and (finding.heading != "DEAD RULE"
+        or other.examples[0].title.words == finding.examples[0].title.words)
   })
 }
 
@@ -97,10 +63,10 @@ fn meet(site: Site, name: [model.Word], other: [model.Word]) -> Bool {
   site.searches(name).any(search => search != "" and site.searches(other).has(search))
 }
 
-fn has(site: Site, finding: Printed, home: Site) -> Bool {
-  if finding.heading() != "COLLAPSE" { return not counterparts(site, finding, home).is_empty() }
+fn has(site: Site, finding: Finding, home: Site) -> Bool {
+  if finding.heading != "COLLAPSE" { return not counterparts(site, finding, home).is_empty() }
   site.rows.any(row => {
-    site.rows.any(other => finding.ids() == [row.id, other.id] and meet(site, row.name, other.name))
+    site.rows.any(other => finding.ids == [row.id, other.id] and meet(site, row.name, other.name))
   })
 }
 
@@ -109,9 +75,9 @@ fn copies(site: Site, rule: Rule) -> List<Rule> {
 }
 
 // A dead rule is also new if it's the first copy, all the copies are dead, and an old one wasn't.
-fn is_new(earlier: Site, later: Site, finding: Printed) -> Bool {
+fn is_new(earlier: Site, later: Site, finding: Finding) -> Bool {
   if not has(earlier, finding, later) { return true }
-  if finding.heading() != "DEAD RULE" { return false }
+  if finding.heading != "DEAD RULE" { return false }
 
   rule = blamed(later, finding)[0]
   copies(later, rule)[0] == rule
@@ -120,24 +86,27 @@ fn is_new(earlier: Site, later: Site, finding: Printed) -> Bool {
 }
 
 // The queries or pairs of a new finding that are shown.
-fn shown(earlier: Site, later: Site, finding: Printed) -> List<List<Text>> {
-  if is_new(earlier, later, finding) { return finding.cases() }
+fn shown(earlier: Site, later: Site, finding: Finding) -> List<List<Example>> {
+  if is_new(earlier, later, finding) { return cases_of(finding) }
   same = counterparts(earlier, finding, later)
-  finding.cases().filter(case => {
-    if case is [first, second] { return not meet(earlier, typed(first), typed(second)) }
-    not case[0].contains("(rules") and not same.any(other => other.lists(case[0]))
+  cases_of(finding).filter(case => {
+    if case is [first, second] {
+      return not meet(earlier, first.title.words, second.title.words)
+    }
+
+    case[0].title.source is not :rules and not same.any(other => other.lists(case[0].title))
   })
 }
 
-fn with_past(earlier: Site, example: Str) -> Text {
-  journey = model.journey(earlier.sections, typed(example))
+fn with_past(earlier: Site, example: Example) -> Text {
+  journey = model.journey(earlier.sections, example.title.words)
   past: Text = match journey.trouble {
     some(:loops(_)) => "looped"
     some(:runs_away) => "ran away"
     none => "searched as " + journey.arrived.map(route => "\"{route.end().trim()}\"").join(" or ")
   }
 
-  "{example}    Before: {past}.\n"
+  "{example.text}    Before: {past}.\n"
 }
 
 // Of a synonym's copies in one stage, the steps only ever name the first.
@@ -158,19 +127,19 @@ fn is_seen_to_fire(site: Site, rule: Rule, phrase: [model.Word]) -> Bool {
   })
 }
 
-fn is_fixed(earlier: Site, later: Site, finding: Printed) -> Bool {
+fn is_fixed(earlier: Site, later: Site, finding: Finding) -> Bool {
   if has(later, finding, earlier) { return false }
-  if finding.heading() == "DEAD RULE" {
+  if finding.heading == "DEAD RULE" {
     return copies(later, blamed(earlier, finding)[0])
-      .all(rule => is_seen_to_fire(later, rule, typed(finding.examples[0])))
+      .all(rule => is_seen_to_fire(later, rule, finding.examples[0].title.words))
   }
 
-  wrong = printed(later).filter(other => other.heading() == "WRONG PLACE")
+  wrong = later.findings("WRONG PLACE")
   not finding.examples.any(example => {
-    journey = model.journey(later.sections, typed(example))
+    journey = model.journey(later.sections, example.title.words)
     journey.trouble is not none
-      or (finding.heading() == "LOST PLACE" and wrong.any(other => other.lists(example)))
-      or (finding.heading() == "CANCELLATION" and cancels(later, journey, blamed(earlier, finding)))
+      or (finding.heading == "LOST PLACE" and wrong.any(other => other.lists(example.title)))
+      or (finding.heading == "CANCELLATION" and cancels(later, journey, blamed(earlier, finding)))
   })
 }
 
@@ -183,24 +152,24 @@ fn cancels(site: Site, journey: model.Journey, culprits: [Rule]) -> Bool {
   }
 }
 
-fn totals(listed: [Printed]) -> Text {
+fn totals(listed: [Finding]) -> Text {
   if listed.is_empty() { return "nothing" }
   listed
-    .chunks_by(finding => finding.heading())
+    .chunks_by(finding => finding.heading)
     .map(group => {
-      noun = group[0].heading().lower_ascii().replace("erased", "erased place")
+      noun = group[0].heading.lower_ascii().replace("erased", "erased place")
       group.size.with_noun(noun, "{noun}s")
     })
     .join(", ")
 }
 
-// `firsts` has the first query or pair of each finding that's shown.
-fn where_to_look(earlier: Site, later: Site, firsts: [Text]) -> Text {
+// `firsts` has the lines that fire for the first query or pair of each finding that's shown.
+fn where_to_look(earlier: Site, later: Site, firsts: [List<Int>]) -> Text {
   var text = ""
   for count in reverse 1..=firsts.size {
     for rule in rules_of(later) {
       if rules_of(earlier).any(other => other.is_like(rule)) { continue }
-      if firsts.count(steps => steps.contains(", line {rule.line}: ")) != count { continue }
+      if firsts.count(lines => lines.has(rule.line)) != count { continue }
       findings = count.with_noun("finding", "findings")
       text += "Line {rule.line} ({rule.written()}) is new, and fires in {findings} above.\n"
     }
@@ -210,12 +179,12 @@ fn where_to_look(earlier: Site, later: Site, firsts: [Text]) -> Text {
 }
 
 pub fn report(earlier: Site, later: Site, is_brief: Bool) -> Text {
-  var text = "", harms = List<Printed>(), firsts = List<Text>()
-  for finding in printed(later) {
+  var text = "", harms = List<Finding>(), firsts = List<List<Int>>()
+  for finding in later.report {
     cases = shown(earlier, later, finding)
     if cases.is_empty() { continue }
     harms.push(finding)
-    firsts.push(cases[0].join(""))
+    firsts.push(cases[0].flat_map(example => example.steps).filter_map(step => step.cause?.line))
     text += "{if is_new(earlier, later, finding) { "NEW" } else { "WORSE" }} {finding.headline}\n"
     for at, case in cases {
       if at == 0 or not is_brief {
@@ -228,17 +197,17 @@ pub fn report(earlier: Site, later: Site, is_brief: Bool) -> Text {
   }
 
   text += where_to_look(earlier, later, firsts)
-  fixed = printed(earlier).filter(finding => is_fixed(earlier, later, finding))
+  fixed = earlier.report.filter(finding => is_fixed(earlier, later, finding))
   if not fixed.is_empty() {
     headlines = fixed.map(finding => "  {finding.headline}\n").join("")
     text += "Fixed, with the old line numbers:\n{headlines}\n"
   }
 
-  names = later.queries.count(query => query.title.contains("(destinations"))
+  names = later.queries.count(query => query.source is :destinations)
   changed =
     later.queries.count(query => earlier.searches(query.words) != later.searches(query.words))
   text += "Ran {names.with_noun("place name", "place names")} and 12 sample queries, "
   text += "and the searches changed for {changed}.\n"
   text += "New or worse: {totals(harms)}.\nFixed: {totals(fixed)}.\n"
-  text + "Not fixed: {totals(printed(earlier).filter(finding => not fixed.has(finding)))}.\n"
+  text + "Not fixed: {totals(earlier.report.filter(finding => not fixed.has(finding)))}.\n"
 }

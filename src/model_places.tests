@@ -80,7 +80,7 @@ pub fn detours(site: Site, query: Query) -> List<Detour> {
     if ending == typed { continue }
     for wish in wishes {
       outright += judged(site, route, wish, listed, listed)
-      if query.title.contains("(samples") {
+      if query.source is :samples {
         found += judged(site, route, wish, respelled, respelled)
         continue
       }

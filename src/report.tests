@@ -2,38 +2,34 @@
 import random
 import ./fixture
 import ./model
-import ./sites { Site, between }
-
-fn number_in(text: Str) -> Int { text.trim().to_int() else panic("that's a number") }
+import ./printed
+import ./sites { Site }
 
 test "every printed step can be replayed by hand, from the original query" (seed: u64) {
   site = sites.draw(seed)
   rules_text = model.rules_text(site.sections)
-  var query = "", next_step = 0
-  for line in site.report.lines() {
-    if line.starts_with("  ") and line.ends_with(")") {
-      query = between(line, "  ", " (")
-      next_step = 0
-    } else if line.contains(".  \"") {
-      expect number_in(line.cut('.').0) == next_step
-      if next_step > 0 { query = replayed(query, line, rules_text) }
-      expect between(line, "\"", "\"") == query
-      next_step += 1
+  for example in site.report.flat_map(finding => finding.examples) {
+    var query = model.spelled(example.title.words)
+    for number, step in example.steps {
+      if number > 0 {
+        query = replayed(query, step.cause else panic("the step cites a rule"), rules_text)
+      }
+
+      expect step.number == number and step.query == query
     }
   }
 }
 
 // Does what a printed step says, having checked that the line which it cites allows that.
-fn replayed(query: Str, step: Str, rules_text: Str) -> Text {
-  (cited, list) =
-    rules_text.lines()[number_in(between(step, "line ", ":")) - 1].cut_text(" [except ")
-  action = between(step, ": ", "\n").trim_prefix("ignore ")
+fn replayed(query: Str, cause: printed.Cause, rules_text: Str) -> Text {
+  (cited, list) = rules_text.lines()[cause.line - 1].cut_text(" [except ")
+  action = cause.action.trim_prefix("ignore ")
   (from, after_arrow) = action.cut_text(if cited.contains("<=>") { " <=> " } else { " => " })
   to = after_arrow else ""
   expect cited == action or cited == "{to} <=> {from}"
 
   before = query.words().list()
-  start = number_in(between(step, "word ", ",")) - 1
+  start = cause.word - 1
   end = start + from.words().count()
   expect before[start..end].join(" ") == from
   if list is some(exceptions) {
@@ -88,21 +84,22 @@ test "a name that becomes one which only strangers have is sent to the wrong pla
   }
 }
 
+fn is_name(title: printed.Title, row: sites.Row) -> Bool {
+  title.source is :destinations and title.words == row.name
+}
+
 test "every name that the model can't finish is shown in a loop or a runaway" (seed: u64) {
   site = sites.draw(seed)
-  halts = site.report.split_text("\n\n")
-    .filter(part => part.starts_with("LOOP") or part.starts_with("RUNAWAY"))
+  halted = (site.findings("LOOP") + site.findings("RUNAWAY")).flat_map(finding => finding.examples)
   for row in site.rows {
-    expect halts.any(part => part.contains("\n  {model.spelled(row.name)} (destinations"))
+    expect halted.any(example => is_name(example.title, row))
       == (model.searched_as(site.sections, row.name) is none)
   }
 }
 
-fn Site.is_search_for(self, id: Str, example: sites.Example) -> Bool {
+fn Site.is_search_for(self, id: Str, example: printed.Example) -> Bool {
   @rows.any(row => {
-    row.id == id
-      and example.title.starts_with("{model.spelled(row.name)} (destinations")
-      and @searches(row.name).has(example.ending)
+    row.id == id and is_name(example.title, row) and @searches(row.name).has(example.ending())
   })
 }
 
@@ -110,7 +107,7 @@ test "the printed steps of a collapse meet, and those of an erased name leave no
   site = sites.draw(seed)
   for finding in site.findings("COLLAPSE") {
     for pair in finding.examples.chunks(2) {
-      expect pair[0].ending == pair[1].ending and pair[0].ending != ""
+      expect pair[0].ending() == pair[1].ending() and pair[0].ending() != ""
       expect site.is_search_for(finding.ids[0], pair[0])
       expect site.is_search_for(finding.ids[1], pair[1])
     }
@@ -118,53 +115,48 @@ test "the printed steps of a collapse meet, and those of an erased name leave no
 
   for finding in site.findings("ERASED") {
     for example in finding.examples {
-      expect example.ending == "" and site.is_search_for(finding.ids[0], example)
+      expect example.ending() == "" and site.is_search_for(finding.ids[0], example)
     }
   }
 }
 
 // Takes each DEAD RULE headline at its word, and looks for steps that say otherwise.
 fn expect_true_headlines(rules_text: Str) {
-  headlines = of_findings(fixture.results_of(rules_text), is_brief: true)
-    .lines()
-    .filter(line => line.starts_with("DEAD RULE"))
-    .map(line => Text(line))
+  headlines = printed.findings(of_findings(fixture.results_of(rules_text), is_brief: false))
+    .filter(finding => finding.heading == "DEAD RULE")
+    .map(finding => finding.dead_rule())
   if headlines.is_empty() { return }
 
   book = rulebook.parse(rules_text)
   for query in model.every_query(max_words: 3) {
-    for part in of_run(pipeline.run(book, words.split(query), model.limits)).split_text("\n\n") {
-      printed = part.lines().filter(line => line.contains(".  \""))
-      for headline in headlines {
-        expect not does_the_impossible(printed, headline, rules_text)
-        expect not keeps_what_is_removed(printed, headline)
+    for trace in printed.traces(of_run(pipeline.run(book, words.split(query), model.limits))) {
+      for dead in headlines {
+        expect not does_the_impossible(trace, dead, rules_text)
+        expect not keeps_what_is_removed(trace, dead)
       }
     }
   }
 }
 
-fn does_the_impossible(printed: [Str], headline: Str, rules_text: Str) -> Bool {
-  line = number_in(between(headline, "line ", " "))
-  var firings = printed.filter_map(step => step.cut_text("line {line}: ").1)
-  if headline.contains("never fires") {
-    // The steps of a repeat would look like those of its first copy, if it really has one.
-    rule = between(headline, "(", ")")
-    copies = rules_text.lines()[line - 1].split(',').filter(part => "ignore {part.trim()}" == rule)
-    return if headline.contains("a repeat") { copies.size < 2 } else { firings.has(rule) }
+fn does_the_impossible(trace: [printed.Step], dead: printed.DeadRule, rules_text: Str) -> Bool {
+  var firings = trace.filter_map(step => step.cause).filter(cause => cause.line == dead.line)
+  if dead.phrase is some(phrase) {
+    if dead.is_at_first { firings.truncate(1) }
+    return firings.any(firing => firing.action.starts_with("{phrase} <=> "))
   }
 
-  if headline.contains("unless it has already changed the query") { firings.truncate(1) }
-  firings.any(firing => firing.starts_with("{between(headline, "\"", "\"")} <=> "))
+  if not dead.is_repeat { return firings.any(firing => firing.action == dead.rule) }
+
+  // The steps of a repeat would look like those of its first copy, if it really has one.
+  phrases = rules_text.lines()[dead.line - 1].split(',').list()
+  phrases.count(phrase => "ignore {phrase.trim()}" == dead.rule) < 2
 }
 
 // Whether the query still has the words when the first rule below their remover fires.
-fn keeps_what_is_removed(printed: [Str], headline: Str) -> Bool {
-  remover = number_in(between(headline, "as line ", " "))
-  removed = between(headline, "always removes \"", "\"")
-  next = printed.find_where(
-    step => step.contains("line") and number_in(between(step, "line ", ":")) > remover
-  ) else return false
-  " {between(printed[next - 1], "\"", "\"")} ".contains(" {removed} ")
+fn keeps_what_is_removed(trace: [printed.Step], dead: printed.DeadRule) -> Bool {
+  next = trace.find_where(step => step.cause is some(cause) and cause.line > dead.remover)
+    else return false
+  " {trace[next - 1].query} ".contains(" {dead.removed} ")
 }
 
 test "no query of up to three words contradicts a DEAD RULE headline" (seed: u64) {

@@ -2,12 +2,15 @@
 import random
 import ./fixture
 import ./model
+import ./printed { Finding, Title }
 import ./report
 
 pub data Row { id: Text, name: model.Words }
 
-// A place name or a sample. `title` is the line that its steps are printed under.
-pub data Query { title: Text, words: List<model.Word>, meant: Text? = none }
+// A place name, a sample or a phrase of the rules.
+pub data Query { words: List<model.Word>, source: printed.Source, line: Int, meant: Text? = none }
+
+pub fn Query.title(self) -> Title { Title { words: @words, source: @source, line: @line } }
 
 // `samples` is the text of that file.
 pub data Site {
@@ -15,7 +18,7 @@ pub data Site {
   rows: List<Row>,
   samples: Text,
   queries: List<Query>,
-  report: Text = "",
+  report: List<Finding> = [],
 }
 
 pub fn draw(seed: u64) -> Site {
@@ -24,10 +27,7 @@ pub fn draw(seed: u64) -> Site {
   for line in 2..=7 {
     name = model.draw_words(edit rng)
     if not rows.any(row => row.name == name) {
-      queries.push(Query {
-        title: "{model.spelled(name)} (destinations, line {line})",
-        words: name,
-      })
+      queries.push(Query { words: name, source: :destinations, line })
     }
 
     rows.push(Row { id: "p{rng.below(5)}", name })
@@ -37,7 +37,7 @@ pub fn draw(seed: u64) -> Site {
     var words: List<model.Word> = model.draw_words(edit rng)
     if line > 6 { words += model.draw_words(edit rng) }  // These often name two places.
     meant: Text? = if rng.below(3) == 0 { rows[rng.below(rows.size)].id } else { none }
-    queries.push(Query { title: "{model.spelled(words)} (samples, line {line})", words, meant })
+    queries.push(Query { words, source: :samples, line, meant })
     samples += model.spelled(words)
     samples += if meant is some(id) { " => {id}\n" } else { "\n" }
   }
@@ -52,7 +52,7 @@ pub fn Site.listed(self) -> Text {
 
 fn Site.checked(self) -> Site {
   results = fixture.results_of(model.rules_text(@sections), @listed(), @samples)
-  Site { ..self, report: report.of_findings(results, is_brief: false) }
+  Site { ..self, report: printed.findings(report.of_findings(results, is_brief: false)) }
 }
 
 // The same site after a few edits to its rules.
@@ -114,10 +114,7 @@ pub fn Site.phrases(self) -> List<Query> {
     }
   }
 
-  (sides + exceptions).map(((line, words)) => Query {
-    title: "{model.spelled(words)} (rules, line {line})",
-    words,
-  })
+  (sides + exceptions).map(((line, words)) => Query { words, source: :rules, line })
 }
 
 pub fn Site.are_namesakes(self, id: Str, other_id: Str) -> Bool {
@@ -130,35 +127,6 @@ pub fn Site.searches(self, query: [model.Word]) -> List<Text> {
   model.searched_as(@sections, query) else []
 }
 
-// One query under a headline, with what its last printed step left.
-pub data Example { title: Text, ending: Text }
-
-// `ids` and `lines` are the places and the rules that the headline names.
-pub data Finding { ids: List<Text>, lines: List<Int>, examples: List<Example> }
-
 pub fn Site.findings(self, heading: Str) -> List<Finding> {
-  @report.split_text("\n\n").filter(part => part.starts_with(heading)).map(read_finding)
-}
-
-fn read_finding(text: Str) -> Finding {
-  var examples = List<Example>()
-  for line in text.lines()[1..] {
-    if line.ends_with(")") {
-      examples.push(Example { title: line.trim(), ending: "" })
-    } else if line.contains(".  \"") {
-      examples[examples.size - 1].ending = between(line, "\"", "\"")
-    }
-  }
-
-  headline = text.lines()[0].words().list()
-  Finding {
-    ids: headline.filter(word => word.starts_with("[")).map(word => between(word, "[", "]")),
-    lines: headline.filter_map(word => word.trim_suffix(",").to_int()),
-    examples,
-  }
-}
-
-pub fn between(text: Str, opening: Str, closing: Str) -> Text {
-  rest = text.cut_text(opening).1 else panic("the line has that part")
-  rest.cut_text(closing).0
+  @report.filter(finding => finding.heading == heading)
 }

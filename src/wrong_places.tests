@@ -2,6 +2,7 @@ import random
 import ./fixture
 import ./model
 import ./model_places
+import ./printed
 import ./sites { Site }
 
 const atlas = """
@@ -103,17 +104,17 @@ test "a namesake isn't the wrong place, but each namesake can be sent to one" {
 
 test "the wrong places are just those that the model finds, in its order" (seed: u64) {
   site = sites.draw(seed)
-  var expected = Map<List<Text>, List<sites.Example>>()
+  var expected = Map<List<Text>, List<(printed.Title, Text)>>()
   for query in site.queries {
     for detour in model_places.detours(site, query) {
       edit shown = expected.get_or_insert([detour.from, detour.to], [])
-      if shown.any(example => example.title == query.title) { continue }
-      shown.push(sites.Example { title: query.title, ending: detour.ending })
+      if shown.any(((title, _)) => title == query.title()) { continue }
+      shown.push((query.title(), detour.ending))
     }
   }
 
-  expect site.findings("WRONG PLACE").map(finding => (finding.ids, finding.examples))
-    == expected.map((ids, examples) => (ids, examples))
+  expect site.findings("WRONG PLACE").map(finding => (finding.ids, finding.endings()))
+    == expected.map((ids, endings) => (ids, endings))
 }
 
 // The answer is planted. Each town is listed by its word, or with an ignored word before that, and
@@ -142,7 +143,9 @@ fn Site.is_named(self, id: Str, query: Str) -> Bool {
 // The next two tests are worded from the traveler's side, and follow no words through the steps.
 test "nobody whose search is just what they typed is said to be sent astray" (seed: u64) {
   for finding in sites.draw(seed).findings("WRONG PLACE") {
-    for example in finding.examples { expect not example.title.starts_with("{example.ending} (") }
+    for example in finding.examples {
+      expect example.ending() != model.spelled(example.title.words)
+    }
   }
 }
 
@@ -158,9 +161,7 @@ test "a sample that loses the place it means and gains another is reported" (see
         continue
       }
 
-      expect reported.any(finding => {
-        finding.ids[0] == meant and finding.examples.any(example => example.title == query.title)
-      })
+      expect reported.any(finding => finding.ids[0] == meant and finding.lists(query.title()))
     }
   }
 }
