@@ -150,14 +150,14 @@ fn expect_model_reports(site: sites.Site, edited: sites.Site, is_brief: Bool) {
   }
 }
 
-test "the whole report is the model's, for an edit and for undoing it" (seed: u64, is_brief: Bool) {
+test "compare agrees with the model on an edit and its undoing" (seed: u64, is_brief: Bool) {
   var rng = random.new(~seed)
   site = sites.draw(seed)
   expect_model_reports(site, site.edited(edit rng), is_brief)
 }
 
 // A new first stage kills many rules, and taking it away saves them.
-test "so it is for a new first stage, where rules are written twice" (seed: u64) {
+test "compare agrees with the model on a new first stage above repeated rules" (seed: u64) {
   var rng = random.new(~seed)
   site = sites.draw(seed).with_repeats(edit rng)
   sections = [model.draw_sections(edit rng)[0]] + site.sections
@@ -165,14 +165,14 @@ test "so it is for a new first stage, where rules are written twice" (seed: u64)
 }
 
 // `check` is silent about any rule that an exception might save, whether or not it does.
-test "so it is for new exceptions to a line that blocks others" (seed: u64) {
+test "compare agrees with the model on new exceptions to a line that blocks others" (seed: u64) {
   var rng = random.new(~seed)
   site = sites.draw(seed)
-  blocker = model.Line { number: 2, left: [:a], right: [:b], exceptions: [] }
-  spared = model.Line { ..blocker, exceptions: model.draw_exceptions(edit rng) }
+  plain = model.gate(to: :b, exceptions: [])
+  excepted = model.gate(to: :b, exceptions: model.draw_exceptions(edit rng))
   expect_model_reports(
-    site.with_rules([model.Section { kind: :rewrite, lines: [blocker] }] + site.sections),
-    site.with_rules([model.Section { kind: :rewrite, lines: [spared] }] + site.sections),
+    site.with_rules([plain] + site.sections),
+    site.with_rules([excepted] + site.sections),
     is_brief: true,
   )
 }

@@ -119,11 +119,11 @@ test "no loop, runaway or cancellation of a phrase in the rules is missed" (seed
   expect_every_cycle(sites.draw(seed))
 }
 
-// Few of those exceptions lead anywhere new. Here nothing else takes "a" past the first stage.
-test "nor is one that only an exception leads into" (seed: u64) {
+// Few exceptions that are drawn at random lead anywhere new. Here nothing else takes "a" past the
+// first stage.
+test "no loop, runaway or cancellation that only an exception leads into is missed" (seed: u64) {
   var rng = random.new(seed)
   exceptions = List.filled_by(4, _ => model.draw_exceptions(edit rng)).flat_map(drawn => drawn)
-  gate = model.Line { number: 2, left: [:a], right: [:b], exceptions }
-  sections = [model.Section { kind: :rewrite, lines: [gate] }] + model.draw_sections(edit rng)
+  sections = [model.gate(to: :b, exceptions: exceptions)] + model.draw_sections(edit rng)
   expect_every_cycle(Site { sections: [], rows: [], samples: "", queries: [] }.with_rules(sections))
 }

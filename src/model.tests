@@ -50,6 +50,11 @@ pub fn draw_sections(edit rng: random.Rng) -> List<Section> {
   sections
 }
 
+// A stage to put ahead of others, which "a" only gets past inside one of the exceptions.
+pub fn gate(to: Word, exceptions: [Exception]) -> Section {
+  Section { kind: :rewrite, lines: [Line { number: 2, left: [:a], right: [to], exceptions }] }
+}
+
 pub fn every_query(max_words: Int) -> List<Text> {
   var found: List<Text> = [""]
   if max_words == 0 { return found }

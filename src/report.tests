@@ -164,29 +164,23 @@ test "no query of up to three words contradicts a DEAD RULE headline" (seed: u64
   expect_true_headlines(model.rules_text(model.draw_sections(edit rng)))
 }
 
-// Few of those rules are dead, and here many are.
-test "nor does one where the rules of a single stage need an ignored word" (seed: u64) {
+// Few rules that are drawn at random are dead, and here many are.
+test "DEAD RULE headlines are true where the rules of one stage need an ignored word" (seed: u64) {
   var rng = random.new(seed)
   lines = model.draw_sections(edit rng).flat_map(section => section.lines)
   stage = model.Section { kind: each(model.Kind.all), lines: lines.first_items(3) }
   expect_true_headlines("[ignore]\na\n{model.rules_text([stage])}")
 }
 
-test "nor does one where they need a word that's rewritten, with exceptions" (seed: u64) {
+test "DEAD RULE headlines are true below a rewrite that has exceptions" (seed: u64) {
   var rng = random.new(seed)
-  above = model.Line {
-    number: 2,
-    left: [:a],
-    right: [:c],
-    exceptions: model.draw_exceptions(edit rng),
-  }
-
+  gate = model.gate(to: :c, exceptions: model.draw_exceptions(edit rng))
   lines = model.draw_sections(edit rng).flat_map(section => section.lines)
   stage = model.Section { kind: each(model.Kind.all), lines: lines.first_items(3) }
-  expect_true_headlines(model.rules_text([model.Section { kind: :rewrite, lines: [above] }, stage]))
+  expect_true_headlines(model.rules_text([gate, stage]))
 }
 
-test "nor does one where several ignored phrases share a line" (seed: u64) {
+test "DEAD RULE headlines are true where several ignored phrases share a line" (seed: u64) {
   var rng = random.new(seed), rules_text = ""
   for _ in 0..=rng.below(2) {
     phrases = List.filled_by(4, _ => model.spelled(model.draw_words(edit rng)))

@@ -57,7 +57,7 @@ test "a sample can reach a place by what the rules make of its name" {
     == ["sent rtm to hag: rotterdam beach bars"]
 }
 
-test "that's so whatever else is in the query, and if it says which place it means" {
+test "a respelled place is reached whatever else the sample has, with an id or without" {
   rules = "[rewrite]\nrotterdam beach => the hague\nrotterdam zoo => the hague zoo\n[ignore]\nthe"
   sample = each("rotterdam beach bars => rtm", "rotterdam zoo", "the hague to rotterdam beach")
   expect wrong(rules, sample) == ["sent rtm to hag: {sample.trim_suffix(" => rtm")}"]
@@ -84,7 +84,7 @@ test "no rule is blamed for a place that the traveler typed" {
   expect wrong("[ignore]\nthe, hotels", "york hotels => nyc\nhague hotels => rtm").is_empty()
 }
 
-test "nor for a name that a namesake of the typed place has" {
+test "no rule is blamed for a name that a namesake of the typed place has" {
   rows = "a,X\na,Y\nb,Y\nb,Z\nc,Z\nd,W"
   expect fixture.problems("[rewrite]\nx inn => z inn", rows, "x inn => d").is_empty()
 }
