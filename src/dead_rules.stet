@@ -3,9 +3,9 @@
 // An ignore or rewrite stage only ends when none of its rules match, so it removes all of their
 // phrases, other than inside their exceptions. But a later rule may write a phrase again, or close
 // a gap between its words. So before a rule is called dead, a search goes back from it, through all
-// that could have become its words. That's only needed if lost_phrases hasn't already shown that
+// that could have become its words. That's only needed if absent_phrases hasn't already shown that
 // they can't be back.
-part lost_phrases, proofs/dead_rules, proofs/lost_phrases
+part absent_phrases, proofs/dead_rules, proofs/absent_phrases
 
 import ./findings { DeadRule, Example, Findings }
 import ./order
@@ -44,14 +44,14 @@ pub fn find(book: Rulebook, limits: Limits, edit found: Findings) {
   }
 
   search = Search.new(book)
-  var lost = Lost { book }
+  var absent = Absent { book }
   var blockers = Map<Frozen<Rule>, Frozen<Rule>>()  // For each dead one-way rule, its blocker.
   for rule in book.rules {
     invariant every blocked, blocker in blockers { blocks_all(blocker, blocked) }
 
-    while lost.stage < rule.stage { lost.enter_next_stage() }
+    while absent.stage < rule.stage { absent.enter_next_stage() }
     for phrase in rule.inputs() {
-      suspect = search.blocker_in_earlier_stage(rule, phrase, lost)
+      suspect = search.blocker_in_earlier_stage(rule, phrase, absent)
         else blocker_in_same_stage(book, rule, phrase)
         else continue
 
@@ -111,7 +111,8 @@ fn may_spare(rule: Rule, phrase: [Text], span: Span) -> Bool {
   claim result or never_spares(rule, phrase, span)
 
   rule.exceptions().any(exception => {
-    overlaps(phrase, exception).any(shared => shared.start <= span.start and span.end <= shared.end)
+    shared_spans(phrase, exception)
+      .any(shared => shared.start <= span.start and span.end <= shared.end)
   })
 }
 
@@ -168,9 +169,14 @@ fn list_writer(edit writers: Writers, rule: Frozen<Rule>) {
   if written.is_empty() { writers.get_or_insert((rule.stage, none), []).push(rule) }
 }
 
-fn Search.blocker_in_earlier_stage(self, rule: Rule, phrase: [Text], lost: Lost) -> Frozen<Rule>? {
-  require lost.stage == rule.stage
-  proved require identical(lost.book, @book)
+fn Search.blocker_in_earlier_stage(
+  self,
+  rule: Rule,
+  phrase: [Text],
+  absent: Absent,
+) -> Frozen<Rule>? {
+  require absent.stage == rule.stage
+  proved require identical(absent.book, @book)
   claim if result is some(blocker) {
     findings.blocks(blocker, rule, phrase) and never_meets(@book, rule, phrase)
   }
@@ -189,10 +195,10 @@ fn Search.blocker_in_earlier_stage(self, rule: Rule, phrase: [Text], lost: Lost)
   // The search for a removed part often ends where one for the whole phrase wouldn't.
   for suspect in suspects {
     proof nor_the_whole(@book, rule, phrase, suspect.part)
-    if lost.phrases.has(suspect.part) or not @may_reach(suspect.part, rule) { return suspect.rule }
+    if absent.phrases.has(suspect.part) or not @may_meet(suspect.part, rule) { return suspect.rule }
   }
 
-  if @may_reach(phrase, rule) { none } else { nearest.rule }
+  if @may_meet(phrase, rule) { none } else { nearest.rule }
 }
 
 // A phrase that some query might contain at some time during a stage.
@@ -205,7 +211,7 @@ type GaveUp {}
 
 // Returns false only if no query can contain the phrase in the rule's stage, before that rule has
 // fired on it.
-fn Search.may_reach(self, phrase: [Text], rule: Rule) -> Bool {
+fn Search.may_meet(self, phrase: [Text], rule: Rule) -> Bool {
   claim result or never_meets(@book, rule, phrase)
 
   start = Goal { phrase, stage: rule.stage }
@@ -311,7 +317,7 @@ fn sources_by(phrase: [Text], rule: Rule, output: [Text]) -> List<Phrase> {
   claim lists_sources_by(result, phrase, rule, output)
 
   var found = List<Phrase>()
-  spans = overlaps(phrase, output)
+  spans = shared_spans(phrase, output)
   for at, span in spans {
     invariant every done in spans[..at] {
       every input: Phrase {
@@ -326,28 +332,27 @@ fn sources_by(phrase: [Text], rule: Rule, output: [Text]) -> List<Phrase> {
   found
 }
 
-// The parts of the phrase that `output` could have supplied. It may stick out at either end, and
-// if it's empty, it fits between any two words.
-fn overlaps(phrase: [Text], output: [Text]) -> List<Span> {
+// The parts of the phrase that `other` can be laid over, word for word. It may stick out at either
+// end, and if it's empty, it fits between any two words. So these are the words that a rule's
+// output could have supplied, or that an exception could stand around.
+fn shared_spans(phrase: [Text], other: [Text]) -> List<Span> {
   claim every offset: Int {
     every span: Span {
-      if supplies(output, phrase, offset, span) { result.has(span) }
+      if lies_over(other, phrase, offset, span) { result.has(span) }
     }
   }
 
   var spans = List<Span>()
-  for offset in 1 - output.size..phrase.size {
+  for offset in 1 - other.size..phrase.size {
     invariant every earlier: Int {
       every span: Span {
-        if earlier < offset and supplies(output, phrase, earlier, span) { spans.has(span) }
+        if earlier < offset and lies_over(other, phrase, earlier, span) { spans.has(span) }
       }
     }
 
     start = max(offset, 0)
-    end = min(offset + output.size, phrase.size)
-    if phrase[start..end] == output[start - offset..end - offset] {
-      spans.push(Span { start, end })
-    }
+    end = min(offset + other.size, phrase.size)
+    if phrase[start..end] == other[start - offset..end - offset] { spans.push(Span { start, end }) }
   }
 
   spans

@@ -11,18 +11,18 @@ spec fn can_bring(rule: Rule, query: [Text], phrase: [Text]) -> Bool {
   any step: Step { step.rule.value == rule and brings(step, query, phrase) }
 }
 
-// Where `output`, placed `offset` words into the phrase, supplies the words in `span`.
-spec fn supplies(output: [Text], phrase: [Text], offset: Int, span: Span) -> Bool {
-  0 - output.size < offset < phrase.size
+// Placed `offset` words into the phrase, `other` has the same words as it in `span`.
+spec fn lies_over(other: [Text], phrase: [Text], offset: Int, span: Span) -> Bool {
+  0 - other.size < offset < phrase.size
     and span.start == max(offset, 0)
-    and span.end == min(offset + output.size, phrase.size)
-    and phrase[span.start..span.end] == output[span.start - offset..span.end - offset]
+    and span.end == min(offset + other.size, phrase.size)
+    and phrase[span.start..span.end] == other[span.start - offset..span.end - offset]
 }
 
 spec fn lists_sources(found: [Phrase], phrase: [Text], input: [Text], output: [Text]) -> Bool {
   every offset: Int {
     every span: Span {
-      if supplies(output, phrase, offset, span) { has_source(found, phrase, input, span) }
+      if lies_over(output, phrase, offset, span) { has_source(found, phrase, input, span) }
     }
   }
 }
@@ -37,7 +37,7 @@ proof fn undo_at(step: Step, query: [Text], phrase: [Text], start: Int, span: Sp
   require brings(step, query, phrase) and occurs_at(step.query, phrase, start)
   require span.start == max(step.span.start - start, 0)
   require span.end == min(step.span.start - start + step.written.size, phrase.size)
-  claim supplies(step.written, phrase, step.span.start - start, span)
+  claim lies_over(step.written, phrase, step.span.start - start, span)
   claim occurs(
     query,
     phrase[..span.start] + query[step.span.start..step.span.end] + phrase[span.end..],
@@ -239,7 +239,7 @@ spec fn never_spares(rule: Rule, phrase: [Text], span: Span) -> Bool {
   every exception in rule.exceptions() {
     every offset: Int {
       every shared: Span {
-        not (supplies(exception, phrase, offset, shared)
+        not (lies_over(exception, phrase, offset, shared)
           and shared.start <= span.start
           and span.end <= shared.end)
       }
@@ -264,7 +264,7 @@ proof fn not_spared_at(
   prove every exception in rule.exceptions() {
     every at in 0..=moved.start {
       if occurs_at(query, exception, at) and moved.end <= at + exception.size {
-        supplies(exception, phrase, at - start, Span {
+        lies_over(exception, phrase, at - start, Span {
           start: max(at - start, 0),
           end: min(at - start + exception.size, phrase.size),
         })

@@ -1,4 +1,4 @@
-// Why a phrase that's lost in one stage is still lost in the next.
+// Why a phrase that's absent in one stage is still absent in the next.
 part of dead_rules
 
 spec fn may_make(output: [Text], phrase: [Text]) -> Bool {
@@ -49,14 +49,14 @@ proof fn step_keeps_out(step: Step, query: [Text], phrases: Set<Phrase>) {
 
 // Each of `after` is gone when the stage ends, and the next stage keeps it out.
 spec fn carries_over(book: Rulebook, stage: Int, before: Set<Phrase>, after: Set<Phrase>) -> Bool {
-  are_lost(book, stage, before)
+  are_absent(book, stage, before)
     and (every phrase in after { before.has(phrase) or removes(book, stage, phrase) })
     and every rule in book.rules {
       if rule.stage == stage + 1 { keeps_out(rule, after) }
     }
 }
 
-proof fn stays_lost_after(
+proof fn stays_absent_after(
   book: Rulebook,
   stage: Int,
   before: Set<Phrase>,
@@ -70,7 +70,7 @@ proof fn stays_lost_after(
   decreases count
 
   if count > 0 and trace.steps[count - 1].rule.stage == stage + 1 {
-    stays_lost_after(book, stage, before, after, trace, count - 1)
+    stays_absent_after(book, stage, before, after, trace, count - 1)
     step_keeps_out(trace.steps[count - 1], trace.query_after(count - 1), after)
     return
   }
@@ -86,9 +86,9 @@ proof fn stays_lost_after(
   }
 }
 
-proof fn stay_lost(book: Rulebook, stage: Int, before: Set<Phrase>, after: Set<Phrase>) {
+proof fn stay_absent(book: Rulebook, stage: Int, before: Set<Phrase>, after: Set<Phrase>) {
   require carries_over(book, stage, before, after) and stage >= 0
-  claim are_lost(book, stage + 1, after)
+  claim are_absent(book, stage + 1, after)
 
   prove every trace: Trace {
     every count in 0..=trace.steps.size {
@@ -97,6 +97,6 @@ proof fn stay_lost(book: Rulebook, stage: Int, before: Set<Phrase>, after: Set<P
       }
     }
   } by {
-    stays_lost_after(book, stage, before, after, trace, count)
+    stays_absent_after(book, stage, before, after, trace, count)
   }
 }

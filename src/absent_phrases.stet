@@ -4,10 +4,10 @@
 part of dead_rules
 
 // No query has any of the phrases at any time during the stage.
-type Lost { book: read Rulebook, stage: Size = 0, phrases: Set<Phrase> = Set() }
-  claim are_lost(@book, @stage, @phrases)
+type Absent { book: read Rulebook, stage: Size = 0, phrases: Set<Phrase> = Set() }
+  claim are_absent(@book, @stage, @phrases)
 
-spec fn are_lost(book: Rulebook, stage: Int, phrases: Set<Phrase>) -> Bool {
+spec fn are_absent(book: Rulebook, stage: Int, phrases: Set<Phrase>) -> Bool {
   every trace: Trace {
     every count in 0..=trace.steps.size {
       if order.is_kept(book, trace) and order.may_reach(book, trace, count, stage) {
@@ -33,21 +33,22 @@ fn contains_any(query: [Text], phrases: Set<Phrase>) -> Bool {
   false
 }
 
-fn Lost.enter_next_stage(edit self) {
+fn Absent.enter_next_stage(edit self) {
   claim @stage == old @stage + 1 and identical(@book, old @book)
 
   var phrases = copy @phrases
   for rule in @book.rules {
     invariant every phrase in phrases { @phrases.has(phrase) or removes(@book, @stage, phrase) }
 
+    // A rewrite with exceptions lets its left side through inside them, so that isn't absent.
     if rule.stage == @stage and rule.action is :ignore(input) | :rewrite(input, _, []) {
       phrases.add(input)
     }
   }
 
-  still_lost = never_written(phrases, @book.rules.filter(rule => rule.stage == @stage + 1))
-  proof stay_lost(@book, @stage, @phrases, still_lost)
-  @phrases = still_lost
+  still_absent = never_written(phrases, @book.rules.filter(rule => rule.stage == @stage + 1))
+  proof stay_absent(@book, @stage, @phrases, still_absent)
+  @phrases = still_absent
   @stage += 1
 }
 
@@ -76,12 +77,12 @@ fn never_written(take phrases: Set<Phrase>, stage_rules: [Frozen<Rule>]) -> Set<
 }
 
 // What the rules can write while no query has any of the phrases.
-fn possible_outputs(stage_rules: [Frozen<Rule>], lost: Set<Phrase>) -> List<Phrase> {
-  claim every rule in stage_rules { needs_any(rule, lost) or lists_outputs(result, rule) }
+fn possible_outputs(stage_rules: [Frozen<Rule>], absent: Set<Phrase>) -> List<Phrase> {
+  claim every rule in stage_rules { needs_any(rule, absent) or lists_outputs(result, rule) }
 
   var outputs = List<Phrase>()
   for rule in stage_rules {
-    if not rule.inputs().all(input => contains_any(input, lost)) { outputs += rule.outputs() }
+    if not rule.inputs().all(input => contains_any(input, absent)) { outputs += rule.outputs() }
   }
 
   outputs
