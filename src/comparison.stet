@@ -60,7 +60,7 @@ spec fn leaves_out_nothing_new(
 spec fn has_new_pairs(earlier: Version, examples: [Example], end: Int, shown: [Example]) -> Bool {
   every at in 0..examples.size - 1 {
     if at < end and at % 2 == 0 {
-      earlier.meets(examples[at].query.words, examples[at + 1].query.words)
+      earlier.names_meet_spec(examples[at].query.words, examples[at + 1].query.words)
         or (shown.has(examples[at]) and shown.has(examples[at + 1]))
     }
   }
@@ -148,7 +148,8 @@ fn is_new(problem: Problem, earlier: Version, later: Version) -> Bool {
 fn newly_harmed(earlier: Version, problem: Problem, examples: [Example]) -> List<Example> {
   finding = identity(problem)
   examples.filter(
-    example => example.query.source is not :rules and not earlier.harms(example.query, finding)
+    example => example.query.source is not :rules
+      and not earlier.lists_under(example.query, finding)
   )
 }
 
@@ -160,7 +161,7 @@ fn newly_joined(earlier: Version, examples: [Example]) -> List<Example> {
   var pairs = List<Example>()
   for pair in 0..examples.size / 2 {
     at = 2 * pair
-    if earlier.joins(examples[at].query.words, examples[at + 1].query.words) { continue }
+    if earlier.names_meet(examples[at].query.words, examples[at + 1].query.words) { continue }
     pairs.extend(examples[at..at + 2])
   }
 

@@ -10,7 +10,7 @@ import ./wrong_places
 
 // The search has a name of the place that's meant or of a namesake, as listed or as the rules make
 // it. If no place is meant, any will do.
-spec fn is_kept(
+spec fn keeps_spec(
   search: [Text],
   meant: Frozen<Place>?,
   atlas: Directory,
@@ -23,8 +23,9 @@ spec fn is_kept(
 }
 
 spec fn keeps_nothing(run: Run, sample: Query, atlas: Directory, arrivals: Arrivals) -> Bool {
-  not run.results.is_empty()
-    and every search in run.results { not is_kept(search.query(), sample.meant, atlas, arrivals) }
+  not run.results.is_empty() and every search in run.results {
+    not keeps_spec(search.query(), sample.meant, atlas, arrivals)
+  }
 }
 
 // The sample has a name of the place that isn't inside a longer name, and means no other place.
@@ -63,7 +64,7 @@ pub fn find(sample: Query, run: Run, atlas: Directory, arrivals: Arrivals, edit 
 // Whether the search keeps the place that's meant, or if none is, any place at all. Even a name
 // inside a longer one counts.
 fn keeps(search: [Text], meant: Frozen<Place>?, atlas: Directory, arrivals: Arrivals) -> Bool {
-  claim result == is_kept(search, meant, atlas, arrivals)
+  claim result == keeps_spec(search, meant, atlas, arrivals)
 
   spans = atlas.by_name.matches(search) + arrivals.by_result.matches(search)
   spans.any(span => {

@@ -145,7 +145,7 @@ fn through(sections: [Section], query: [Word], edit tried: List<Route>) -> Journ
 
     var next = List<Route>()
     for route in arrived.map(before => rewritten(section, before, max_words, edit tried)) {
-      if is_new(route, next) { next.push(route) } else { merged.push(route) }
+      if is_unseen(route, next) { next.push(route) } else { merged.push(route) }
     }
 
     arrived = next
@@ -156,7 +156,9 @@ fn through(sections: [Section], query: [Word], edit tried: List<Route>) -> Journ
 
 pub fn padded(phrase: [Word]) -> Text { " {spelled(phrase)} " }
 
-fn is_new(route: Route, known: [Route]) -> Bool { known.all(other => other.end() != route.end()) }
+fn is_unseen(route: Route, known: [Route]) -> Bool {
+  known.all(other => other.end() != route.end())
+}
 
 fn positions(text: Str, part: Str) -> List<Int> {
   List.filled_by(text.size, at => Int(at)).filter(at => text[at..].starts_with(part))
@@ -212,7 +214,7 @@ fn expanded(
   while not newest.is_empty() {
     count = routes.size
     for route in newest.flat_map(known => swapped(section, known)) {
-      if not is_new(route, routes) { continue }
+      if not is_unseen(route, routes) { continue }
       routes.push(route)
       tried.push(route)
       if routes.size > limits.max_variants or route.end().words().count() > max_words {

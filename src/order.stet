@@ -10,7 +10,7 @@ pub spec fn is_due(rule: Rule, query: [Text], span: Span) -> Bool {
   rule.action is not :synonyms(_)
     and span.end <= query.size
     and rule.has_input(query[span.start..span.end])
-    and not rule.spares(query, span)
+    and not rule.spares_spec(query, span)
 }
 
 pub spec fn is_due_in(rule: Rule, query: [Text]) -> Bool {

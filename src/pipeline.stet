@@ -209,7 +209,7 @@ fn first_match(book: Rulebook, stage: Size, query: [Text]) -> (Frozen<Rule>, Spa
       and order.goes_first(book, rule, span, query)
       and span.start < span.end <= query.size
       and rule.has_input(query[span.start..span.end])
-      and not rule.spares(query, span)
+      and not rule.spares_spec(query, span)
   } else {
     order.may_pass(book, query, stage, stage + 1)
   }
@@ -217,7 +217,7 @@ fn first_match(book: Rulebook, stage: Size, query: [Text]) -> (Frozen<Rule>, Spa
   by_input = book.stages[stage].by_input
   candidates = by_input.matches(query).filter_map(span => {
     listed = by_input.get(query[span.start..span.end])
-    (listed[try listed.find_where(rule => not rule.passes_over(query, span))], span)
+    (listed[try listed.find_where(rule => not rule.spares(query, span))], span)
   })
 
   candidates.min_by(((rule, span)) => (rule.number, span.start))

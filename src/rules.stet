@@ -54,15 +54,15 @@ pub fn Rule.exceptions(self) -> [Phrase] {
 }
 
 // Whether these words of the query stand inside one of the rule's exceptions.
-pub spec fn Rule.spares(self, query: [Text], span: Span) -> Bool {
+pub spec fn Rule.spares_spec(self, query: [Text], span: Span) -> Bool {
   @action is :rewrite(_, _, exceptions)
-    and any exception in exceptions { words.occurs_around(query, exception, span) }
+    and any exception in exceptions { words.occurs_around_spec(query, exception, span) }
 }
 
-pub fn Rule.passes_over(self, query: [Text], span: Span) -> Bool {
-  claim result == @spares(query, span)
+pub fn Rule.spares(self, query: [Text], span: Span) -> Bool {
+  claim result == @spares_spec(query, span)
 
-  @exceptions().any(exception => words.has_around(query, exception, span))
+  @exceptions().any(exception => words.occurs_around(query, exception, span))
 }
 
 // Whether the rule matches some words of every query that has the phrase.

@@ -22,7 +22,7 @@ pub type Trace { pub readonly original: Phrase, pub readonly steps: List<Frozen<
 
   // A rule never fires inside one of its exceptions.
   claim every i, step in @steps {
-    not step.rule.spares(if i == 0 { @original } else { @steps[i - 1].query }, step.span)
+    not step.rule.spares_spec(if i == 0 { @original } else { @steps[i - 1].query }, step.span)
   }
 
 pub fn Trace.new(original: [Text]) -> Trace {
@@ -43,7 +43,7 @@ pub fn Trace.query(self) -> [Text] { @query_after(@steps.size) }
 pub fn Trace.fire(edit self, rule: Frozen<Rule>, span: Span, written: [Text]) {
   require span.end <= @query().size
   proved require rule.allows(@query()[span.start..span.end], written)
-  proved require not rule.spares(@query(), span)
+  proved require not rule.spares_spec(@query(), span)
   claim @original == old @original and @steps.size == (old @steps).size + 1
   claim every i, step in old @steps { @steps[i] == step }
 

@@ -171,13 +171,13 @@ pub fn Version.fate(self, query: [Text]) -> Frozen<Fate> {
 }
 
 // Whether the two names end as the same query, which still has words.
-pub spec fn Version.meets(self, name: [Text], other: [Text]) -> Bool {
+pub spec fn Version.names_meet_spec(self, name: [Text], other: [Text]) -> Bool {
   any search in @fate(name).searches { not search.is_empty() and @fate(other).searches.has(search) }
 }
 
 pub spec fn Version.collapses(self, pair: Strangers) -> Bool {
   any name in pair.first.names {
-    any other in pair.second.names { @meets(name, other) }
+    any other in pair.second.names { @names_meet_spec(name, other) }
   }
 }
 
@@ -190,17 +190,17 @@ pub fn Version.has(self, problem: Problem) -> Bool {
   if @victims.has(identity(problem)) { return true }
 
   :collapse(pair) = problem else return false
-  pair.first.names.any(name => pair.second.names.any(other => @joins(name, other)))
+  pair.first.names.any(name => pair.second.names.any(other => @names_meet(name, other)))
 }
 
-pub fn Version.joins(self, name: [Text], other: [Text]) -> Bool {
-  claim result == @meets(name, other)
+pub fn Version.names_meet(self, name: [Text], other: [Text]) -> Bool {
+  claim result == @names_meet_spec(name, other)
 
   @fate(name).searches.intersection(@fate(other).searches).any(search => not search.is_empty())
 }
 
 // Whether `check` shows the query under such a finding.
-pub fn Version.harms(self, query: Query, finding: Identity) -> Bool {
+pub fn Version.lists_under(self, query: Query, finding: Identity) -> Bool {
   claim if result { shows(@results.findings, finding, query) }
 
   @victims.get(finding) is some(shown) and shown.has(query)

@@ -27,6 +27,6 @@ test "findings that are the same share their queries" {
     version.results.findings.examples.entry_list().filter(entry => entry.key is :endless_loop(_))
   expect loops.size == 2
   for entry in loops {
-    expect version.harms(entry.value[0].query, identity(loops[0].key))
+    expect version.lists_under(entry.value[0].query, identity(loops[0].key))
   }
 }

@@ -26,14 +26,14 @@ pub fn contains(query: [Text], phrase: [Text]) -> Bool {
 }
 
 // Whether the query has the phrase in a place that takes in all of the span.
-pub spec fn occurs_around(query: [Text], phrase: [Text], span: Span) -> Bool {
+pub spec fn occurs_around_spec(query: [Text], phrase: [Text], span: Span) -> Bool {
   any start in 0..=span.start {
     occurs_at(query, phrase, start) and span.end <= start + phrase.size
   }
 }
 
-pub fn has_around(query: [Text], phrase: [Text], span: Span) -> Bool {
-  claim result == occurs_around(query, phrase, span)
+pub fn occurs_around(query: [Text], phrase: [Text], span: Span) -> Bool {
+  claim result == occurs_around_spec(query, phrase, span)
 
   for start in max(span.end - phrase.size, 0)..min(span.start, query.size - phrase.size) + 1 {
     if query[start..start + phrase.size] == phrase { return true }

@@ -157,7 +157,7 @@ fn Reading.wrong_turns(
   for place in wish.places {
     if reached.any(mention => mention.has_namesake_of(place)) { continue }
     for mention in reached {
-      if not is_new(mention, place, @origins) { continue }
+      if was_typed(mention, place, @origins) { continue }
       for other in shown_as(mention) {
         pairs.push(Strangers.of(place, other) else panic("they share no name"))
       }
@@ -204,10 +204,11 @@ fn followed(before: [Mention], trace: Trace) -> List<Mention> {
   before.filter_map(mention => Mention { ..mention, span: try trace.follow(mention.span) })
 }
 
-// A place that the traveler typed isn't new, as when "paris france" is shortened to "paris". But
-// a namesake of the wished-for place excuses nothing, since its own namesakes may be strangers.
-fn is_new(mention: Mention, wished: Place, origins: [Mention]) -> Bool {
-  not origins.any(origin => {
+// No rule is blamed for a place that the traveler typed, as when "paris france" is shortened to
+// "paris". But a namesake of the wished-for place excuses nothing, since its own namesakes may be
+// strangers.
+fn was_typed(mention: Mention, wished: Place, origins: [Mention]) -> Bool {
+  origins.any(origin => {
     origin.span.overlaps(mention.span)
       and origin.places.any(
         typed => not typed.is_namesake_of(wished) and mention.has_namesake_of(typed)

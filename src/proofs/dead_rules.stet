@@ -258,7 +258,7 @@ proof fn not_spared_at(
   require span.start < span.end <= phrase.size and never_spares(rule, phrase, span)
   require occurs_at(query, phrase, start)
   require moved.start == start + span.start and moved.end == start + span.end
-  claim not rule.spares(query, moved)
+  claim not rule.spares_spec(query, moved)
   claim query[moved.start..moved.end] == phrase[span.start..span.end]
 
   prove every exception in rule.exceptions() {
