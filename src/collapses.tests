@@ -17,8 +17,10 @@ test "two names that meet in several variants are shown once" {
 
 test "a collapse through a synonym is shown by the variants that meet" {
   found = fixture.results_of("[synonyms]\ngeorgia <=> ga <=> gabon", "geo,Georgia\ngab,Gabon")
-  pairs = found.findings.examples.entry_list().filter(entry => entry.key is :collapse(_))
-  sides = pairs.flat_map(entry => entry.value).map(side => side.trace)
+  pairs = found.findings.cases.entry_list().filter(entry => entry.key is :collapse(_))
+  sides = pairs
+    .flat_map(entry => entry.value)
+    .flat_map(case => case.examples().map(side => copy side.trace))
   expect sides.map(side => "{side.original.join(" ")} ends as {side.query().join(" ")}")
     == ["gabon ends as georgia", "georgia ends as georgia"]
 }

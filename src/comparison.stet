@@ -1,15 +1,15 @@
 // What a change to the rules does: which findings it brings, and which it takes away.
 import ./cycles
-import ./findings { DeadRule, Example, Findings, Problem }
+import ./findings { Case, DeadRule, Findings, Problem }
 import ./pipeline
 import ./queries { Query }
 import ./rulebook { Rulebook }
 import ./rules { Rule }
-import ./sameness { identity, likeness }
+import ./sameness { Identity, identity, likeness }
 import ./versions { Version }
 
-// A finding of the new rules. Unless it's new, it only has the examples that make it worse.
-pub data Harm { problem: Problem, is_new: Bool, examples: List<Example> }
+// A finding of the new rules. Unless it's new, it only has the cases that make it worse.
+pub data Harm { problem: Problem, is_new: Bool, cases: List<Case> }
 
 // A rule that's like no old one, and how many of the harms first show it firing.
 pub data Suspect { rule: Frozen<Rule>, count: Int }
@@ -31,7 +31,7 @@ pub fn compare(earlier: Version, later: Version, asked: [Query]) -> Comparison {
     harms: brought,
     suspects: suspects(earlier.book, brought),
     fixed: gone,
-    not_fixed: Set.of(earlier.results.findings.examples.keys()).difference(Set.of(gone)).keys(),
+    not_fixed: Set.of(earlier.results.findings.cases.keys()).difference(Set.of(gone)).keys(),
     changed_count: asked.count(
       query => earlier.fate(query.words).searches != later.fate(query.words).searches
     ),
@@ -41,27 +41,16 @@ pub fn compare(earlier: Version, later: Version, asked: [Query]) -> Comparison {
 spec fn leaves_out_nothing_new(
   earlier: Version,
   problem: Problem,
-  examples: [Example],
-  shown: [Example],
+  cases: [Case],
+  shown: [Case],
 ) -> Bool {
-  if not earlier.has(problem) { return shown == examples }
-  if problem is :collapse(_) {
-    return has_new_pairs(earlier, examples, examples.size, shown)
-  }
+  if not earlier.has(problem) { return shown == cases }
 
-  every example in examples {
-    shown.has(example)
-      or example.query.source is :rules
-      or versions.shows(earlier.results.findings, identity(problem), example.query)
-  }
-}
-
-// Each pair that starts before `end` is shown, unless its names met before.
-spec fn has_new_pairs(earlier: Version, examples: [Example], end: Int, shown: [Example]) -> Bool {
-  every at in 0..examples.size - 1 {
-    if at < end and at % 2 == 0 {
-      earlier.names_meet_spec(examples[at].query.words, examples[at + 1].query.words)
-        or (shown.has(examples[at]) and shown.has(examples[at + 1]))
+  every case in cases {
+    shown.has(case) or match case {
+      :single(example) => example.query.source is :rules
+        or versions.shows(earlier.results.findings, identity(problem), example.query)
+      :pair(first, second) => earlier.names_meet_spec(first.query.words, second.query.words)
     }
   }
 }
@@ -81,15 +70,14 @@ spec fn is_killed(dead: DeadRule, earlier: Version, later: Version) -> Bool {
 
 fn harms(earlier: Version, later: Version) -> List<Harm> {
   // Whatever `check` reports for the new rules is shown, unless the old rules did that harm.
-  claim every problem, examples in later.results.findings.examples {
-    leaves_out_nothing_new(earlier, problem, examples, []) or any found in result {
-      found.problem == problem
-        and leaves_out_nothing_new(earlier, problem, examples, found.examples)
+  claim every problem, cases in later.results.findings.cases {
+    leaves_out_nothing_new(earlier, problem, cases, []) or any found in result {
+      found.problem == problem and leaves_out_nothing_new(earlier, problem, cases, found.cases)
     }
   }
 
   // A change that kills the last working copy of a rule is new, whatever spare copies it had.
-  claim every problem, _ in later.results.findings.examples {
+  claim every problem, _ in later.results.findings.cases {
     if problem is :dead_rule(dead) and is_killed(dead, earlier, later) {
       any found in result { found.problem == problem and found.is_new }
     }
@@ -97,37 +85,31 @@ fn harms(earlier: Version, later: Version) -> List<Harm> {
 
   // And only that is shown, with the same steps.
   claim every found in result {
-    later.results.findings.examples.get(found.problem) is some(examples)
-      and not found.examples.is_empty()
+    later.results.findings.cases.get(found.problem) is some(cases)
+      and not found.cases.is_empty()
       and found.is_new == is_new(found.problem, earlier, later)
-      and every example in found.examples { examples.has(example) }
+      and every case in found.cases { cases.has(case) }
   }
 
-  later.results.findings.examples.filter_map(
-    (problem, examples) => harm(earlier, later, problem, examples)
-  )
+  later.results.findings.cases.filter_map((problem, cases) => harm(earlier, later, problem, cases))
 }
 
-fn harm(earlier: Version, later: Version, problem: Problem, examples: [Example]) -> Harm? {
+fn harm(earlier: Version, later: Version, problem: Problem, cases: [Case]) -> Harm? {
   claim if result is some(found) {
     found.problem == problem
       and found.is_new == is_new(problem, earlier, later)
-      and (examples.is_empty() or not found.examples.is_empty())
-      and (every example in found.examples { examples.has(example) })
-      and leaves_out_nothing_new(earlier, problem, examples, found.examples)
+      and (cases.is_empty() or not found.cases.is_empty())
+      and (every case in found.cases { cases.has(case) })
+      and leaves_out_nothing_new(earlier, problem, cases, found.cases)
   } else {
-    not is_new(problem, earlier, later) and leaves_out_nothing_new(earlier, problem, examples, [])
+    not is_new(problem, earlier, later) and leaves_out_nothing_new(earlier, problem, cases, [])
   }
 
-  if is_new(problem, earlier, later) { return Harm { problem, is_new: true, examples } }
+  if is_new(problem, earlier, later) { return Harm { problem, is_new: true, cases } }
 
-  worse = if problem is :collapse(_) {
-    newly_joined(earlier, examples)
-  } else {
-    newly_harmed(earlier, problem, examples)
-  }
-
-  if worse.is_empty() { none } else { Harm { problem, is_new: false, examples: worse } }
+  finding = identity(problem)
+  worse = cases.filter(case => makes_worse(case, finding, earlier))
+  if worse.is_empty() { none } else { Harm { problem, is_new: false, cases: worse } }
 }
 
 fn is_new(problem: Problem, earlier: Version, later: Version) -> Bool {
@@ -144,36 +126,20 @@ fn is_new(problem: Problem, earlier: Version, later: Version) -> Bool {
     and earlier.copies_of(dead.rule).any(rule => not earlier.calls_dead(rule, dead.phrase))
 }
 
-// The names and samples that the finding didn't harm before. A rule's own phrase is neither.
-fn newly_harmed(earlier: Version, problem: Problem, examples: [Example]) -> List<Example> {
-  finding = identity(problem)
-  examples.filter(
-    example => example.query.source is not :rules
-      and not earlier.lists_under(example.query, finding)
-  )
-}
-
-// The pairs of names that didn't meet before.
-fn newly_joined(earlier: Version, examples: [Example]) -> List<Example> {
-  claim has_new_pairs(earlier, examples, examples.size, result)
-  claim every example in result { examples.has(example) }
-
-  var pairs = List<Example>()
-  for pair in 0..examples.size / 2 {
-    at = 2 * pair
-    if earlier.names_meet(examples[at].query.words, examples[at + 1].query.words) { continue }
-    pairs.extend(examples[at..at + 2])
+// Whether the old rules didn't do this harm to a name or a sample. A rule's own phrase is neither.
+fn makes_worse(case: Case, finding: Identity, earlier: Version) -> Bool {
+  match case {
+    :single(example) =>
+      example.query.source is not :rules and not earlier.lists_under(example.query, finding)
+    :pair(first, second) => not earlier.names_meet(first.query.words, second.query.words)
   }
-
-  pairs
 }
 
 // The highest counts come first, and then the rules are as written.
 fn suspects(old_book: Rulebook, brought: [Harm]) -> List<Suspect> {
   var counts = Map<Frozen<Rule>, Int>()
   for found in brought {
-    steps =
-      findings.first_shown(found.problem, found.examples).flat_map(example => example.trace.steps)
+    steps = found.cases[0].examples().flat_map(example => example.trace.steps)
     for rule in Set.of(steps.map(step => step.rule)) { counts.increment(rule) }
   }
 
@@ -190,8 +156,8 @@ spec fn is_hidden(problem: Problem, query: Query, later: Version) -> Bool {
 }
 
 spec fn is_sent_astray(found: Findings, query: Query) -> Bool {
-  any problem, examples in found.examples {
-    problem is :wrong_place(_) and any example in examples { example.query == query }
+  any problem, cases in found.cases {
+    problem is :wrong_place(_) and any case in cases { case.has(query) }
   }
 }
 
@@ -207,9 +173,11 @@ spec fn works(rule: Rule, phrase: [Text], later: Version) -> Bool {
 fn fixed(earlier: Version, later: Version) -> List<Problem> {
   // Nothing is called fixed while it's still there, or may only be hidden.
   claim every problem in result {
-    earlier.results.findings.examples.get(problem) is some(examples)
+    earlier.results.findings.cases.get(problem) is some(cases)
       and not later.has(problem)
-      and every example in examples { not is_hidden(problem, example.query, later) }
+      and every query: Query {
+        if cases.any(case => case.has(query)) { not is_hidden(problem, query, later) }
+      }
   }
 
   // A dead rule that's still in the file is never called fixed unless some query fires it.
@@ -222,10 +190,11 @@ fn fixed(earlier: Version, later: Version) -> List<Problem> {
   }
 
   astray = sent_astray(later.results.findings)
-  earlier.results.findings.examples.filter_map((problem, examples) => {
+  earlier.results.findings.cases.filter_map((problem, cases) => {
     if later.has(problem) { return none }
     if problem is :dead_rule(dead) and not is_revived(dead, later) { return none }
-    if examples.any(example => may_remain(problem, example.query, later, astray)) { return none }
+    shown = cases.flat_map(case => case.examples())
+    if shown.any(example => may_remain(problem, example.query, later, astray)) { return none }
     problem
   })
 }
@@ -234,8 +203,11 @@ fn sent_astray(found: Findings) -> Set<Query> {
   claim every query: Query { result.has(query) == is_sent_astray(found, query) }
 
   var astray = Set<Query>()
-  for problem, examples in found.examples {
-    if problem is :wrong_place(_) { astray.extend(examples.map(example => example.query)) }
+  for problem, cases in found.cases {
+    if problem is not :wrong_place(_) { continue }
+    for case in cases {
+      if case is :single(example) { astray.add(example.query) }
+    }
   }
 
   astray
@@ -272,5 +244,5 @@ fn is_revived(dead: DeadRule, later: Version) -> Bool {
 fn still_shows(problem: Problem, phrase: Query, later: Version) -> Bool {
   var found = Findings.new()
   cycles.find(phrase, pipeline.run(later.book, phrase.words, later.limits), edit found)
-  found.examples.any((other, _) => identity(other) == identity(problem))
+  found.cases.any((other, _) => identity(other) == identity(problem))
 }

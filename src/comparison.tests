@@ -6,7 +6,7 @@ import ./sites
 
 fn harms_of(earlier: Str, later: Str, rows: Str = "", samples: Str = "") -> List<Text> {
   harms(version_of(earlier, rows, samples), version_of(later, rows, samples)).map(found => {
-    "{if found.is_new { "new" } else { "worse" }} {fixture.summary(found.problem, found.examples)}"
+    "{if found.is_new { "new" } else { "worse" }} {fixture.summary(found.problem, found.cases)}"
   })
 }
 

@@ -70,7 +70,7 @@ test "no query of up to four words sets off a rule with a phrase that's called d
   book = rulebook.parse(model.rules_text(model.draw_sections(edit rng)))
   var found = Findings.new(), unreachable = Set<(Size, Phrase)>()
   find(book, model.limits, edit found)
-  for problem, _ in found.examples {
+  for problem, _ in found.cases {
     if problem is :dead_rule(one) { unreachable.add((one.rule.number, one.phrase)) }
   }
 
@@ -122,9 +122,9 @@ test "in a single stage, the rule that's blamed is the first to fire" (seed: u64
   lines = model.draw_sections(edit rng).flat_map(section => section.lines)
   stage = model.Section { kind: each(model.Kind.all), lines }
   rules_text = model.rules_text([stage])
-  for problem, examples in fixture.results_of(rules_text).findings.examples {
+  for problem, cases in fixture.results_of(rules_text).findings.cases {
     :dead_rule(one) = problem else continue
-    first = examples[0].trace.steps[0].rule
+    first = cases[0].examples()[0].trace.steps[0].rule
 
     // A rule that sometimes spares the words can't be said to always remove them.
     expect (first == one.blocker) != may_get_past(first, one.phrase, rules_text)

@@ -11,7 +11,7 @@ pub type Culprits = List<Frozen<Rule>>
 
 pub type Problem =
   | wrong_place(Strangers)  // A traveler who asks for the first is sent to the second.
-  | collapse(Strangers)     // Its examples come in pairs, with one for each place.
+  | collapse(Strangers)
   | erased(Frozen<Place>)
   | lost_place(Frozen<Place>)  // A sample names it, and is searched for without it.
   | endless_loop(Culprits)
@@ -41,22 +41,51 @@ pub fn Example.new(
   Example { query, trace, halted }
 }
 
-// Whether the example's own steps do the harm that the problem names.
-pub spec fn Example.shows(self, problem: Problem) -> Bool {
+// One query that suffers from a problem, or for a collapse, a name of each of its two places. The
+// pair is boxed so that a single case, of which there may be millions, takes no extra room.
+pub type Case = single(Example) | pair(Frozen<Example>, Frozen<Example>)
+
+pub fn Case.examples(self) -> List<read Example> {
+  match self {
+    :single(example) => [example]
+    :pair(first, second) => [first.value, second.value]
+  }
+}
+
+pub fn Case.size(self) -> Size {
+  if self is :pair(_, _) { 2 } else { 1 }
+}
+
+pub spec fn Case.has(self, query: Query) -> Bool {
+  match self {
+    :single(example) => example.query == query
+    :pair(first, second) => first.query == query or second.query == query
+  }
+}
+
+// Whether the case's own steps do the harm that the problem names.
+pub spec fn Case.shows(self, problem: Problem) -> Bool {
   match problem {
     // Where it ends up depends on other names' runs too, so wrong_places.find claims that.
-    :wrong_place(pair) => @query.may_ask_for(pair.first) and @trace.query() != @trace.original
-    :collapse(_) => false  // That takes two.
-    :erased(place) => place.names.has(@trace.original) and @trace.query().is_empty()
+    :wrong_place(pair) => self is :single(example)
+      and example.query.may_ask_for(pair.first)
+      and example.trace.query() != example.trace.original
+    :collapse(pair) => self is :pair(first, second) and show_collapse(first, second, pair)
+    :erased(place) => self is :single(example)
+      and place.names.has(example.trace.original)
+      and example.trace.query().is_empty()
     // That no search keeps it depends on those runs too, so lost_places.find claims that.
-    :lost_place(place) => @query.may_ask_for(place)
-    :endless_loop(culprits) =>
-      @halted is some(:repeats(since)) and comes_back(@trace, since, @trace.steps.size, culprits)
-    :runaway(culprits) => @halted is some(:too_long | :too_many_steps | :too_many_variants)
+    :lost_place(place) => self is :single(example) and example.query.may_ask_for(place)
+    :endless_loop(culprits) => self is :single(example)
+      and example.halted is some(:repeats(since))
+      and comes_back(example.trace, since, example.trace.steps.size, culprits)
+    :runaway(culprits) => self is :single(example)
+      and example.halted is some(:too_long | :too_many_steps | :too_many_variants)
       and not culprits.is_empty()
-      and all_fired(culprits, @trace.steps)
-    :cancellation(culprits) => cancels(@trace, culprits)
-    :dead_rule(dead) => @trace.original == dead.phrase
+      and all_fired(culprits, example.trace.steps)
+    :cancellation(culprits) => self is :single(example) and cancels(example.trace, culprits)
+    :dead_rule(dead) => self is :single(example)
+      and example.trace.original == dead.phrase
       and dead.rule.has_input(dead.phrase)
       and blocks(dead.blocker, dead.rule, dead.phrase)
   }
@@ -99,33 +128,24 @@ pub spec fn show_collapse(first: Example, second: Example, pair: Strangers) -> B
     and not first.trace.query().is_empty()
 }
 
-spec fn all_show(examples: [Example], problem: Problem) -> Bool {
-  :collapse(pair) = problem else return every example in examples { example.shows(problem) }
-  examples.size % 2 == 0
-    and every i in 0..examples.size by 2 { show_collapse(examples[i], examples[i + 1], pair) }
-}
-
-// The first example of a finding, or the first pair of a collapse.
-pub fn first_shown(problem: Problem, examples: [Example]) -> [Example] {
-  examples[..if problem is :collapse(_) { 2 } else { 1 }]
-}
-
 // Many queries may suffer from one problem.
-pub type Findings { pub readonly examples: Map<Problem, List<Example>> }
+pub type Findings { pub readonly cases: Map<Problem, List<Case>> }
   // No problem is reported without its steps.
-  claim every _, shown in @examples { not shown.is_empty() }
+  claim every _, shown in @cases { not shown.is_empty() }
 
   // Those steps show the harm that it names.
-  claim every problem, shown in @examples { all_show(shown, problem) }
+  claim every problem, shown in @cases {
+    every case in shown { case.shows(problem) }
+  }
 
 pub spec fn Findings.lists(self, problem: Problem, query: Query) -> Bool {
-  @examples.get(problem) is some(shown) and any example in shown { example.query == query }
+  @cases.get(problem) is some(shown) and any case in shown { case.has(query) }
 }
 
 // The query is shown under a loop or a runaway.
 pub spec fn Findings.has_halted(self, query: Query) -> Bool {
-  any problem, shown in @examples {
-    problem is :endless_loop(_) | :runaway(_) and any example in shown { example.query == query }
+  any problem, shown in @cases {
+    problem is :endless_loop(_) | :runaway(_) and any case in shown { case.has(query) }
   }
 }
 
@@ -135,11 +155,11 @@ pub spec fn Findings.keeps_halts_of(self, earlier: Findings) -> Bool {
   }
 }
 
-pub fn Findings.new() -> Findings { Findings { examples: Map() } }
+pub fn Findings.new() -> Findings { Findings { cases: Map() } }
 
 // A phrase from a rule is only shown for a problem that has no example yet.
 pub fn Findings.add(edit self, problem: Problem, take example: Example) {
-  proved require example.shows(problem)
+  proved require Case.single(example).shows(problem)
   claim @keeps_halts_of(old self)
   claim if problem is :endless_loop(_) | :runaway(_) and (old example).query.source is not :rules {
     @has_halted((old example).query)
@@ -152,8 +172,8 @@ pub fn Findings.add(edit self, problem: Problem, take example: Example) {
     }
   }
 
-  if example.query.source is :rules and @examples.has(problem) { return }
-  @examples.get_or_insert(problem, []).push(example)
+  if example.query.source is :rules and @cases.has(problem) { return }
+  @cases.get_or_insert(problem, []).push(:single(example))
 }
 
 pub fn Findings.add_collapse(
@@ -165,7 +185,5 @@ pub fn Findings.add_collapse(
   proved require show_collapse(first, second, pair)
   claim @keeps_halts_of(old self)
 
-  edit shown = @examples.get_or_insert(:collapse(pair), [])
-  shown.push(first)
-  shown.push(second)
+  @cases.get_or_insert(:collapse(pair), []).push(:pair(Frozen.of(first), Frozen.of(second)))
 }

@@ -2,7 +2,7 @@
 import ./checker { Results }
 import ./comparison
 import ./directory
-import ./findings { Culprits, Example, Problem }
+import ./findings { Case, Culprits, Problem }
 import ./model
 import ./queries
 import ./report
@@ -35,11 +35,12 @@ pub fn compared(
 }
 
 pub fn problems(rules: Str, rows: Str = "", samples: Str = "") -> List<Text> {
-  results_of(rules, rows, samples).findings.examples.map(summary)
+  results_of(rules, rows, samples).findings.cases.map(summary)
 }
 
 // Sums up a finding in a line, which ends with the queries that show it.
-pub fn summary(problem: Problem, examples: [Example]) -> Text {
+pub fn summary(problem: Problem, cases: [Case]) -> Text {
+  examples = cases.flat_map(case => case.examples())
   "{label(problem)}: {examples.map(example => example.query.text).join(", ")}"
 }
 

@@ -87,7 +87,7 @@ fn check_files(given: Check, limits: pipeline.Limits) -> Outcome {
   var text = report.of_findings(results, given.brief)
   if given.fired { text += report.of_firings(book, results) }
   text += report.summary(results)
-  Outcome { text, exit: if results.findings.examples.is_empty() { :clean } else { :problems } }
+  Outcome { text, exit: if results.findings.cases.is_empty() { :clean } else { :problems } }
 }
 
 fn compare_files(given: Compare, limits: pipeline.Limits) -> Outcome {

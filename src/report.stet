@@ -3,7 +3,7 @@ import printf
 import unicode
 import ./checker { Results }
 import ./comparison { Comparison }
-import ./findings { Culprits, DeadRule, Example, Problem }
+import ./findings { Case, Culprits, DeadRule, Example, Problem }
 import ./pipeline { Reason, Run }
 import ./places { Place }
 import ./rulebook { Rulebook }
@@ -38,24 +38,23 @@ table kind_of(problem: Problem) -> Kind {
 pub fn of_findings(results: Results, is_brief: Bool) -> Text {
   var text = ""
   for kind in Kind.all {
-    for problem, examples in results.findings.examples {
-      if kind_of(problem) == kind { text += of_finding(problem, examples, is_brief, of_example) }
+    for problem, cases in results.findings.cases {
+      if kind_of(problem) == kind { text += of_finding(problem, cases, is_brief, of_example) }
     }
   }
 
   text
 }
 
-fn of_finding(
-  problem: Problem,
-  examples: [Example],
-  is_brief: Bool,
-  show: fn(Example) -> Text,
-) -> Text {
+fn of_finding(problem: Problem, cases: [Case], is_brief: Bool, show: fn(Example) -> Text) -> Text {
   var text = title(problem)
-  shown = if is_brief { findings.first_shown(problem, examples) } else { examples }
-  for example in shown { text += show(example) }
-  if shown.size < examples.size { text += "  and {examples.size - shown.size} more\n" }
+  shown = if is_brief { cases[..1] } else { cases }
+  for case in shown {
+    for example in case.examples() { text += show(example) }
+  }
+
+  left_out = cases[shown.size..].sum(case => case.size())
+  if left_out > 0 { text += "  and {left_out} more\n" }
   text + "\n"
 }
 
@@ -128,7 +127,7 @@ pub fn of_firings(book: Rulebook, results: Results) -> Text {
 pub fn summary(results: Results) -> Text {
   fired = results.fired_on.count(count => count > 0).with_commas()
   all_rules = results.fired_on.size.with_noun("rule", "rules")
-  found = totals(results.findings.examples.map((problem, _) => kind_of(problem))) else "no problems"
+  found = totals(results.findings.cases.map((problem, _) => kind_of(problem))) else "no problems"
   "Ran {queries_run(results)}, which fired {fired} of {all_rules}.\nFound {found}.\n"
 }
 
@@ -153,7 +152,7 @@ pub fn of_comparison(change: Comparison, earlier: Version, is_brief: Bool) -> Te
   var text = ""
   for harm in change.harms.sorted_by(harm => Int(kind_of(harm.problem))) {
     text += if harm.is_new { "NEW " } else { "WORSE " }
-    text += of_finding(harm.problem, harm.examples, is_brief, example => {
+    text += of_finding(harm.problem, harm.cases, is_brief, example => {
       "{of_example(example)}    Before: {of_fate(earlier.fate(example.query.words))}.\n"
     })
   }

@@ -19,8 +19,8 @@ test "rules are alike if they have the same kind and phrases" {
 
 // How many findings of the first rules are also findings of the second.
 fn in_common(first: Str, second: Str, rows: Str = "") -> Int {
-  others = fixture.results_of(second, rows).findings.examples.keys().map(identity)
-  fixture.results_of(first, rows).findings.examples
+  others = fixture.results_of(second, rows).findings.cases.keys().map(identity)
+  fixture.results_of(first, rows).findings.cases
     .count((problem, _) => others.has(identity(problem)))
 }
 

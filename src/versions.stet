@@ -30,7 +30,7 @@ pub type Version {
   pub readonly results: Results,
   // Kept from the check, since running queries is most of its work.
   fates: Map<Phrase, Frozen<Fate>>,
-  victims: Map<Identity, Set<Query>>,  // The queries that are shown for each finding.
+  victims: Map<Identity, Set<Query>>,  // The queries that are shown singly for each finding.
   alike: Map<Likeness, List<Frozen<Rule>>>,
   dead: Set<(Size, Phrase)>,  // Each dead rule's number, with its dead phrase.
   fired: Firings,
@@ -50,7 +50,7 @@ pub type Version {
   }
 
   // The index has every finding, and nothing that `check` doesn't report.
-  claim every problem, _ in @results.findings.examples { @victims.has(identity(problem)) }
+  claim every problem, _ in @results.findings.cases { @victims.has(identity(problem)) }
   claim every finding, shown in @victims {
     reports(@results.findings, finding)
       and every query in shown { shows(@results.findings, finding, query) }
@@ -69,17 +69,17 @@ pub type Version {
   }
 
 pub spec fn reports(found: Findings, finding: Identity) -> Bool {
-  any problem, _ in found.examples { identity(problem) == finding }
+  any problem, _ in found.cases { identity(problem) == finding }
 }
 
 pub spec fn shows(found: Findings, finding: Identity, query: Query) -> Bool {
-  any problem, examples in found.examples {
-    identity(problem) == finding and any example in examples { example.query == query }
+  any problem, cases in found.cases {
+    identity(problem) == finding and any case in cases { case.has(query) }
   }
 }
 
 spec fn reports_dead(found: Findings, number: Size, phrase: [Text]) -> Bool {
-  any problem, _ in found.examples {
+  any problem, _ in found.cases {
     problem is :dead_rule(dead) and dead.rule.number == number and dead.phrase == phrase
   }
 }
@@ -111,8 +111,11 @@ pub fn Version.new(
   })
 
   var victims = Map<Identity, Set<Query>>()
-  for problem, examples in results.findings.examples {
-    victims.get_or_insert(identity(problem), Set()).extend(examples.map(example => example.query))
+  for problem, cases in results.findings.cases {
+    edit shown = victims.get_or_insert(identity(problem), Set())
+    for case in cases {
+      if case is :single(example) { shown.add(example.query) }
+    }
   }
 
   alike = book.rules.group_by(rule => likeness(rule))
@@ -124,7 +127,7 @@ fn dead_phrases(found: Findings) -> Set<(Size, Phrase)> {
   claim every key: (Size, Phrase) { result.has(key) == reports_dead(found, key.0, key.1) }
 
   var phrases = Set<(Size, Phrase)>()
-  for problem, _ in found.examples {
+  for problem, _ in found.cases {
     if problem is :dead_rule(dead) { phrases.add((dead.rule.number, dead.phrase)) }
   }
 

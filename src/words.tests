@@ -48,10 +48,10 @@ test "a site has the same findings however its files mix those marks" (seed: u64
   site = sites.draw(seed)
   files = [model.rules_text(site.sections), site.listed(), site.samples]
   marked = files.map(text => with_marks(text, edit rng))
-  expect fixture.results_of(marked[0], marked[1], marked[2]).findings.examples
+  expect fixture.results_of(marked[0], marked[1], marked[2]).findings.cases
       .keys()
       .map(fixture.label)
-    == fixture.results_of(files[0], files[1], files[2]).findings.examples.keys().map(fixture.label)
+    == fixture.results_of(files[0], files[1], files[2]).findings.cases.keys().map(fixture.label)
 }
 
 test "a name that its own language spells as one word is one word" {
