@@ -1,4 +1,5 @@
 // Runs every query through the stages, and gathers what each of the checks finds.
+import ./arrivals { Arrivals }
 import ./collapses
 import ./cycles
 import ./dead_rules
@@ -35,7 +36,7 @@ pub fn check_all(
   }
 
   var found = Findings.new(), fired_on = List.filled(book.rules.size, 0)
-  var arrivals = collapses.Arrivals.new()
+  var arrivals = Arrivals.new()
   names = queries.of_names(atlas)
 
   // No query can be judged until it's known what the rules make of every name.

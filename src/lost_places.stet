@@ -1,12 +1,12 @@
 // Finds samples that name a place, and are then searched for without it.
-import ./collapses { Arrivals }
+import ./arrivals { Arrivals }
 import ./directory { Directory }
 import ./findings { Example, Findings }
 import ./pipeline { Run }
+import ./place_names
 import ./places { Place }
 import ./queries { Query }
 import ./words { Span }
-import ./wrong_places
 
 // The search has a name of the place that's meant or of a namesake, as listed or as the rules make
 // it. If no place is meant, any will do.
@@ -17,7 +17,7 @@ spec fn keeps_spec(
   arrivals: Arrivals,
 ) -> Bool {
   any _, other in atlas.by_id {
-    wrong_places.leads_to(search, other, arrivals)
+    place_names.leads_to(search, other, arrivals)
       and if meant is some(place) { places.share_a_name(other, place) }
   }
 }
@@ -68,7 +68,7 @@ fn keeps(search: [Text], meant: Frozen<Place>?, atlas: Directory, arrivals: Arri
 
   spans = atlas.by_name.matches(search) + arrivals.by_result.matches(search)
   spans.any(span => {
-    wrong_places.places_behind(search[span.start..span.end], atlas, arrivals)
+    place_names.places_behind(search[span.start..span.end], atlas, arrivals)
       .any(other => if meant is some(place) { other.is_namesake_of(place) } else { true })
   })
 }
@@ -80,6 +80,6 @@ fn asked_for(sample: Query, atlas: Directory) -> Set<Frozen<Place>> {
     if asks_for(sample, place, atlas) { result.has(place) }
   }
 
-  named = wrong_places.mentions(sample.words, atlas).flat_map(mention => mention.places)
+  named = place_names.mentions(sample.words, atlas).flat_map(mention => mention.places)
   Set.of(named.filter(place => sample.meant is none or sample.meant == place))
 }

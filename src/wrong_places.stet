@@ -1,20 +1,13 @@
 // Finds queries in which the words that asked for one place end up naming another.
-import ./collapses { Arrivals }
+import ./arrivals { Arrivals }
 import ./directory { Directory }
 import ./findings { Example, Findings }
-import ./phrase_index
 import ./pipeline { Run }
+import ./place_names { Mention, leads_to }
 import ./places { Place, Strangers }
 import ./queries { Query }
 import ./traces { Trace }
 import ./words { Span }
-
-// Some words of a query, and the places that they stand for.
-pub data Mention { span: Span, places: List<Frozen<Place>> }
-
-fn Mention.has_namesake_of(self, place: Place) -> Bool {
-  @places.any(other => other.is_namesake_of(place))
-}
 
 // `is_indirect` means that the query ends with what the rules make of the other place's name.
 data Detour { pair: Strangers, trace: read Trace, is_indirect: Bool }
@@ -23,18 +16,6 @@ spec fn Detour.is_real(self, query: Query, arrivals: Arrivals) -> Bool {
   @trace.query() != @trace.original
     and query.may_ask_for(@pair.first)
     and leads_to(@trace.query(), @pair.second, arrivals)
-}
-
-// The query has a name of the place, or what the rules make of one.
-pub spec fn leads_to(query: [Text], place: Place, arrivals: Arrivals) -> Bool {
-  any span: Span {
-    span.end <= query.size and stands_for(query[span.start..span.end], place, arrivals)
-  }
-}
-
-spec fn stands_for(phrase: [Text], place: Place, arrivals: Arrivals) -> Bool {
-  place.names.has(phrase)
-    or any name in arrivals.by_result.get(phrase) { place.names.has(name.trace.original) }
 }
 
 // Returns whether the query is sent to a wrong place. `arrivals` has to hold all the place names
@@ -78,7 +59,11 @@ fn detours(query: Query, trace: Trace, atlas: Directory, arrivals: Arrivals) -> 
   for wish in followed(wishes(query, atlas), trace) {
     outright = listed.wrong_turns(wish, mention => [mention.places[0]])
     indirect = respelled.wrong_turns(wish, mention => {
-      places_to_show(trace.query()[mention.span.start..mention.span.end], atlas, arrivals)
+      place_names.places_to_show(
+        trace.query()[mention.span.start..mention.span.end],
+        atlas,
+        arrivals,
+      )
     })
 
     prove every pair in outright { leads_to(trace.query(), pair.second, arrivals) }
@@ -103,8 +88,8 @@ spec fn Reading.is_true_of(self, trace: Trace, arrivals: Arrivals) -> Bool {
 // Knows each place by just the names that the directory lists.
 fn as_listed(trace: Trace, atlas: Directory) -> Reading {
   Reading {
-    named: mentions(trace.query(), atlas),
-    origins: followed(mentions(trace.original, atlas), trace),
+    named: place_names.mentions(trace.query(), atlas),
+    origins: followed(place_names.mentions(trace.original, atlas), trace),
   }
 }
 
@@ -122,9 +107,9 @@ fn as_respelled(
   if is_name and is_judged_whole(trace, atlas, arrivals) { return Reading {} }
 
   Reading {
-    named: respelled_mentions(trace.query(), atlas, arrivals, parts_only: is_name),
+    named: place_names.respelled_mentions(trace.query(), atlas, arrivals, parts_only: is_name),
     origins: followed(
-      respelled_mentions(trace.original, atlas, arrivals, parts_only: is_name),
+      place_names.respelled_mentions(trace.original, atlas, arrivals, parts_only: is_name),
       trace,
     ),
   }
@@ -171,30 +156,8 @@ fn Reading.wrong_turns(
 fn wishes(query: Query, atlas: Directory) -> List<Mention> {
   claim every wish in result { wish.places.all(place => query.may_ask_for(place)) }
 
-  place = query.meant else return mentions(query.words, atlas)
+  place = query.meant else return place_names.mentions(query.words, atlas)
   [Mention { span: Span { start: 0, end: query.words.size }, places: [place] }]
-}
-
-// "new york" mentions New York, and not York.
-pub fn mentions(query: [Text], atlas: Directory) -> List<Mention> {
-  claim every mention in result {
-    span = mention.span
-    span.end <= query.size
-      and mention.places.all(place => place.names.has(query[span.start..span.end]))
-  }
-
-  claim every mention in result {
-    every place in mention.places { place.names.any(name => words.occurs(query, name)) }
-  }
-
-  claim every span: Span {
-    if atlas.by_name.is_outermost(query, span) {
-      result.any(mention => mention.places == atlas.by_name.get(query[span.start..span.end]))
-    }
-  }
-
-  atlas.by_name.outermost_matches(query)
-    .map(span => Mention { span, places: atlas.by_name.get(query[span.start..span.end]) })
 }
 
 // Where each mention's words are after the steps, unless they were all removed.
@@ -214,53 +177,4 @@ fn was_typed(mention: Mention, wished: Place, origins: [Mention]) -> Bool {
         typed => not typed.is_namesake_of(wished) and mention.has_namesake_of(typed)
       )
   })
-}
-
-// Like `mentions`, with what the rules make of each name counting as a name too.
-fn respelled_mentions(
-  query: [Text],
-  atlas: Directory,
-  arrivals: Arrivals,
-  parts_only: Bool,
-) -> List<Mention> {
-  claim every mention in result {
-    mention.places.all(place => leads_to(query, place, arrivals))
-  }
-
-  matched = (atlas.by_name.matches(query) + arrivals.by_result.matches(query))
-    .filter(span => not parts_only or span.end - span.start < query.size)
-    .sorted_by(span => (span.start, -span.end))
-  phrase_index.outermost(matched).map(span => Mention {
-    span,
-    places: places_behind(query[span.start..span.end], atlas, arrivals),
-  })
-}
-
-pub fn places_behind(phrase: [Text], atlas: Directory, arrivals: Arrivals) -> List<Frozen<Place>> {
-  claim every place in result {
-    stands_for(phrase, place, arrivals) and atlas.by_id.get(place.id) == place
-  }
-
-  claim every _, place in atlas.by_id {
-    if stands_for(phrase, place, arrivals) { result.has(place) }
-  }
-
-  atlas.by_name.get(phrase)
-    + arrivals.by_result.get(phrase).flat_map(name => atlas.by_name.get(name.query.words))
-}
-
-// The rules may make the same words of several names. Each is shown as the first place that has it,
-// unless the names before it have accounted for all its places.
-fn places_to_show(phrase: [Text], atlas: Directory, arrivals: Arrivals) -> List<Frozen<Place>> {
-  claim every place in result { stands_for(phrase, place, arrivals) }
-
-  var shown = List<Frozen<Place>>(), known = Set<Text>()
-  for name in [phrase] + arrivals.by_result.get(phrase).map(name => name.query.words[..]) {
-    owners = atlas.by_name.get(name)
-    if owners.all(owner => known.has(owner.id)) { continue }
-    known.extend(owners.map(owner => owner.id))
-    shown.push(owners[0])
-  }
-
-  shown
 }
