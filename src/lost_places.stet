@@ -66,10 +66,9 @@ pub fn find(sample: Query, run: Run, atlas: Directory, arrivals: Arrivals, edit 
 fn keeps(search: [Text], meant: Frozen<Place>?, atlas: Directory, arrivals: Arrivals) -> Bool {
   claim result == keeps_spec(search, meant, atlas, arrivals)
 
-  spans = atlas.by_name.matches(search) + arrivals.by_result.matches(search)
-  spans.any(span => {
-    place_names.places_behind(search[span.start..span.end], atlas, arrivals)
-      .any(other => if meant is some(place) { other.is_namesake_of(place) } else { true })
+  place_names.matches(search, atlas, arrivals).any(span => {
+    place_names.mention_at(search, span, atlas, arrivals)
+      .has_any(other => if meant is some(place) { other.is_namesake_of(place) } else { true })
   })
 }
 
@@ -80,6 +79,6 @@ fn asked_for(sample: Query, atlas: Directory) -> Set<Frozen<Place>> {
     if asks_for(sample, place, atlas) { result.has(place) }
   }
 
-  named = place_names.mentions(sample.words, atlas).flat_map(mention => mention.places)
+  named = place_names.listed_mentions(sample.words, atlas).flat_map(mention => mention.places())
   Set.of(named.filter(place => sample.meant is none or sample.meant == place))
 }

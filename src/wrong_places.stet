@@ -3,7 +3,7 @@ import ./arrivals { Arrivals }
 import ./directory { Directory }
 import ./findings { Example, Findings }
 import ./pipeline { Run }
-import ./place_names { Mention, leads_to }
+import ./place_names { Mention, leads_to, listed_mentions, respelled_mentions }
 import ./places { Place, Strangers }
 import ./queries { Query }
 import ./traces { Trace }
@@ -56,16 +56,10 @@ fn detours(query: Query, trace: Trace, atlas: Directory, arrivals: Arrivals) -> 
   prove listed.is_true_of(trace, arrivals)
   respelled = as_respelled(query.source, trace, atlas, arrivals)
   var taken = List<Detour>()
-  for wish in followed(wishes(query, atlas), trace) {
-    outright = listed.wrong_turns(wish, mention => [mention.places[0]])
-    indirect = respelled.wrong_turns(wish, mention => {
-      place_names.places_to_show(
-        trace.query()[mention.span.start..mention.span.end],
-        atlas,
-        arrivals,
-      )
-    })
-
+  for wish in wishes(query, atlas) {
+    span = trace.follow(wish.span) else continue
+    outright = listed.wrong_turns(wish.places, span)
+    indirect = respelled.wrong_turns(wish.places, span)
     prove every pair in outright { leads_to(trace.query(), pair.second, arrivals) }
     prove every pair in indirect { leads_to(trace.query(), pair.second, arrivals) }
     taken += outright.map(pair => Detour { pair, trace, is_indirect: false })
@@ -75,25 +69,39 @@ fn detours(query: Query, trace: Trace, atlas: Directory, arrivals: Arrivals) -> 
   taken
 }
 
+// Some words that the traveler typed, and the places that they ask for.
+data Wish { span: Span, places: List<Frozen<Place>> }
+
+fn wishes(query: Query, atlas: Directory) -> List<Wish> {
+  claim every wish in result { wish.places.all(place => query.may_ask_for(place)) }
+
+  if query.meant is some(place) {
+    return [Wish { span: Span { start: 0, end: query.words.size }, places: [place] }]
+  }
+
+  listed_mentions(query.words, atlas)
+    .map(mention => Wish { span: mention.span, places: mention.places() })
+}
+
 // One way to read a trace: the places that it ends with, and where the words of those that were
 // typed have got to.
 data Reading { named: List<Mention> = [], origins: List<Mention> = [] }
 
 spec fn Reading.is_true_of(self, trace: Trace, arrivals: Arrivals) -> Bool {
   every mention in @named {
-    mention.places.all(place => leads_to(trace.query(), place, arrivals))
+    every place: Frozen<Place> {
+      if mention.has(place) { leads_to(trace.query(), place, arrivals) }
+    }
   }
 }
 
-// Knows each place by just the names that the directory lists.
 fn as_listed(trace: Trace, atlas: Directory) -> Reading {
   Reading {
-    named: place_names.mentions(trace.query(), atlas),
-    origins: followed(place_names.mentions(trace.original, atlas), trace),
+    named: listed_mentions(trace.query(), atlas),
+    origins: followed(listed_mentions(trace.original, atlas), trace),
   }
 }
 
-// Also knows a place by what the rules make of its names, as they may turn The Hague into "hague".
 fn as_respelled(
   source: queries.Source,
   trace: Trace,
@@ -106,44 +114,46 @@ fn as_respelled(
   is_name = source is :destinations
   if is_name and is_judged_whole(trace, atlas, arrivals) { return Reading {} }
 
+  typed = respelled_mentions(trace.original, atlas, arrivals, parts_only: is_name)
   Reading {
-    named: place_names.respelled_mentions(trace.query(), atlas, arrivals, parts_only: is_name),
-    origins: followed(
-      place_names.respelled_mentions(trace.original, atlas, arrivals, parts_only: is_name),
-      trace,
-    ),
+    named: respelled_mentions(trace.query(), atlas, arrivals, parts_only: is_name),
+    origins: followed(typed, trace),
   }
 }
 
 // Whether a name ends as a listed name, or collapses with a stranger's.
 fn is_judged_whole(trace: Trace, atlas: Directory, arrivals: Arrivals) -> Bool {
-  if atlas.names.has(trace.query()) { return true }
-
-  owners = atlas.by_name.get(trace.original)
-  arrivals.by_result.get(trace.query()).any(name => {
-    atlas.by_name.get(name.query.words)
-      .any(other => not owners.any(owner => owner.is_namesake_of(other)))
-  })
+  atlas.names.has(trace.query())
+    or place_names.collapses(trace.original, trace.query(), atlas, arrivals)
 }
 
-// Pairs each place of the wish with all the others that its words now name, from left to right,
-// unless they still name itself. `shown_as` picks the places to report for a mention.
-fn Reading.wrong_turns(
-  self,
-  wish: Mention,
-  shown_as: fn(Mention) -> List<Frozen<Place>>,
-) -> List<Strangers> {
-  claim every pair in result {
-    wish.places.has(pair.first) and @named.any(mention => shown_as(mention).has(pair.second))
+// Where each mention's words are after the steps, unless they were all removed.
+fn followed(take before: List<Mention>, trace: Trace) -> List<Mention> {
+  claim every moved in result { (old before).any(mention => mention.owners == moved.owners) }
+
+  var after = List<Mention>()
+  for mention in take before {
+    span = trace.follow(mention.span) else continue
+    after.push(Mention { span, owners: mention.owners })
   }
 
-  reached = @named.filter(mention => mention.span.overlaps(wish.span))
+  after
+}
+
+// `span` is where the words that asked for the places have got to. Pairs each place with all the
+// others that those words now name, from left to right, unless they still name itself.
+fn Reading.wrong_turns(self, wished: [Frozen<Place>], span: Span) -> List<Strangers> {
+  claim every pair in result {
+    wished.has(pair.first) and @named.any(mention => mention.has(pair.second))
+  }
+
+  reached = @named.filter(mention => mention.span.overlaps(span))
   var pairs = List<Strangers>()
-  for place in wish.places {
+  for place in wished {
     if reached.any(mention => mention.has_namesake_of(place)) { continue }
     for mention in reached {
       if was_typed(mention, place, @origins) { continue }
-      for other in shown_as(mention) {
+      for other in places_to_show(mention) {
         pairs.push(Strangers.of(place, other) else panic("they share no name"))
       }
     }
@@ -152,29 +162,31 @@ fn Reading.wrong_turns(
   pairs
 }
 
-// What the traveler is asking for.
-fn wishes(query: Query, atlas: Directory) -> List<Mention> {
-  claim every wish in result { wish.places.all(place => query.may_ask_for(place)) }
-
-  place = query.meant else return place_names.mentions(query.words, atlas)
-  [Mention { span: Span { start: 0, end: query.words.size }, places: [place] }]
-}
-
-// Where each mention's words are after the steps, unless they were all removed.
-fn followed(before: [Mention], trace: Trace) -> List<Mention> {
-  claim every moved in result { before.any(mention => mention.places == moved.places) }
-
-  before.filter_map(mention => Mention { ..mention, span: try trace.follow(mention.span) })
-}
-
 // No rule is blamed for a place that the traveler typed, as when "paris france" is shortened to
 // "paris". But a namesake of the wished-for place excuses nothing, since its own namesakes may be
 // strangers.
 fn was_typed(mention: Mention, wished: Place, origins: [Mention]) -> Bool {
   origins.any(origin => {
     origin.span.overlaps(mention.span)
-      and origin.places.any(
+      and origin.has_any(
         typed => not typed.is_namesake_of(wished) and mention.has_namesake_of(typed)
       )
   })
+}
+
+// Each name is shown as the first place that has it, unless the names before it have accounted for
+// all its places.
+fn places_to_show(mention: Mention) -> List<Frozen<Place>> {
+  claim every place in result { mention.has(place) }
+
+  if mention.owners is [only] { return [only[0]] }  // There may be thousands of namesakes to skip.
+
+  var shown = List<Frozen<Place>>(), known = Set<Text>()
+  for owners in mention.owners {
+    if owners.all(owner => known.has(owner.id)) { continue }
+    known.extend(owners.map(owner => owner.id))
+    shown.push(owners[0])
+  }
+
+  shown
 }
