@@ -33,7 +33,7 @@ pub fn compare(earlier: Version, later: Version, asked: [Query]) -> Comparison {
     fixed: gone,
     not_fixed: Set.of(earlier.results.findings.cases.keys()).difference(Set.of(gone)).keys(),
     changed_count: asked.count(
-      query => earlier.fate(query.words).searches != later.fate(query.words).searches
+      query => earlier.runs.fate(query.words).searches != later.runs.fate(query.words).searches
     ),
   }
 }
@@ -50,7 +50,7 @@ spec fn leaves_out_nothing_new(
     shown.has(case) or match case {
       :single(example) => example.query.source is :rules
         or versions.shows(earlier.results.findings, identity(problem), example.query)
-      :pair(first, second) => earlier.names_meet_spec(first.query.words, second.query.words)
+      :pair(first, second) => earlier.runs.names_meet_spec(first.query.words, second.query.words)
     }
   }
 }
@@ -131,7 +131,7 @@ fn makes_worse(case: Case, finding: Identity, earlier: Version) -> Bool {
   match case {
     :single(example) =>
       example.query.source is not :rules and not earlier.lists_under(example.query, finding)
-    :pair(first, second) => not earlier.names_meet(first.query.words, second.query.words)
+    :pair(first, second) => not earlier.runs.names_meet(first.query.words, second.query.words)
   }
 }
 
@@ -151,7 +151,7 @@ fn suspects(old_book: Rulebook, brought: [Harm]) -> List<Suspect> {
 }
 
 spec fn is_hidden(problem: Problem, query: Query, later: Version) -> Bool {
-  (problem is not :dead_rule(_) and later.fate(query.words).halted is not none)
+  (problem is not :dead_rule(_) and later.runs.fate(query.words).halted is not none)
     or (problem is :lost_place(_) and is_sent_astray(later.results.findings, query))
 }
 
@@ -163,9 +163,11 @@ spec fn is_sent_astray(found: Findings, query: Query) -> Bool {
 
 // Copies of a synonym in one stage make the same swaps, which the steps put down to the first.
 spec fn works(rule: Rule, phrase: [Text], later: Version) -> Bool {
-  later.can_fire(rule, phrase)
+  later.runs.can_fire(rule, phrase)
     or (rule.action is :synonyms(_) and any twin in later.book.rules {
-      likeness(twin) == likeness(rule) and twin.stage == rule.stage and later.can_fire(twin, phrase)
+      likeness(twin) == likeness(rule)
+        and twin.stage == rule.stage
+        and later.runs.can_fire(twin, phrase)
     })
 }
 
@@ -215,7 +217,7 @@ fn sent_astray(found: Findings) -> Set<Query> {
 
 // Whether a query of an old finding may still suffer from it, though `check` wouldn't say so.
 fn may_remain(problem: Problem, query: Query, later: Version, astray: Set<Query>) -> Bool {
-  is_halted = later.fate(query.words).halted is not none
+  is_halted = later.runs.fate(query.words).halted is not none
   match problem {
     :wrong_place(_) | :collapse(_) | :erased(_) | :endless_loop(_) | :runaway(_) => is_halted
     :lost_place(_) => is_halted or astray.has(query)
@@ -235,14 +237,14 @@ fn is_revived(dead: DeadRule, later: Version) -> Bool {
 
   copies = later.copies_of(dead.rule)
   copies.all(rule => {
-    if rule.action is not :synonyms(_) { return later.saw_fire(rule, dead.phrase) }
-    copies.any(twin => twin.stage == rule.stage and later.saw_fire(twin, dead.phrase))
+    if rule.action is not :synonyms(_) { return later.runs.saw_fire(rule, dead.phrase) }
+    copies.any(twin => twin.stage == rule.stage and later.runs.saw_fire(twin, dead.phrase))
   })
 }
 
 // A cancellation may have been found by the phrase of another rule, which has since been deleted.
 fn still_shows(problem: Problem, phrase: Query, later: Version) -> Bool {
   var found = Findings.new()
-  cycles.find(phrase, pipeline.run(later.book, phrase.words, later.limits), edit found)
+  cycles.find(phrase, pipeline.run(later.book, phrase.words, later.runs.limits), edit found)
   found.cases.any((other, _) => identity(other) == identity(problem))
 }

@@ -8,8 +8,9 @@ import ./pipeline { Reason, Run }
 import ./places { Place }
 import ./rulebook { Rulebook }
 import ./rules { Rule }
+import ./runs { Fate }
 import ./traces { Trace }
-import ./versions { Fate, Version }
+import ./versions { Version }
 import ./words { quoted }
 
 // The report lists its findings in this order.
@@ -153,7 +154,7 @@ pub fn of_comparison(change: Comparison, earlier: Version, is_brief: Bool) -> Te
   for harm in change.harms.sorted_by(harm => Int(kind_of(harm.problem))) {
     text += if harm.is_new { "NEW " } else { "WORSE " }
     text += of_finding(harm.problem, harm.cases, is_brief, example => {
-      "{of_example(example)}    Before: {of_fate(earlier.fate(example.query.words))}.\n"
+      "{of_example(example)}    Before: {of_fate(earlier.runs.fate(example.query.words))}.\n"
     })
   }
 

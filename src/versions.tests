@@ -1,12 +1,5 @@
 import ./fixture { version_of }
 
-test "a query's fate is known, whether or not the check ran it" {
-  version = version_of("[synonyms]\nb <=> a\n[rewrite]\nx => x", samples: "b c")
-  expect version.fate(["b", "c"]).searches.keys() == [["b", "c"], ["a", "c"]]
-  expect version.fate(["a", "d"]).searches.keys() == [["a", "d"], ["b", "d"]]
-  expect version.fate(["a", "x"]).value == Fate { searches: Set(), halted: :repeats(0) }
-}
-
 const royals = "a,Port Royal\nb,Fort Royal\nc,Mount Royal"
 
 test "rules have the collapse of two places that are each listed with another" {
