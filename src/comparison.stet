@@ -1,7 +1,9 @@
 // What a change to the rules does: which findings it brings, and which it takes away.
 import ./cycles
+import ./directory { Directory }
+import ./finding_index
 import ./findings { Case, DeadRule, Findings, Problem }
-import ./pipeline
+import ./pipeline { Limits }
 import ./queries { Query }
 import ./rulebook { Rulebook }
 import ./rules { Rule }
@@ -20,22 +22,39 @@ pub data Comparison {
   suspects: List<Suspect>,
   fixed: List<Problem>,
   not_fixed: List<Problem>,  // The rest of the old rules' findings.
-  changed_count: Int,        // How many names and samples have other searches than before.
+  name_count: Size,
+  sample_count: Size,
+  changed_count: Int,  // How many of those have other searches than before.
+  earlier: Version,    // This can say what the old rules did with any query.
 }
 
-// `asked` is the names and samples that both versions were checked with.
-pub fn compare(earlier: Version, later: Version, asked: [Query]) -> Comparison {
+// Checks both versions with the same names, samples and limits.
+pub fn compare(
+  take old_book: Rulebook,
+  take new_book: Rulebook,
+  atlas: Directory,
+  samples: [Query],
+  limits: Limits,
+) -> Comparison {
+  earlier = Version(old_book, atlas, samples, limits)
+  later = Version(new_book, atlas, samples, limits)
   brought = harms(earlier, later)
   gone = fixed(earlier, later)
   Comparison {
     harms: brought,
     suspects: suspects(earlier.book, brought),
     fixed: gone,
-    not_fixed: Set.of(earlier.results.findings.cases.keys()).difference(Set.of(gone)).keys(),
-    changed_count: asked.count(
-      query => earlier.runs.fate(query.words).searches != later.runs.fate(query.words).searches
-    ),
+    not_fixed: Set.of(earlier.reported.findings.cases.keys()).difference(Set.of(gone)).keys(),
+    name_count: atlas.names.size,
+    sample_count: samples.size,
+    changed_count: atlas.names.count((name, _) => is_changed(name, earlier, later))
+      + samples.count(sample => is_changed(sample.words, earlier, later)),
+    earlier,
   }
+}
+
+fn is_changed(query: [Text], earlier: Version, later: Version) -> Bool {
+  earlier.runs.fate(query).searches != later.runs.fate(query).searches
 }
 
 spec fn leaves_out_nothing_new(
@@ -49,7 +68,7 @@ spec fn leaves_out_nothing_new(
   every case in cases {
     shown.has(case) or match case {
       :single(example) => example.query.source is :rules
-        or versions.shows(earlier.results.findings, identity(problem), example.query)
+        or finding_index.shows(earlier.reported.findings, identity(problem), example.query)
       :pair(first, second) => earlier.runs.names_meet_spec(first.query.words, second.query.words)
     }
   }
@@ -59,25 +78,25 @@ spec fn leaves_out_nothing_new(
 // first.
 spec fn is_killed(dead: DeadRule, earlier: Version, later: Version) -> Bool {
   (any rule in earlier.book.rules {
-    likeness(rule) == likeness(dead.rule) and not earlier.calls_dead(rule, dead.phrase)
+    likeness(rule) == likeness(dead.rule) and not earlier.reported.calls_dead(rule, dead.phrase)
   })
     and every rule in later.book.rules {
       if likeness(rule) == likeness(dead.rule) {
-        later.calls_dead(rule, dead.phrase) and dead.rule.number <= rule.number
+        later.reported.calls_dead(rule, dead.phrase) and dead.rule.number <= rule.number
       }
     }
 }
 
 fn harms(earlier: Version, later: Version) -> List<Harm> {
   // Whatever `check` reports for the new rules is shown, unless the old rules did that harm.
-  claim every problem, cases in later.results.findings.cases {
+  claim every problem, cases in later.reported.findings.cases {
     leaves_out_nothing_new(earlier, problem, cases, []) or any found in result {
       found.problem == problem and leaves_out_nothing_new(earlier, problem, cases, found.cases)
     }
   }
 
   // A change that kills the last working copy of a rule is new, whatever spare copies it had.
-  claim every problem, _ in later.results.findings.cases {
+  claim every problem, _ in later.reported.findings.cases {
     if problem is :dead_rule(dead) and is_killed(dead, earlier, later) {
       any found in result { found.problem == problem and found.is_new }
     }
@@ -85,13 +104,13 @@ fn harms(earlier: Version, later: Version) -> List<Harm> {
 
   // And only that is shown, with the same steps.
   claim every found in result {
-    later.results.findings.cases.get(found.problem) is some(cases)
+    later.reported.findings.cases.get(found.problem) is some(cases)
       and not found.cases.is_empty()
       and found.is_new == is_new(found.problem, earlier, later)
       and every case in found.cases { cases.has(case) }
   }
 
-  later.results.findings.cases.filter_map((problem, cases) => harm(earlier, later, problem, cases))
+  later.reported.findings.cases.filter_map((problem, cases) => harm(earlier, later, problem, cases))
 }
 
 fn harm(earlier: Version, later: Version, problem: Problem, cases: [Case]) -> Harm? {
@@ -121,16 +140,16 @@ fn is_new(problem: Problem, earlier: Version, later: Version) -> Bool {
 
   // A spare copy of the rule may have been dead while another still worked.
   :dead_rule(dead) = problem else return false
-  later.copies_of(dead.rule)
-      .all(rule => dead.rule.number <= rule.number and later.calls_dead(rule, dead.phrase))
-    and earlier.copies_of(dead.rule).any(rule => not earlier.calls_dead(rule, dead.phrase))
+  later.copies.of(dead.rule)
+      .all(rule => dead.rule.number <= rule.number and later.reported.calls_dead(rule, dead.phrase))
+    and earlier.copies.of(dead.rule).any(rule => not earlier.reported.calls_dead(rule, dead.phrase))
 }
 
 // Whether the old rules didn't do this harm to a name or a sample. A rule's own phrase is neither.
 fn makes_worse(case: Case, finding: Identity, earlier: Version) -> Bool {
   match case {
-    :single(example) =>
-      example.query.source is not :rules and not earlier.lists_under(example.query, finding)
+    :single(example) => example.query.source is not :rules
+      and not earlier.reported.lists_under(example.query, finding)
     :pair(first, second) => not earlier.runs.names_meet(first.query.words, second.query.words)
   }
 }
@@ -152,7 +171,7 @@ fn suspects(old_book: Rulebook, brought: [Harm]) -> List<Suspect> {
 
 spec fn is_hidden(problem: Problem, query: Query, later: Version) -> Bool {
   (problem is not :dead_rule(_) and later.runs.fate(query.words).halted is not none)
-    or (problem is :lost_place(_) and is_sent_astray(later.results.findings, query))
+    or (problem is :lost_place(_) and is_sent_astray(later.reported.findings, query))
 }
 
 spec fn is_sent_astray(found: Findings, query: Query) -> Bool {
@@ -175,7 +194,7 @@ spec fn works(rule: Rule, phrase: [Text], later: Version) -> Bool {
 fn fixed(earlier: Version, later: Version) -> List<Problem> {
   // Nothing is called fixed while it's still there, or may only be hidden.
   claim every problem in result {
-    earlier.results.findings.cases.get(problem) is some(cases)
+    earlier.reported.findings.cases.get(problem) is some(cases)
       and not later.has(problem)
       and every query: Query {
         if cases.any(case => case.has(query)) { not is_hidden(problem, query, later) }
@@ -191,8 +210,8 @@ fn fixed(earlier: Version, later: Version) -> List<Problem> {
     }
   }
 
-  astray = sent_astray(later.results.findings)
-  earlier.results.findings.cases.filter_map((problem, cases) => {
+  astray = sent_astray(later.reported.findings)
+  earlier.reported.findings.cases.filter_map((problem, cases) => {
     if later.has(problem) { return none }
     if problem is :dead_rule(dead) and not is_revived(dead, later) { return none }
     shown = cases.flat_map(case => case.examples())
@@ -235,7 +254,7 @@ fn is_revived(dead: DeadRule, later: Version) -> Bool {
     }
   }
 
-  copies = later.copies_of(dead.rule)
+  copies = later.copies.of(dead.rule)
   copies.all(rule => {
     if rule.action is not :synonyms(_) { return later.runs.saw_fire(rule, dead.phrase) }
     copies.any(twin => twin.stage == rule.stage and later.runs.saw_fire(twin, dead.phrase))

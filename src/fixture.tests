@@ -10,13 +10,17 @@ import ./rulebook
 import ./versions { Version }
 
 // `rows` is the directory without its header.
+fn atlas_of(rows: Str) -> directory.Directory { directory.parse("id,name\n{rows}") }
+
 pub fn version_of(rules: Str, rows: Str = "", samples: Str = "") -> Version {
-  atlas = directory.parse("id,name\n{rows}")
+  atlas = atlas_of(rows)
   Version(rulebook.parse(rules), atlas, queries.parse_samples(samples, atlas), model.limits)
 }
 
 pub fn results_of(rules: Str, rows: Str = "", samples: Str = "") -> Results {
-  version_of(rules, rows, samples).results
+  atlas = atlas_of(rows)
+  asked = queries.parse_samples(samples, atlas)
+  checker.check_all(rulebook.parse(rules), atlas, asked, model.limits, (_, _) => {})
 }
 
 // What `compare` prints.
@@ -27,11 +31,10 @@ pub fn compared(
   samples: Str,
   is_brief: Bool = false,
 ) -> Text {
-  atlas = directory.parse("id,name\n{rows}")
-  asked = queries.of_names(atlas) + queries.parse_samples(samples, atlas)
-  earlier = version_of(old_rules, rows, samples)
-  change = comparison.compare(earlier, version_of(new_rules, rows, samples), asked)
-  report.of_comparison(change, earlier, is_brief)
+  atlas = atlas_of(rows)
+  asked = queries.parse_samples(samples, atlas)
+  (old_book, new_book) = (rulebook.parse(old_rules), rulebook.parse(new_rules))
+  report.of_comparison(comparison.compare(old_book, new_book, atlas, asked, model.limits), is_brief)
 }
 
 pub fn problems(rules: Str, rows: Str = "", samples: Str = "") -> List<Text> {

@@ -10,7 +10,6 @@ import ./pipeline
 import ./queries
 import ./report
 import ./rulebook
-import ./versions { Version }
 import ./words
 
 // Finds search rules that loop, cancel each other or send a traveler to the wrong place.
@@ -95,10 +94,8 @@ fn compare_files(given: Compare, limits: pipeline.Limits) -> Outcome {
   new_book = load(given.new_rules, rulebook.parse)
   atlas = load(given.destinations, directory.parse)
   samples = load_samples(given.samples, atlas)
-  earlier = Version(old_book, atlas, samples, limits)
-  later = Version(new_book, atlas, samples, limits)
-  change = comparison.compare(earlier, later, queries.of_names(atlas) + samples)
-  text = report.of_comparison(change, earlier, given.brief)
+  change = comparison.compare(old_book, new_book, atlas, samples, limits)
+  text = report.of_comparison(change, given.brief)
   Outcome { text, exit: if change.harms.is_empty() { :clean } else { :problems } }
 }
 

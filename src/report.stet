@@ -10,7 +10,6 @@ import ./rulebook { Rulebook }
 import ./rules { Rule }
 import ./runs { Fate }
 import ./traces { Trace }
-import ./versions { Version }
 import ./words { quoted }
 
 // The report lists its findings in this order.
@@ -129,12 +128,13 @@ pub fn summary(results: Results) -> Text {
   fired = results.fired_on.count(count => count > 0).with_commas()
   all_rules = results.fired_on.size.with_noun("rule", "rules")
   found = totals(results.findings.cases.map((problem, _) => kind_of(problem))) else "no problems"
-  "Ran {queries_run(results)}, which fired {fired} of {all_rules}.\nFound {found}.\n"
+  ran = queries_run(results.name_count, results.sample_count)
+  "Ran {ran}, which fired {fired} of {all_rules}.\nFound {found}.\n"
 }
 
-fn queries_run(results: Results) -> Text {
-  names = results.name_count.with_noun("place name", "place names")
-  "{names} and {results.sample_count.with_noun("sample query", "sample queries")}"
+fn queries_run(name_count: Size, sample_count: Size) -> Text {
+  names = name_count.with_noun("place name", "place names")
+  "{names} and {sample_count.with_noun("sample query", "sample queries")}"
 }
 
 // Says how many there are of each kind, unless there are none at all.
@@ -148,13 +148,13 @@ fn totals(kinds: [Kind]) -> Text? {
   if parts.is_empty() { none } else { parts.join(", ") }
 }
 
-// `earlier` is the old version of the rules.
-pub fn of_comparison(change: Comparison, earlier: Version, is_brief: Bool) -> Text {
+pub fn of_comparison(change: Comparison, is_brief: Bool) -> Text {
   var text = ""
   for harm in change.harms.sorted_by(harm => Int(kind_of(harm.problem))) {
     text += if harm.is_new { "NEW " } else { "WORSE " }
     text += of_finding(harm.problem, harm.cases, is_brief, example => {
-      "{of_example(example)}    Before: {of_fate(earlier.runs.fate(example.query.words))}.\n"
+      before = change.earlier.runs.fate(example.query.words)
+      "{of_example(example)}    Before: {of_fate(before)}.\n"
     })
   }
 
@@ -174,7 +174,8 @@ pub fn of_comparison(change: Comparison, earlier: Version, is_brief: Bool) -> Te
   }
 
   changed = change.changed_count.with_commas()
-  text += "Ran {queries_run(earlier.results)}, and the searches changed for {changed}.\n"
+  ran = queries_run(change.name_count, change.sample_count)
+  text += "Ran {ran}, and the searches changed for {changed}.\n"
   text += "New or worse: {totals(change.harms.map(harm => kind_of(harm.problem))) else "nothing"}.\n"
   text += "Fixed: {totals(change.fixed.map(kind_of)) else "nothing"}.\n"
   text + "Not fixed: {totals(change.not_fixed.map(kind_of)) else "nothing"}.\n"
