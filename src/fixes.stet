@@ -1,6 +1,6 @@
 // Picks out the findings that a change to the rules fixes, and not those that it may only hide.
 import ./cycles
-import ./findings { DeadRule, Findings, Problem }
+import ./findings { Case, DeadRule, Example, Findings, Problem }
 import ./pipeline
 import ./queries { Query }
 import ./rules { Rule }
@@ -50,12 +50,30 @@ pub fn find(earlier: Version, later: Version) -> List<Problem> {
 
   astray = sent_astray(later.reported.findings)
   earlier.reported.findings.cases.filter_map((problem, cases) => {
-    if later.has(problem) { return none }
-    if problem is :dead_rule(dead) and not is_revived(dead, later) { return none }
-    shown = cases.flat_map(case => case.examples())
-    if shown.any(example => may_remain(problem, example.query, later, astray)) { return none }
-    problem
+    if is_fixed(problem, cases, later, astray) { problem } else { none }
   })
+}
+
+// It isn't enough that `check` no longer reports a finding, since each kind has its ways to hide.
+// `astray` is the queries that the new rules send to a wrong place.
+fn is_fixed(problem: Problem, cases: [Case], later: Version, astray: Set<Query>) -> Bool {
+  if later.has(problem) { return false }
+
+  shown = cases.flat_map(case => case.examples())
+  match problem {
+    :wrong_place(_) | :collapse(_) | :erased(_) | :endless_loop(_) | :runaway(_) =>
+      all_get_through(shown, later)
+    :lost_place(_) =>
+      all_get_through(shown, later) and not shown.any(example => astray.has(example.query))
+    :cancellation(_) => all_get_through(shown, later)
+      and not shown.any(example => phrase_still_cancels(example.query, problem, later))
+    :dead_rule(dead) => all_copies_fire(dead, later)
+  }
+}
+
+// A query that loops or runs away is checked for nothing else.
+fn all_get_through(shown: [read Example], later: Version) -> Bool {
+  shown.all(example => later.runs.fate(example.query.words).halted is none)
 }
 
 fn sent_astray(found: Findings) -> Set<Query> {
@@ -72,20 +90,9 @@ fn sent_astray(found: Findings) -> Set<Query> {
   astray
 }
 
-// Whether a query of an old finding may still suffer from it, though `check` wouldn't say so.
-fn may_remain(problem: Problem, query: Query, later: Version, astray: Set<Query>) -> Bool {
-  is_halted = later.runs.fate(query.words).halted is not none
-  match problem {
-    :wrong_place(_) | :collapse(_) | :erased(_) | :endless_loop(_) | :runaway(_) => is_halted
-    :lost_place(_) => is_halted or astray.has(query)
-    :cancellation(_) => is_halted or (query.source is :rules and still_shows(problem, query, later))
-    :dead_rule(_) => false
-  }
-}
-
 // `check` is silent when it can't tell if a rule is dead, so each copy that's left has to show that
 // it isn't.
-fn is_revived(dead: DeadRule, later: Version) -> Bool {
+fn all_copies_fire(dead: DeadRule, later: Version) -> Bool {
   claim if result {
     every rule in later.book.rules {
       if likeness(rule) == likeness(dead.rule) { works(rule, dead.phrase, later) }
@@ -99,9 +106,11 @@ fn is_revived(dead: DeadRule, later: Version) -> Bool {
   })
 }
 
-// A cancellation may have been found by the phrase of another rule, which has since been deleted.
-fn still_shows(problem: Problem, phrase: Query, later: Version) -> Bool {
+// `check` has run the names and samples again, but not the phrase of a rule that's been deleted.
+fn phrase_still_cancels(query: Query, cancellation: Problem, later: Version) -> Bool {
+  if query.source is not :rules { return false }
+
   var found = Findings.new()
-  cycles.find(phrase, pipeline.run(later.book, phrase.words, later.runs.limits), edit found)
-  found.cases.any((other, _) => identity(other) == identity(problem))
+  cycles.find(query, pipeline.run(later.book, query.words, later.runs.limits), edit found)
+  found.cases.any((other, _) => identity(other) == identity(cancellation))
 }
