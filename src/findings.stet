@@ -46,6 +46,8 @@ pub fn Example.new(
 pub type Case = single(Example) | pair(Frozen<Example>, Frozen<Example>)
 
 pub fn Case.examples(self) -> List<read Example> {
+  claim every query: Query { @has(query) == result.any(example => example.query == query) }
+
   match self {
     :single(example) => [example]
     :pair(first, second) => [first.value, second.value]

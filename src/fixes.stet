@@ -57,6 +57,16 @@ pub fn find(earlier: Version, later: Version) -> List<Problem> {
 // It isn't enough that `check` no longer reports a finding, since each kind has its ways to hide.
 // `astray` is the queries that the new rules send to a wrong place.
 fn is_fixed(problem: Problem, cases: [Case], later: Version, astray: Set<Query>) -> Bool {
+  proved require every query: Query {
+    astray.has(query) == is_sent_astray(later.reported.findings, query)
+  }
+
+  claim if result {
+    not later.has(problem) and every query: Query {
+      if cases.any(case => case.has(query)) { not is_hidden(problem, query, later) }
+    }
+  }
+
   if later.has(problem) { return false }
 
   shown = cases.flat_map(case => case.examples())

@@ -21,6 +21,8 @@ pub fn Mention.places(self) -> List<Frozen<Place>> {
 }
 
 pub fn Mention.has_any(self, is_wanted: fn(Place) -> Bool) -> Bool {
+  claim result == any place: Frozen<Place> { @has(place) and is_wanted(place) }
+
   @owners.any(places => places.any(place => is_wanted(place)))
 }
 
@@ -89,6 +91,15 @@ pub fn respelled_mentions(
 // Everywhere that the query has a name, as listed or as the rules make it, even inside a longer
 // one.
 pub fn matches(query: [Text], atlas: Directory, arrivals: Arrivals) -> List<Span> {
+  claim every span in result { span.end <= query.size }
+  claim every span: Span {
+    every _, place in atlas.by_id {
+      if span.end <= query.size and stands_for(query[span.start..span.end], place, arrivals) {
+        result.has(span)
+      }
+    }
+  }
+
   atlas.by_name.matches(query) + arrivals.by_result.matches(query)
 }
 

@@ -1,7 +1,10 @@
 // What one version of the rules does with each query. It's kept from the check, since running
 // queries is most of that work.
+import ./checker { Results }
+import ./directory { Directory }
 import ./firings { Firings }
 import ./pipeline { Limits, Reason, Run }
+import ./queries { Query }
 import ./rulebook { Rulebook }
 import ./rules { Rule }
 import ./words { Phrase }
@@ -39,15 +42,34 @@ pub type Runs {
     }
   }
 
-pub fn Runs.new(book: Frozen<Rulebook>, limits: Limits) -> Runs {
-  Runs { book, limits, fates: Map(), fired: Firings.new() }
-}
+// Checks the rules, and keeps the run of each query that the check tries.
+pub fn check_and_keep(
+  book: Frozen<Rulebook>,
+  atlas: Directory,
+  samples: [Query],
+  limits: Limits,
+) -> (Results, Runs) {
+  var fates = Map<Phrase, Frozen<Fate>>(), fired = Firings.new()
+  results = checker.check_all(book, atlas, samples, limits, (query, run) => {
+    invariant every typed, fate in fates {
+      fate.value == Fate.of(pipeline.run(book, typed, limits))
+    }
 
-pub fn Runs.add(edit self, query: [Text], run: Run) {
-  proved require identical(run, pipeline.run(@book, query, @limits))
+    invariant every number: Size {
+      every phrase: Phrase {
+        if fired.has(number, phrase) {
+          any typed, _ in fates {
+            firings.sets_off(pipeline.run(book, typed, limits), number, phrase)
+          }
+        }
+      }
+    }
 
-  @fates[query] = Frozen.of(Fate.of(run))
-  @fired.add(run)
+    fates[query.words] = Frozen.of(Fate.of(run))
+    fired.add(run)
+  })
+
+  (results, Runs { book, limits, fates, fired })
 }
 
 // The check hasn't run a phrase that only the other version's rules have.

@@ -1,5 +1,4 @@
 // One version of the rules, checked, and ready to be asked about another version's findings.
-import ./checker
 import ./copies { Copies }
 import ./directory { Directory }
 import ./finding_index { FindingIndex }
@@ -27,14 +26,8 @@ pub fn Version.new(
   limits: Limits,
 ) -> Version {
   book = Frozen.of(parsed)
-  var runs = Runs(book, limits)
-  results = checker.check_all(book, atlas, samples, limits, (query, run) => {
-    invariant identical(runs.book, book) and runs.limits == limits
-
-    runs.add(query.words, run)
-  })
-
-  Version { book, runs, copies: Copies(book), reported: FindingIndex(take results.findings) }
+  (results, kept) = runs.check_and_keep(book, atlas, samples, limits)
+  Version { book, runs: kept, copies: Copies(book), reported: FindingIndex(take results.findings) }
 }
 
 pub spec fn Version.collapses(self, pair: Strangers) -> Bool {
