@@ -1,33 +1,61 @@
 # Search Synonym Rule Checker
 
-Finds search rules that loop, cancel each other, or chain together until a traveler who asks for one
-place is sent to another.
+A travel site's search team adds ignored words, rewrites and synonyms for years, and each of those rules
+fixes one complaint. Together they can loop, cancel each other, or send a traveler who asks for one place
+to another. This command-line program finds such faults, by running the site's place names and sample
+queries through its rules. It shows each fault with the exact steps that lead to it.
+
+## Checking a set of rules
+Run these commands from the top of the project. The first builds the program, and the second checks the
+rules in example/, which have faults on purpose.
 
     stet build -o tmp/synonyms
     tmp/synonyms check example/rules.txt example/destinations.csv example/samples.txt
-    tmp/synonyms trace example/rules.txt "flights to Roma"
 
-`check` runs every place name and sample query through the stages, and shows each problem with the
-steps that lead to it. `--brief` shows just the first query for each, and `--fired` adds how many
-queries set off each rule. `trace` shows the steps of one query.
+The report lists each fault, or *finding*, with the queries that it harms. This excerpt has only its first
+four lines and its last two:
 
     WRONG PLACE: asking for La Paz [lpb] leads to Los Angeles [lax]
       La Paz (destinations, line 3)
         0.  "la paz"
         1.  "los angeles paz"  word 1, line 8: la => los angeles
+    …
+    Ran 12 place names and 4 sample queries, which fired 14 of 16 rules.
+    Found 4 wrong places, 2 collapses, 1 erased place, 1 loop, 1 runaway, 1 cancellation, 1 dead rule.
+
+Step 0 is the query as it was typed. In step 1, the rule on line 8 *fires* on the first word. Add `--brief`
+to see just the first query for each finding, or `--fired` to see how many queries set off each rule.
 
 After the names and samples, `check` runs the phrases on both sides of each rule, and then all the
 exceptions, in the order written. Those are only checked for loops, runaways and cancellations.
 
-It exits with 0 if all is well, 1 if it found problems (for `trace`, a loop or a runaway, and for
-`compare`, a new or worse finding), 2 for bad input and 3 if its output was lost.
+Every command exits with 0 if all is well, 1 if it found problems, 2 for bad input and 3 if its output was
+lost. For `trace`, a problem is a loop or a runaway, and for `compare`, it's a new or worse finding.
+
+## Following one query
+`trace` shows the steps of one query, and of each variant that synonyms make of it.
+
+    tmp/synonyms trace example/rules.txt "flights to Roma"
+
+It prints:
+
+    0.  "flights to roma"
+    1.  "roma"             word 1, line 4: ignore flights to
+
+    0.  "flights to roma"
+    1.  "roma"             word 1, line 4: ignore flights to
+    2.  "rome"             word 1, line 20: roma <=> rome
+
+    Searched as "roma" or "rome".
 
 ## Comparing two versions
-`compare` checks the old rules and the new ones, and shows just what the change does. Here it mends a
+`compare` checks the old rules and the new ones, and shows just what the change does. This change mends a
 loop, and ignores one phrase too many:
 
     sed '/saint => st/d; s/cheap, nice/&, new york/' example/rules.txt > tmp/new.txt
     tmp/synonyms compare example/rules.txt tmp/new.txt example/destinations.csv example/samples.txt
+
+It prints:
 
     NEW ERASED: nothing is left of a name of New York [nyc]
       New York (destinations, line 4)
@@ -50,11 +78,11 @@ loop, and ignores one phrase too many:
 - If a rule is written more than once, and the change leaves every copy dead where one wasn't, the first
   copy is `NEW`.
 - `Before:` says what the old rules did with the query.
-- A finding isn't fixed if it may only be hidden, because one of its queries now loops or runs away, or
-  a sample that lost its place is now sent to a wrong one.
+- A finding isn't fixed if it may only be hidden. That's so if a sample that lost its place is now sent to
+  a wrong one, or, for any finding but a dead rule, if one of its queries now loops or runs away.
 - A dead rule that's still in the new file is only fixed if a query is seen to fire it (for a synonym,
-  from the dead phrase, before it has changed the query). The names, the samples, and the new rules'
-  phrases and exceptions are tried.
+  from the dead phrase, before it has changed the query). The queries that are tried are the names, the
+  samples, and the new rules' phrases and exceptions.
 - `--brief` and the limits work as in `check`. NOTES.md says just when two findings are the same.
 
 ## The files
@@ -72,7 +100,7 @@ order, and `#` starts a comment.
     rome <=> roma <=> rom
 
 - An `[ignore]` or `[rewrite]` stage fires its first rule that matches, at the leftmost match, and
-  starts over until none matches.
+  starts over until none matches. So `new york => new york city` runs away.
 - A rewrite may end with exceptions, each a longer phrase that contains its left side. That rule doesn't
   match inside one of them, in the query as it is at that step, so "la paz to la" becomes
   "la paz to los angeles". Reports print the rule without its list.
@@ -80,12 +108,14 @@ order, and `#` starts a comment.
   A phrase isn't swapped where it's inside a longer phrase of the same stage.
 
 **Destinations** are a CSV file with the columns `id` and `name`. Repeat an id to give a place another
-name.
+name. Places that share a name are *namesakes*, and no rule is blamed for confusing them.
 
 **Samples** are optional, with one query on each line. A sample asks for the places that it names,
-unless it ends with an id, as in `big apple => nyc`.
+unless it ends with the id of the place that's meant, as in `big apple => nyc`.
 
 ## What it reports
+A query's *searches* are what it ends as, once it has been through all the stages.
+
 | Finding | Meaning |
 |-|-|
 | WRONG PLACE | The words that asked for one place end up naming only others, each of which is a finding. |
@@ -97,12 +127,17 @@ unless it ends with an id, as in `big apple => nyc`.
 | CANCELLATION | A later stage changes a query back to what it was before an earlier one. |
 | DEAD RULE | An earlier stage, or a rule above it, always removes the rule's words. For a synonym this is about one phrase, which it never starts from unless it has already changed the query. A line with exceptions only counts if none of them could spare the words. |
 
-## What's proved, and what's tested
+## What's proved, and what's only tested
+In short, it's proved that the recorded steps follow the rules exactly, that the check ends, and that each
+finding comes with such steps. It's also proved that `compare` leaves out no new harm that `check` finds,
+and calls nothing fixed that `check` still finds. That `check` misses nothing is mostly only tested, and so
+are reading the files, printing the report and deciding when two findings are the same.
+
 The proofs begin once the files have been read and split into words, and end before the findings are
 printed. They hold for all rules, places and queries, but don't rule out a crash, as when memory runs
-out.
+out. `stet prove` checks the proofs, and `stet test --scripts` runs the tests.
 
-Proved of the steps:
+### Proved of the steps
 - A step replaces a run of whole words, in a way that its rule allows, and changes nothing else. A
   one-way rule only ever replaces its left side with its right.
 - A rule never fires inside one of its exceptions. Anywhere else, its left side counts as a match.
@@ -114,9 +149,10 @@ Proved of the steps:
 - The check ends, and every name or sample that's halted is shown under a loop or a runaway. That each
   name in the directory is run is only tested. A query that isn't run may still loop.
 
-Proved of each finding that's reported. That no wrong place, collapse, erased name, cancellation or dead
-rule is missed is only tested. So is collecting what the rules make of each name.
-- Each has at least one query to show it, with steps that start from that query.
+### Proved of the findings
+These hold for each finding that's reported. That no wrong place, collapse, erased name, cancellation or
+dead rule is missed is only tested. So is collecting what the rules make of each name.
+- Each finding has at least one query to show it, with steps that start from that query.
 - No wrong place or collapse is about two places that the directory lists under a common name.
 - **Wrong place:** the query names or means the first place. It ends as a different query, which has a
   name of the second, or what the rules make of one. That it's the words for the first place which
@@ -135,8 +171,9 @@ rule is missed is only tested. So is collecting what the rules make of each name
   synonym that has already changed the query. The rule that's blamed comes earlier, and matches every
   query that has the phrase, despite any exceptions.
 
-Proved of how `compare` picks from what `check` finds in the two versions. Deciding when two findings
-are the same is only tested, and so is handing it the right versions.
+### Proved of `compare`
+These are about how it picks from what `check` finds in the two versions. Deciding when two findings are
+the same is only tested, and so is checking each version with the right files.
 - A finding of the new rules is listed as new, with all its queries and their steps, unless `check` found
   it for the old rules too, or it's a collapse of two places that already collapsed.
 - A dead rule is also listed as new if it's the first copy of that rule, `check` reports every copy for
@@ -154,27 +191,26 @@ are the same is only tested, and so is handing it the right versions.
 It isn't proved that any other finding that's called fixed is really gone. The known limits below
 include some that aren't.
 
-Only tested:
-- Against plain models, on the printed reports of generated sites: that the wrong places, collapses,
-  erased names, lost places, loops, runaways and cancellations of the names and samples are just those
-  that the models find, that wrong and lost places are in order, that the rules' own phrases and
-  exceptions are checked too, and that the printed steps can be replayed from the rules file.
-- Against a plain model, on generated edits: the whole report of `compare`. That covers leaving out old
-  harms, listing all that's fixed, the `Before:` lines, where to look first and the totals. Changing the
-  comments, spacing and case of generated rules shows nothing.
-- Against a plain model, on generated rules: that synonyms make every variant that they should and no
-  other, and that a query is halted at exactly the limit.
-- With planted faults: that a wrong place is found however the rules respell it, that one never hides
-  another, and that the rules which need a removed phrase are all found to be dead, if no others can bring
-  it back.
-- On generated rules: that the printed steps of short queries contradict no DEAD RULE headline, that a
-  dead rule isn't blamed on another, and that within one stage it's blamed on the rule that goes first,
+### Only tested
+- The printed reports of generated sites are compared with plain models. The wrong places, collapses,
+  erased names, lost places, loops, runaways and cancellations of the names and samples have to be just
+  those that the models find, with wrong and lost places in order. The rules' own phrases and exceptions
+  have to be checked too, and every printed step is replayed from the rules file.
+- The whole report of `compare` is compared with a plain model's, on generated edits. That covers leaving
+  out old harms, listing all that's fixed, the `Before:` lines, where to look first and the totals.
+  Changing the comments, spacing and case of generated rules has to show nothing.
+- A plain model of the stages checks, on generated rules, that synonyms make every variant that they should
+  and no other, and that a query is halted at exactly the limit.
+- Planted faults check that a wrong place is found however the rules respell it, and that one never hides
+  another. They also check that the rules which need a removed phrase are all found to be dead, if no
+  others can bring it back.
+- Generated rules check that the printed steps of short queries contradict no DEAD RULE headline, and that
+  a dead rule isn't blamed on another. Within one stage, it has to be blamed on the rule that goes first,
   of those whose exceptions can't spare its words.
-- Mostly by examples: reading the files, splitting text into words, which rules a runaway is blamed
-  on, that other dead rules are found, the options and the exit codes.
+- The rest is mostly tested by examples: reading the files, splitting text into words, which rules a
+  runaway is blamed on, finding other dead rules, the options and the exit codes.
 
 ## Known limits
-
 ### What `check` gets wrong
 - It passes a rule that turns a name into nonsense, such as `london => xyzzy`, since it takes the site to
   list London as "xyzzy" too.
