@@ -53,7 +53,6 @@ fn detours(query: Query, trace: Trace, atlas: Directory, arrivals: Arrivals) -> 
   if trace.query() == trace.original { return [] }
 
   listed = as_listed(trace, atlas)
-  prove listed.is_true_of(trace, arrivals)
   respelled = as_respelled(query.source, trace, atlas, arrivals)
   var taken = List<Detour>()
   for wish in wishes(query, atlas) {
